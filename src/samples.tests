@@ -1,5 +1,7 @@
 // A small riverbank that the tests share.
-import ./land { Land }
+import ./animal { Activity, Animal, Spot, Threshold }
+import ./land { Column, Land, Row, Tile }
+import ./river { Band, River }
 
 // A wall of brush hides the river from the left half of the plain.
 pub const sample_plan = """
@@ -25,3 +27,31 @@ pub const sample_plan = """
   """
 
 pub fn sample_land(budget: Size = 10) -> Land { Land.new(sample_plan, budget) }
+
+// A herd that's small enough to run many times.
+pub fn sample_river(seed: Int = 1) -> River {
+  River {
+    name: "Sample",
+    advice: "Watch.",
+    plan: sample_plan,
+    budget: 10,
+    bands: [
+      Band { size: 60, boldest: 0, most_timid: 14, home: Tile { column: 25, row: 10 } },
+      Band { size: 40, boldest: 6, most_timid: 40, home: Tile { column: 8, row: 12 } },
+    ],
+    seed,
+  }
+}
+
+pub fn animal_at(
+  column: Column,
+  row: Row,
+  threshold: Threshold = 0,
+  activity: Activity = :waiting,
+) -> Animal {
+  Animal { threshold, band: 0, spot: Spot { x: column * 4, y: row * 4 }, activity }
+}
+
+pub fn swimmer_at(column: Column, row: Row) -> Animal {
+  animal_at(column, row, activity: :swimming(0))
+}

@@ -1,0 +1,86 @@
+// The decision to enter the water, and the record of it that the replay shows.
+import ./animal { Animal, Current, Hunger, Spot, Threshold }
+import ./land { Land, Tile, all_tiles, tile_count }
+import ./river
+
+// An animal's position in the herd, which never changes.
+pub type AnimalId = Size
+
+// `saw` lists the animals that it could see crossing at `tick`, in order of their ids.
+pub data Entry {
+  id: AnimalId,
+  tick: Size,
+  spot: Spot,
+  threshold: Threshold,
+  hunger: Hunger,
+  current: Current,
+  saw: List<AnimalId>,
+}
+
+pub fn Entry.needed(self) -> Size { animal.needed(@threshold, @hunger, @current) }
+
+pub fn needs(member: Animal, ground: Land, tick: Size) -> Size {
+  animal.needed(member.threshold, member.hunger, river.current(ground, member.tile().column, tick))
+}
+
+pub fn swimmers_seen_from(viewer: Tile, herd: [Animal], ground: Land) -> List<AnimalId> {
+  var seen = List<AnimalId>()
+  for id, other in herd {
+    if other.activity is :swimming(_) and ground.can_see(viewer, other.tile()) { seen.push(id) }
+  }
+
+  seen
+}
+
+// For each tile on which someone is waiting, how many swimmers can be seen from it. This is much
+// quicker than listing them for each animal.
+pub type Sightings { counts: List<Size> } where counts.size == tile_count
+
+pub fn Sightings.new(herd: [Animal], ground: Land) -> Sightings {
+  var swimmers = List.filled(tile_count, 0), is_watching = List.filled(tile_count, false)
+  for member in herd {
+    if member.activity is :swimming(_) { swimmers[member.tile().index()] += 1 }
+    if member.activity is :waiting { is_watching[member.tile().index()] = true }
+  }
+
+  targets = all_tiles.filter(tile => swimmers[tile.index()] > 0)
+  Sightings {
+    counts: all_tiles.map(viewer => {
+      if not is_watching[viewer.index()] { return 0 }
+      targets.sum(target => if ground.can_see(viewer, target) {
+        swimmers[target.index()]
+      } else {
+        0
+      })
+    }),
+  }
+}
+
+pub fn Sightings.at(self, viewer: Tile) -> Size { @counts[viewer.index()] }
+
+// Returns an entry for each animal that goes in at this tick. Each way down has room for one.
+pub fn decide(herd: [Animal], ground: Land, tick: Size, sightings: Sightings) -> List<Entry> {
+  var entries = List<Entry>()
+  if tick >= river.flood_tick { return entries }
+  for id, member in herd {
+    tile = member.tile()
+    if member.activity is not :waiting or ground.at(tile) is not :slope { continue }
+    if sightings.at(tile) < needs(member, ground, tick) { continue }
+    if entries.any(earlier => earlier.spot.tile() == tile) { continue }
+
+    entry = Entry {
+      id,
+      tick,
+      spot: member.spot,
+      threshold: member.threshold,
+      hunger: member.hunger,
+      current: river.current(ground, tile.column, tick),
+      saw: swimmers_seen_from(tile, herd, ground),
+    }
+
+    // `sightings` only saves time. What lets an animal in is the list that the replay will show.
+    if entry.saw.size >= entry.needed() { entries.push(entry) }
+  }
+
+  entries
+}
