@@ -7,7 +7,7 @@ import ./routes { Route }
 // The water rises at an even pace from tick 0, and nobody enters once it's in flood.
 pub const flood_tick = 900
 pub const ticks_per_rise = 100
-const flood_current = 30
+const flood_current = 60
 
 // Animals that are swept away come back here. Every plan has open ground that leads from it.
 pub const rejoining_tile = Tile { column: land.columns - 1, row: land.rows - 1 }

@@ -2,7 +2,7 @@ import ./samples { sample_land, sample_river }
 
 test "the current is the column's flow, and rises until the flood" {
   ground = sample_land()
-  expect [0, 99, 100, 899, 900].map(tick => current(ground, 0, tick)) == [2, 2, 3, 10, 30]
+  expect [0, 99, 100, 899, 900].map(tick => current(ground, 0, tick)) == [2, 2, 3, 10, 60]
   expect current(ground, 39, 0) == 5
 }
 

@@ -1,0 +1,91 @@
+// Everything at one tick, and the step to the next. A world always has the same future, unless the
+// land is changed, and the replay depends on that.
+import random
+import ./animal { Animal }
+import ./entry { Entry, Sightings }
+import ./land { Land, Tile, Tool }
+import ./river { River }
+import ./site { Site }
+import ./swimming { Climbs }
+import ./walking { Crowds }
+
+// Where the herd is. `hesitating` counts those of the waiting who see nearly enough to go.
+pub data Tally { waiting: Int, hesitating: Int, swimming: Int, swept: Int, across: Int }
+
+// `crushed` counts the times that an animal has been swept out of a jam.
+pub type World {
+  pub readonly river: Frozen<River>,
+  pub readonly site: Frozen<Site>,
+  pub readonly herd: List<Animal>,
+  pub readonly sightings: Sightings,
+  pub readonly tick: Size = 0,
+  pub readonly crushed: Size = 0,
+}
+
+pub fn World.new(take source: River) -> World {
+  site = Site.new(source.land(), source.homes())
+  herd = source.herd()
+  sightings = Sightings.new(herd, site.land)
+  World { river: Frozen.of(source), site: Frozen.of(site), herd, sightings }
+}
+
+pub fn World.shape(edit self, tool: Tool, tile: Tile) {
+  var ground = @site.land
+  ground.shape(tool, tile, @tick)
+  @replace_land(ground)
+}
+
+pub fn World.take_back(edit self, tile: Tile) {
+  var ground = @site.land
+  ground.take_back(tile, @tick)
+  @replace_land(ground)
+}
+
+fn World.replace_land(edit self, take ground: Land) {
+  @sightings = Sightings.new(@herd, ground)
+  @site = Frozen.of(Site.new(ground, @river.homes()))
+}
+
+pub fn World.needs(self, member: Animal) -> Size { entry.needs(member, @site.land, @tick) }
+
+pub fn World.is_hesitating(self, member: Animal) -> Bool {
+  member.activity is :waiting
+    and @tick < river.flood_tick
+    and animal.is_tempted(@sightings.at(member.tile()), @needs(member))
+}
+
+pub fn World.tally(self) -> Tally {
+  Tally {
+    waiting: @herd.count(member => member.activity is :waiting),
+    hesitating: @herd.count(member => @is_hesitating(member)),
+    swimming: @herd.count(member => member.activity is :swimming(_)),
+    swept: @herd.count(member => member.activity is :swept(_)),
+    across: @herd.count(member => member.activity is :across),
+  }
+}
+
+// Moves on by one tick, and returns an entry for each animal that went into the water.
+pub fn World.step(edit self) -> List<Entry> {
+  entries = entry.decide(@herd, @site.land, @tick, @sightings)
+  var rng = random.stream(@river.seed, @tick), crowds = Crowds.new(@herd), climbs = Climbs()
+  for id in 0..@herd.size {
+    var member = @herd[id]
+    match member.activity {
+      :waiting if entries.any(entered => entered.id == id) => swimming.plunge(edit member)
+      :waiting => walking.wander(edit member, @is_hesitating(member), @site, edit crowds, edit rng)
+      :swimming(strain) => {
+        is_jammed = swimming.is_jam(crowds, member.tile())
+        swimming.swim(edit member, strain, @site, @tick, edit crowds, edit climbs, edit rng)
+        if is_jammed and member.activity is :swept(_) { @crushed += 1 }
+      }
+      :swept(ticks_left) => swimming.drift(edit member, ticks_left, @site, edit rng)
+      :across => swimming.walk_on(edit member, edit rng)
+    }
+
+    @herd[id] = member
+  }
+
+  @tick += 1
+  @sightings = Sightings.new(@herd, @site.land)
+  entries
+}

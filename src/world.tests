@@ -1,0 +1,67 @@
+import ./samples { sample_river }
+
+// These two are written from the rules' words, and share only the line of sight with the game.
+fn ids_in_sight(world: World, viewer: Animal) -> List<Int> {
+  List.filled_by(world.herd.size, id => id).filter(id => {
+    other = world.herd[id]
+    other.activity is :swimming(_) and world.site.land.can_see(viewer.tile(), other.tile())
+  })
+}
+
+fn adjusted_threshold(world: World, member: Animal) -> Int {
+  member.threshold - member.hunger + world.site.land.flow(member.tile().column) + world.tick / 100
+}
+
+// Takes a step, checks it against the rules, and returns how many went in.
+fn checked_step(edit world: World) -> Int {
+  before = copy world
+  entries = world.step()
+  var newcomers = List<(Int, List<Int>)>()
+  for id, member in before.herd {
+    if member.activity is not :swimming(_) and world.herd[id].activity is :swimming(_) {
+      seen = ids_in_sight(before, member)
+      expect seen.size >= adjusted_threshold(before, member)
+      expect seen.size == before.sightings.at(member.tile())
+      newcomers.push((id, seen))
+    }
+  }
+
+  expect entries.map(entered => (Int(entered.id), entered.saw.map(id => Int(id)))) == newcomers
+  tally = world.tally()
+  expect tally.waiting + tally.swimming + tally.swept + tally.across == 100
+  expect world.herd.all(
+    member => member.activity is not :waiting or world.site.land.at(member.tile()).is_walkable
+  )
+  entries.size
+}
+
+test "the bold band crosses, and the band behind the brush stays" {
+  var world = World.new(sample_river()), entered = 0
+  for _ in 0..400 { entered += checked_step(edit world) }
+  expect entered == world.tally().across and entered >= 50
+  expect world.herd.all(member => member.band == 0 or member.activity is :waiting)
+}
+
+type Change = shape(Tool, Tile) | take_back(Tile) | wait(u8)
+type Changes = List<Change> where it.size <= 8
+
+test "the rules hold however the land is shaped" (seed: u8, changes: Changes) {
+  var world = World.new(sample_river(seed))
+  for change in changes + [:wait(120)] {
+    match change {
+      :shape(tool, tile) => world.shape(tool, tile) catch _ {}
+      :take_back(tile) => world.take_back(tile) catch _ {}
+      :wait(ticks) => for _ in 0..ticks { _ = checked_step(edit world) }
+    }
+  }
+}
+
+test "a path lets the animals behind it see the swimmers at once" {
+  var world = World.new(sample_river())
+  while world.tally().swimming < 10 { _ = world.step() }
+  before = copy world
+  world.shape(:open_path, Tile { column: 21, row: 9 })
+  expect world.sightings == Sightings.new(world.herd, world.site.land)
+  world.take_back(Tile { column: 21, row: 9 })
+  expect world.sightings == before.sightings and world.site.land == before.site.land
+}
