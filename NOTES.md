@@ -3,7 +3,8 @@
 ## Open questions about the spec
 - "A branching replay" could mean a tree of who encouraged whom, or a day that can be rewound and
   played another way. The game has both.
-- The spec doesn't say where a fizzle or a crush begins. The game draws those lines itself.
+- The spec doesn't say where a fizzle or a crush begins. Here the herd is carried if nine in ten get
+  across, and it's a crush if jams sweep animals away more than once for every twenty in the herd.
 
 ## What must always hold
 1. No animal enters the water unless the number that it can see crossing meets its own threshold,

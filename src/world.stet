@@ -12,6 +12,8 @@ import ./walking { Crowds }
 // Where the herd is. `hesitating` counts those of the waiting who see nearly enough to go.
 pub data Tally { waiting: Int, hesitating: Int, swimming: Int, swept: Int, across: Int }
 
+pub type Outcome = carried | fizzled | crush
+
 // `crushed` counts the times that an animal has been swept out of a jam.
 pub type World {
   pub readonly river: Frozen<River>,
@@ -62,6 +64,44 @@ pub fn World.tally(self) -> Tally {
     swept: @herd.count(member => member.activity is :swept(_)),
     across: @herd.count(member => member.activity is :across),
   }
+}
+
+// The day ends when the herd is over or the river is in flood, but not before everyone who was
+// swept away is back.
+pub fn World.is_over(self) -> Bool {
+  @herd.all(
+    member => member.activity is :across
+      or (member.activity is :waiting and @tick >= river.flood_tick)
+  )
+}
+
+// Returns none until the day is over.
+pub fn World.outcome(self) -> Outcome? {
+  if not @is_over() { return none }
+  judge(@herd.count(member => member.activity is :across), @crushed, @herd.size)
+}
+
+// How many have to get across.
+pub fn goal(herd_size: Size) -> Size { (9 * herd_size).ceil_div(10) }
+
+// How many may be swept out of jams before it's a crush.
+pub fn crush_limit(herd_size: Size) -> Size { herd_size / 20 }
+
+fn judge(across: Size, crushed: Size, herd_size: Size) -> Outcome {
+  if crushed > crush_limit(herd_size) {
+    :crush
+  } else if across < goal(herd_size) {
+    :fizzled
+  } else {
+    :carried
+  }
+}
+
+test judge {
+  1800, 100, 2000 => :carried
+  1799, 100, 2000 => :fizzled
+  2000, 101, 2000 => :crush
+  6, 101, 2000    => :crush
 }
 
 // Moves on by one tick, and returns an entry for each animal that went into the water.

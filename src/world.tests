@@ -65,3 +65,10 @@ test "a path lets the animals behind it see the swimmers at once" {
   world.take_back(Tile { column: 21, row: 9 })
   expect world.sightings == before.sightings and world.site.land == before.site.land
 }
+
+test "a day ends after the flood, with nobody left in the river" (seed: u8) {
+  var world = World.new(sample_river(seed))
+  while world.outcome() is none { _ = world.step() }
+  expect world.outcome() == :fizzled and world.tick >= river.flood_tick
+  expect world.tally().waiting + world.tally().across == 100
+}
