@@ -56,11 +56,13 @@ pub fn World.is_hesitating(self, member: Animal) -> Bool {
     and animal.is_tempted(@sightings.at(member.tile()), @needs(member))
 }
 
+pub fn World.swimmer_count(self) -> Size { @herd.count(member => member.activity is :swimming(_)) }
+
 pub fn World.tally(self) -> Tally {
   Tally {
     waiting: @herd.count(member => member.activity is :waiting),
     hesitating: @herd.count(member => @is_hesitating(member)),
-    swimming: @herd.count(member => member.activity is :swimming(_)),
+    swimming: @swimmer_count(),
     swept: @herd.count(member => member.activity is :swept(_)),
     across: @herd.count(member => member.activity is :across),
   }
