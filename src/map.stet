@@ -1,0 +1,147 @@
+// Draws the land and the herd. Each animal is one dot of a Braille character.
+import extra/tui { Color, Frame, Style }
+import ./animal { Animal, dots_per_tile }
+import ./entry { AnimalId }
+import ./land { Terrain, Tile, all_tiles }
+import ./palette
+import ./river
+import ./swimming
+import ./walking { Crowds }
+import ./world { World }
+
+// At a zoom of 1, a tile is two characters wide and one high.
+pub type Zoom = Int where 1 <= it <= 2
+
+// A character has only one color, so it shows the ink with the highest `rank`.
+pub data Ink { color: Color, rank: Int = 0 }
+
+// `left` and `top` are the characters of the whole map that are cut off.
+pub data Viewport { zoom: Zoom, left: Int = 0, top: Int = 0 }
+
+type Shade = (u8, u8, u8)
+data Look { glyphs: Str, ink: Shade, ground: Shade }
+data Cell { dots: u8 = 0, ink: Ink? = none }
+
+// A Braille character's bit for each of its dots, by row and then column.
+const dot_bits: [[u8; 2]; 4] = [[0x01, 0x08], [0x02, 0x10], [0x04, 0x20], [0x40, 0x80]]
+const blank_braille = 0x2800
+
+const jam_shade: Shade = (130, 25, 35)
+
+// The glyphs alone tell the terrains apart, for a terminal with no color.
+table look(terrain: Terrain) -> Look {
+  :plain      => Look { glyphs: "  ", ink: (0, 0, 0), ground: (44, 38, 28) }
+  :brush      => Look { glyphs: "♣♣", ink: (70, 125, 60), ground: (22, 48, 24) }
+  :rock       => Look { glyphs: "▟▙", ink: (135, 130, 125), ground: (44, 38, 28) }
+  :path       => Look { glyphs: "::", ink: (150, 125, 85), ground: (78, 62, 38) }
+  :grazing    => Look { glyphs: "ww", ink: (200, 255, 120), ground: (50, 135, 30) }
+  :steep_bank => Look { glyphs: "▀▀", ink: (105, 68, 44), ground: (62, 44, 30) }
+  :slope      => Look { glyphs: "//", ink: (235, 205, 150), ground: (140, 105, 55) }
+  :water      => Look { glyphs: "~~", ink: (75, 125, 175), ground: (14, 44, 78) }
+  :far_bank   => Look { glyphs: "▄▄", ink: (105, 68, 44), ground: (34, 62, 32) }
+  :landing    => Look { glyphs: "^^", ink: (235, 205, 150), ground: (140, 105, 55) }
+  :far_plain  => Look { glyphs: ", ", ink: (62, 98, 52), ground: (34, 62, 32) }
+}
+
+pub fn width(zoom: Zoom) -> Size { land.columns * 2 * zoom }
+
+pub fn height(zoom: Zoom) -> Size { land.rows * zoom }
+
+// The color that says what an animal is doing, or else how bold it is.
+pub fn usual_ink(day: World, member: Animal) -> Ink {
+  match member.activity {
+    :waiting if day.is_hesitating(member) => Ink { color: palette.hesitating }
+    :waiting => Ink { color: palette.of_temperament(animal.temperament(member.threshold)) }
+    :swimming(_) => Ink { color: palette.swimming }
+    :swept(_) => Ink { color: palette.swept, rank: 1 }
+    :across => Ink { color: palette.across }
+  }
+}
+
+pub fn draw(
+  edit frame: Frame,
+  day: World,
+  viewport: Viewport,
+  is_lit: fn(Tile) -> Bool,
+  ink_of: fn(AnimalId, Animal) -> Ink,
+) {
+  zoom = viewport.zoom
+  cells = plot_herd(day, zoom, ink_of)
+  crowds = Crowds.new(day.herd)
+  for tile in all_tiles {
+    terrain = day.site.land.at(tile)
+    shade = ground_shade(day, tile, crowds)
+    background = color(if is_lit(tile) { lighter(shade, 34) } else { shade })
+    for row in tile.row * zoom..(tile.row + 1) * zoom {
+      for column in tile.column * 2 * zoom..(tile.column + 1) * 2 * zoom {
+        cell = cells[row * width(zoom) + column]
+        (glyph, ink) = if cell.ink is some(top) {
+          (braille(cell.dots), top.color)
+        } else {
+          (ground_glyph(day, tile, column, row), color(look(terrain).ink))
+        }
+
+        frame.put(column - viewport.left, row - viewport.top, "{glyph}", Style {
+          color: ink,
+          background,
+        })
+      }
+    }
+  }
+}
+
+fn plot_herd(day: World, zoom: Zoom, ink_of: fn(AnimalId, Animal) -> Ink) -> List<Cell> {
+  var cells = List.filled(width(zoom) * height(zoom), Cell {})
+  for id, member in day.herd {
+    if has_left_the_map(member) { continue }
+
+    // Zoomed in, animals that share a spot are spread over its dots.
+    (x, y) = (member.spot.x * zoom + id % zoom, member.spot.y * zoom + id / zoom % zoom)
+    edit cell = cells[y / 4 * width(zoom) + x / 2]
+    cell.dots |= dot_bits[y % 4][x % 2]
+    ink = ink_of(id, member)
+    if cell.ink is not some(top) or ink.rank >= top.rank { cell.ink = ink }
+  }
+
+  cells
+}
+
+fn has_left_the_map(member: Animal) -> Bool {
+  match member.activity {
+    :across => member.spot.y == 0
+    :swept(_) => member.spot.x >= (land.columns - 1) * dots_per_tile
+    :waiting | :swimming(_) => false
+  }
+}
+
+fn braille(dots: u8) -> Char {
+  Char.of(blank_braille + u32(dots)) else panic("it's in the block")
+}
+
+// Water is paler where it's faster, and red where swimmers are jammed.
+fn ground_shade(day: World, tile: Tile, crowds: Crowds) -> Shade {
+  terrain = day.site.land.at(tile)
+  if terrain is not :water { return look(terrain).ground }
+  if swimming.is_jam(crowds, tile) { return jam_shade }
+  lighter(look(terrain).ground, 3 * min(river.current(day.site.land, tile.column, day.tick), 22))
+}
+
+// Ripples slide downstream, and there are more of them in a stronger current.
+fn ground_glyph(day: World, tile: Tile, column: Int, row: Int) -> Char {
+  terrain = day.site.land.at(tile)
+  if terrain is :water {
+    upstream = column + 1000 * row - day.tick / 3
+    noise = (upstream * upstream * 31 + upstream * 17).floor_mod(47)
+    if noise > river.current(day.site.land, tile.column, day.tick) + 2 { return ' ' }
+  }
+
+  look(terrain).glyphs.char_list()[column % 2]
+}
+
+fn lighter(shade: Shade, amount: Size) -> Shade {
+  (brighten(shade.0, amount), brighten(shade.1, amount), brighten(shade.2, amount))
+}
+
+fn brighten(channel: u8, amount: Size) -> u8 { u8(min(channel + amount, 255)) }
+
+fn color(shade: Shade) -> Color { :rgb(shade.0, shade.1, shade.2) }
