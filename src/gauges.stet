@@ -1,0 +1,82 @@
+// The lines of figures above and below the map.
+import extra/term_ui as ui
+import extra/tui { Color, Frame, Run, Style }
+import ./app { App }
+import ./history { Branch }
+import ./palette
+import ./river
+import ./words
+import ./world { Outcome, World }
+
+const bars = "▁▂▃▄▅▆▇█".char_list()
+
+// The timeline's bar is full at this many swimmers.
+const full_bar = 160
+
+pub fn colored(text: Str, color: Color) -> Run { Run { text, style: Style { color } } }
+
+pub table outcome_color(outcome: Outcome) -> Color {
+  :carried => palette.across
+  :fizzled => palette.accent
+  :crush   => palette.swept
+}
+
+pub fn header(state: App) {
+  now = state.day().now
+  pace = if state.is_running { "▶" } else { "paused" }
+  water = if now.tick >= river.flood_tick {
+    "in flood"
+  } else {
+    "water +{now.tick / river.ticks_per_rise}, flood at {river.flood_tick / app.ticks_per_second}s"
+  }
+
+  ui.row(gap: 2, () => {
+    ui.label(now.river.name, style: palette.strong)
+    ui.label("{words.clock(now.tick)} {pace} {state.speed.title}")
+    ui.label(water, style: Style { color: palette.swimming })
+    ui.spacer()
+    ui.label("work left {now.site.land.work_left()}", style: Style { color: palette.accent })
+  })
+}
+
+pub fn tally(now: World) {
+  counts = now.tally()
+  size = now.herd.size
+  ui.styled_text(
+    runs: [
+      Run { text: "{counts.waiting - counts.hesitating} wait  " },
+      colored("{counts.hesitating} hesitate  ", palette.hesitating),
+      colored("{counts.swimming} swim  ", palette.swimming),
+      colored("{counts.swept} swept  ", palette.swept),
+      colored("{counts.across}/{world.goal(size)} across  ", palette.across),
+      Run { text: "crush {now.crushed}/{world.crush_limit(size)}" },
+    ],
+    wraps: false,
+  )
+}
+
+// How many were in the water through the day, with a mark at `tick`.
+pub fn timeline(branch: Branch, tick: Size?) {
+  ui.canvas(height: :fixed(1), (edit frame) => {
+    span = max(river.flood_tick, branch.end()) + 1
+    for column in 0..frame.columns {
+      (from, to) = (span * column / frame.columns, span * (column + 1) / frame.columns)
+      peak = branch.beats[min(from, branch.end())..min(to, branch.end())]
+        .map(beat => beat.swimming)
+        .max()
+      is_now = tick is some(shown) and from <= shown < to
+      color = if is_now { palette.accent } else { palette.swimming }
+      style = Style { color, reverse: is_now, dim: not is_now and (peak else 0) == 0 }
+      frame.put(column, 0, "{bar(peak)}", style)
+    }
+  })
+}
+
+// There's no peak for a time that hasn't been played yet.
+fn bar(peak: Size?) -> Char {
+  match peak {
+    none => '·'
+    some(0) => '─'
+    some(swimmers) => bars[min(swimmers * bars.size / full_bar, bars.size - 1)]
+  }
+}

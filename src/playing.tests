@@ -1,0 +1,49 @@
+// Plays the game with no terminal.
+import extra/term_ui as ui
+import ./app { App }
+import ./river { River }
+import ./samples { sample_river }
+import ./view
+
+pub const up = "\x1b[A"
+pub const down = "\x1b[B"
+pub const right = "\x1b[C"
+pub const left = "\x1b[D"
+pub const escape = "\x1b"
+
+pub data Player { state: App, session: ui.Session, screen: Text = "" }
+
+pub fn Player.new(rivers: [River], size: (Int, Int) = (80, 24)) -> Player {
+  var player = Player { state: App.new(rivers), session: ui.Session.new(size) }
+  player.look()
+  player
+}
+
+// A player who has chosen the sample river.
+pub fn at_sample_bank() -> Player {
+  var player = Player.new([sample_river()])
+  player.press("\r")
+  player
+}
+
+pub fn Player.look(edit self) {
+  edit state = @state
+  frame = @session.render((edit provider) => with ui.View = edit provider { view.show(edit state) })
+  @screen = frame.text()
+}
+
+pub fn Player.press(edit self, keys: Str) {
+  @session.send_keys(keys)
+  @look()
+}
+
+pub fn Player.wait(edit self, time: Duration) {
+  for _ in 0..time.ms() / 50 {
+    @session.advance(50ms)
+    @look()
+  }
+}
+
+pub fn Player.sees(self, text: Str) -> Bool { @screen.contains(text) }
+
+pub fn Player.tick(self) -> Int { @state.day().now.tick }
