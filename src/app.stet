@@ -1,5 +1,6 @@
 // The state of the game, and what the player can do to it. This module knows nothing about keys.
-import ./history { History }
+import ./history { DayIsOver, History }
+import ./land { Tile, Tool }
 import ./river { River }
 
 pub const ticks_per_second = 10
@@ -10,7 +11,10 @@ pub table Speed | ticks_per_frame: Size | period: Duration | title: Str {
   slow          | 1                     | 400ms            | "¼×"
 }
 
-pub type Screen = choosing_river | bank
+pub type Screen = choosing_river | bank | help
+
+// What came of the player's last try at changing the land, if that needs saying.
+pub type Notice = refused(land.Refusal) | day_is_over | branched
 
 // Each river keeps its own day, so that the player can come back to it. `river` is the one shown.
 pub data App {
@@ -19,6 +23,9 @@ pub data App {
   screen: Screen = :choosing_river,
   is_running: Bool = false,
   speed: Speed = :normal,
+  cursor: Tile = Tile { column: 19, row: 10 },
+  shows_sight: Bool = false,
+  notice: Notice? = none,
 } where river < days.size
 
 pub fn App.new(rivers: [River]) -> App {
@@ -50,4 +57,37 @@ pub fn App.skip_to_dawn(edit self) { @skip(-@day().now.tick) }
 
 pub fn App.skip_to_end(edit self) {
   while not @day().now.is_over() { @skip(river.flood_tick) }
+}
+
+// The cursor stops at the edge of the map.
+pub fn App.move_cursor(edit self, right: Int, down: Int) {
+  @cursor = Tile {
+    column: (@cursor.column + right).clamp(0, land.columns - 1),
+    row: (@cursor.row + down).clamp(0, land.rows - 1),
+  }
+}
+
+pub fn App.shape(edit self, tool: Tool) {
+  cursor = @cursor
+  @notice = change_land(edit @day(), (edit day) => day.shape(tool, cursor))
+}
+
+pub fn App.take_back(edit self) {
+  cursor = @cursor
+  @notice = change_land(edit @day(), (edit day) => day.take_back(cursor))
+}
+
+fn change_land(
+  edit day: History,
+  change: fn(edit History) fails land.Refusal | DayIsOver,
+) -> Notice? {
+  was_rewound = day.is_rewound()
+  change(edit day) catch e {
+    return match e {
+      land.Refusal(reason) => :refused(reason)
+      DayIsOver(_) => :day_is_over
+    }
+  }
+
+  if was_rewound { :branched } else { none }
 }

@@ -1,13 +1,26 @@
-// The main screen: the map of the riverbank, and the keys that run the day.
+// The main screen: the map of the riverbank, and the keys that shape it and run the day.
 import extra/term_ui as ui
-import extra/tui { Style }
+import extra/tui { Key, Style }
 import ./app { App, ticks_per_second }
 import ./gauges
 import ./map { Viewport, Zoom }
+import ./palette
 import ./words
 
 // The rows that aren't map.
 pub const text_rows = 6
+
+// A capital letter moves the cursor this many tiles.
+const leap = 5
+
+data Direction { arrow: Key, letter: Char, capital: Char, right: Int, down: Int }
+
+const directions = [
+  Direction { arrow: :left, letter: 'h', capital: 'H', right: -1, down: 0 },
+  Direction { arrow: :down, letter: 'j', capital: 'J', right: 0, down: 1 },
+  Direction { arrow: :up, letter: 'k', capital: 'K', right: 0, down: -1 },
+  Direction { arrow: :right, letter: 'l', capital: 'L', right: 1, down: 0 },
+]
 
 pub fn show(state: App, zoom: Zoom) {
   now = state.day().now
@@ -17,19 +30,32 @@ pub fn show(state: App, zoom: Zoom) {
       edit frame,
       now,
       Viewport { zoom },
-      _ => false,
+      tile => state.shows_sight and now.site.land.can_see(state.cursor, tile),
       (_, member) => map.usual_ink(now, member),
     )
+    map.draw_cursor(edit frame, state.cursor, Viewport { zoom })
   })
 
   gauges.timeline(state.day().branch(), now.tick)
   gauges.tally(now)
+  ui.label(words.tile_report(now, state.cursor))
   message(state)
+  gauges.keys([
+    ("p", "path"),
+    ("e", "ease"),
+    ("g", "graze"),
+    ("x", "undo"),
+    ("space", "run"),
+    ("[ ]", "time"),
+    ("?", "help"),
+  ])
 }
 
 fn message(state: App) {
   now = state.day().now
-  if now.outcome() is some(outcome) {
+  if state.notice is some(news) {
+    ui.label(words.notice(news), style: Style { color: palette.accent })
+  } else if now.outcome() is some(outcome) {
     ui.label(words.verdict(now, outcome), style: Style {
       color: gauges.outcome_color(outcome),
       bold: true,
@@ -40,6 +66,37 @@ fn message(state: App) {
 }
 
 pub fn handle_keys(edit state: App) {
+  // A notice stays until the next key.
+  ui.intercept_keys(_ => {
+    state.notice = none
+    false
+  })
+
+  handle_shaping_keys(edit state)
+  handle_time_keys(edit state)
+  if ui.is_pressed(:char('v')) { state.shows_sight = not state.shows_sight }
+  if ui.is_pressed(:char('m')) { state.open(:choosing_river) }
+  if ui.is_pressed(:char('?')) { state.open(:help) }
+}
+
+fn handle_shaping_keys(edit state: App) {
+  for way in directions {
+    if ui.is_pressed(way.arrow) or ui.is_pressed(:char(way.letter)) {
+      state.move_cursor(way.right, way.down)
+    }
+
+    if ui.is_pressed(way.arrow, mods: :shift) or ui.is_pressed(:char(way.capital)) {
+      state.move_cursor(leap * way.right, leap * way.down)
+    }
+  }
+
+  if ui.is_pressed(:char('p')) { state.shape(:open_path) }
+  if ui.is_pressed(:char('e')) { state.shape(:ease_bank) }
+  if ui.is_pressed(:char('g')) { state.shape(:lay_grazing) }
+  if ui.is_pressed(:char('x')) { state.take_back() }
+}
+
+fn handle_time_keys(edit state: App) {
   if ui.is_pressed(:char(' ')) { state.toggle_running() }
   if ui.is_pressed(:char('f')) { state.change_speed() }
   if ui.is_pressed(:char(',')) { state.skip(-1) }
@@ -48,6 +105,5 @@ pub fn handle_keys(edit state: App) {
   if ui.is_pressed(:char(']')) { state.skip(2 * ticks_per_second) }
   if ui.is_pressed(:char('r')) { state.skip_to_dawn() }
   if ui.is_pressed(:char('n')) { state.skip_to_end() }
-  if ui.is_pressed(:char('m')) { state.open(:choosing_river) }
   if state.is_running and ui.every("frame", state.speed.period) { state.play_frame() }
 }

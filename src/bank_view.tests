@@ -1,4 +1,5 @@
-import ./playing { at_sample_bank }
+import ./land { Tile }
+import ./playing { at_sample_bank, up }
 
 test "the day waits for Space, runs at ten ticks a second, and pauses again" {
   var player = at_sample_bank()
@@ -30,4 +31,55 @@ test "the day stops at its end, with a verdict" {
   player.press("n[ f")
   player.wait(1s)
   expect player.sees("Fizzled: 60 of 100 got across") and not player.state.is_running
+}
+
+// The cursor starts at column 19 of row 10, just behind the sample's brush.
+test "the three tools change the map and spend work, and x gives it back" {
+  var player = at_sample_bank()
+  player.press("g" + up + "pkke")
+  expect player.sees("work left 4") and player.sees("[//]") and player.sees("Way down, current 2.")
+  player.press("x")
+  expect player.sees("work left 6") and player.sees("[▀▀]")
+}
+
+test "a refusal is explained until the next key" {
+  (keys, reason) = each(
+    ("p", "only be opened through brush"),
+    ("e", "Only a steep bank"),
+    ("kg", "only be laid on open ground"),
+    ("glglglg", "That takes 3 work"),
+    ("x", "haven't done any work"),
+    (".g.x", "done at 0.1s"),
+    ("ng", "Press r or [ to rewind"),
+  )
+
+  var player = at_sample_bank()
+  player.press(keys)
+  expect player.sees(reason)
+  player.press("l")
+  expect not player.sees(reason)
+}
+
+test "work after a rewind says that it starts a branch" {
+  var player = at_sample_bank()
+  player.press("]rg")
+  expect player.sees("new branch") and player.state.day().branches.size == 2
+}
+
+test "the cursor leaps, and stops at the edge" {
+  var player = at_sample_bank()
+  player.press("L\x1b[1;2A")
+  expect player.state.cursor == Tile { column: 24, row: 5 }
+  player.press("KKLLLL")
+  expect player.state.cursor == Tile { column: 39, row: 0 }
+}
+
+test "the cursor's line says what the animals there see and need" {
+  var player = at_sample_bank()
+  player.press("]]")
+  now = player.state.day().now
+  watcher = now.herd.first_where(member => member.band == 1) else panic("there's a second band")
+  player.state.cursor = watcher.tile()
+  player.look()
+  expect player.sees("waiting. They see 0 crossing, and need ")
 }

@@ -55,6 +55,15 @@ pub fn tally(now: World) {
   )
 }
 
+// Each hint is a key and what it does.
+pub fn keys(hints: [(Str, Str)]) {
+  runs = hints.flat_map(((key, action)) => [
+    Run { text: key, style: palette.strong },
+    Run { text: " {action}  ", style: palette.faint },
+  ])
+  ui.styled_text(runs, wraps: false)
+}
+
 // How many were in the water through the day, with a mark at `tick`.
 pub fn timeline(branch: Branch, tick: Size?) {
   ui.canvas(height: :fixed(1), (edit frame) => {

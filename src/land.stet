@@ -49,7 +49,7 @@ table reshaped(tool: Tool, terrain: Terrain) -> Terrain? {
 
 pub data Work { tool: Tool, tile: Tile, tick: Size, replaced: Terrain }
 
-pub type Refusal = wrong_ground(Tool) | too_costly(Tool) | nothing_there | already_used
+pub type Refusal = wrong_ground(Tool) | too_costly(Tool) | nothing_there | already_used(tick: Size)
 
 pub fn Tile.index(self) -> Size { @row * columns + @column }
 
@@ -115,7 +115,7 @@ pub fn Land.take_back(edit self, tile: Tile, tick: Size) {
   claim if fails { identical(self, old self) }
 
   position = @works.find_where(work => work.tile == tile) else fail Refusal.nothing_there
-  if @works[position].tick != tick { fail Refusal.already_used }
+  if @works[position].tick != tick { fail Refusal.already_used(@works[position].tick) }
   @terrain[tile.index()] = @works[position].replaced
   @works.remove(position)
 }

@@ -28,7 +28,7 @@ test "work can be taken back only at the tick when it was done" {
   var land = sample_land()
   land.shape(:open_path, in_brush, 7)
   expect land.take_back(behind_brush, 7) fails :nothing_there
-  expect land.take_back(in_brush, 8) fails :already_used
+  expect land.take_back(in_brush, 8) fails :already_used(7)
   land.take_back(in_brush, 7)
   expect land == sample_land()
 }

@@ -90,6 +90,17 @@ pub fn draw(
   }
 }
 
+// Puts brackets on either side of a tile, so that the tile itself can still be seen.
+pub fn draw_cursor(edit frame: Frame, tile: Tile, viewport: Viewport) {
+  zoom = viewport.zoom
+  left = tile.column * 2 * zoom - viewport.left
+  style = Style { color: :black, background: palette.accent, bold: true }
+  for row in tile.row * zoom..(tile.row + 1) * zoom {
+    frame.put(left - 1, row - viewport.top, "[", style)
+    frame.put(left + 2 * zoom, row - viewport.top, "]", style)
+  }
+}
+
 fn plot_herd(day: World, zoom: Zoom, ink_of: fn(AnimalId, Animal) -> Ink) -> List<Cell> {
   var cells = List.filled(width(zoom) * height(zoom), Cell {})
   for id, member in day.herd {

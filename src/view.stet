@@ -4,9 +4,9 @@ import extra/tui { Style }
 import ./app { App }
 import ./bank_view
 import ./gauges
+import ./help_view
 import ./history
 import ./map { Zoom }
-import ./palette
 import ./words
 
 // This runs again after every key or timer, so change the state only inside a handler, such as
@@ -44,6 +44,7 @@ fn screen(edit state: App, zoom: Zoom) {
       bank_view.show(state, zoom)
       bank_view.handle_keys(edit state)
     }
+    :help => help_view.show(edit state)
     :choosing_river => {
       bank_view.show(state, zoom)
       river_menu(edit state)
@@ -62,7 +63,7 @@ fn river_menu(edit state: App) {
       river_line(state.days[position])
     })
 
-    ui.label("↑↓ choose  enter play  q quit", style: palette.faint)
+    gauges.keys([("↑↓", "choose"), ("enter", "play"), ("q", "quit")])
     if ui.is_pressed(:enter) or ui.is_pressed(:escape) { state.open(:bank) }
     handle_quit()
   })

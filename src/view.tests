@@ -1,5 +1,5 @@
 import ./land
-import ./playing { Player, at_sample_bank, down }
+import ./playing { Player, at_sample_bank, down, escape }
 import ./rivers
 
 test "the menu lists the rivers, and Enter goes to the chosen one" {
@@ -37,4 +37,12 @@ test "q quits from the menu or the bank" {
   player.press(each("", "m"))
   player.press("q")
   expect player.session.has_quit()
+}
+
+test "the help fits the screen, and closes" {
+  var player = at_sample_bank()
+  player.press("?")
+  expect player.sees("Open a path") and player.sees("esc back") and not player.sees("…")
+  player.press(escape)
+  expect player.state.screen == :bank
 }
