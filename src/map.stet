@@ -32,7 +32,7 @@ const jam_shade: Shade = (130, 25, 35)
 table look(terrain: Terrain) -> Look {
   :plain      => Look { glyphs: "  ", ink: (0, 0, 0), ground: (44, 38, 28) }
   :brush      => Look { glyphs: "♣♣", ink: (70, 125, 60), ground: (22, 48, 24) }
-  :rock       => Look { glyphs: "▟▙", ink: (135, 130, 125), ground: (44, 38, 28) }
+  :rock       => Look { glyphs: "▓▓", ink: (115, 110, 105), ground: (44, 38, 28) }
   :path       => Look { glyphs: "::", ink: (150, 125, 85), ground: (78, 62, 38) }
   :grazing    => Look { glyphs: "ww", ink: (200, 255, 120), ground: (50, 135, 30) }
   :steep_bank => Look { glyphs: "▀▀", ink: (105, 68, 44), ground: (62, 44, 30) }

@@ -50,10 +50,17 @@ fn World.replace_land(edit self, take ground: Land) {
 
 pub fn World.needs(self, member: Animal) -> Size { entry.needs(member, @site.land, @tick) }
 
+// How many more swimmers a waiting animal has to see. It's 0 or less if it's willing to go.
+pub fn World.shortfall(self, member: Animal) -> Int {
+  @needs(member) - @sightings.at(member.tile())
+}
+
+fn World.is_tempted(self, member: Animal) -> Bool {
+  @tick < river.flood_tick and animal.is_tempted(@sightings.at(member.tile()), @needs(member))
+}
+
 pub fn World.is_hesitating(self, member: Animal) -> Bool {
-  member.activity is :waiting
-    and @tick < river.flood_tick
-    and animal.is_tempted(@sightings.at(member.tile()), @needs(member))
+  member.activity is :waiting and @is_tempted(member) and @shortfall(member) > 0
 }
 
 pub fn World.swimmer_count(self) -> Size { @herd.count(member => member.activity is :swimming(_)) }
@@ -114,7 +121,7 @@ pub fn World.step(edit self) -> List<Entry> {
     var member = @herd[id]
     match member.activity {
       :waiting if entries.any(entered => entered.id == id) => swimming.plunge(edit member)
-      :waiting => walking.wander(edit member, @is_hesitating(member), @site, edit crowds, edit rng)
+      :waiting => walking.wander(edit member, @is_tempted(member), @site, edit crowds, edit rng)
       :swimming(strain) => {
         is_jammed = swimming.is_jam(crowds, member.tile())
         swimming.swim(edit member, strain, @site, @tick, edit crowds, edit climbs, edit rng)

@@ -72,3 +72,17 @@ test "a day ends after the flood, with nobody left in the river" (seed: u8) {
   expect world.outcome() == :fizzled and world.tick >= river.flood_tick
   expect world.tally().waiting + world.tally().across == 100
 }
+
+test "an animal hesitates only while it sees too few" {
+  var world = World.new(sample_river()), most = 0
+  for _ in 0..150 {
+    hesitating = world.herd.filter(member => world.is_hesitating(member))
+    expect hesitating.all(
+      member => ids_in_sight(world, member).size < adjusted_threshold(world, member)
+    )
+    most = max(most, hesitating.size)
+    _ = world.step()
+  }
+
+  expect most >= 10
+}
