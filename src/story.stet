@@ -1,0 +1,120 @@
+// Reads a branch's entries as crossings, and works out who encouraged whom and why each one ended.
+import ./animal { Animal }
+import ./entry { AnimalId, Entry }
+import ./history { Branch }
+import ./river
+import ./world { World }
+
+// A position in `Story.links`.
+pub type LinkId = Size
+
+// An entry, and its place among the others. `seen` has the link by which each of `entry.saw` had
+// gone in. `tipped_by` is the one that made up the number it needed, and is none for a leader.
+pub data Link { entry: Entry, seen: List<LinkId>, tipped_by: LinkId?, followers: List<LinkId> = [] }
+
+pub data Holdout { id: AnimalId, saw: Size, needed: Size }
+
+// Why nobody followed a crossing's last animal. It's judged just after that one went in.
+pub type Ending =
+  | still_going
+  | nobody_left
+  | flood
+  | unseen             // Nobody who was waiting could see it.
+  | too_few(Holdout)   // This one came the nearest to following.
+  | too_late(Holdout)  // This one saw enough, but didn't get to a way down while it did.
+
+// Entries that are joined by who saw whom, in the order that they happened.
+pub data Crossing { members: List<LinkId>, ending: Ending }
+
+pub data Story { links: List<Link>, crossings: List<Crossing> }
+
+pub fn Story.new(branch: Branch) -> Story {
+  links = link_entries(branch.beats.flat_map(beat => beat.entries))
+  swimming = still_swimming(links, branch.latest)
+  crossings = group(links).map(members => {
+    if members.any(id => swimming.has(id)) { return Crossing { members, ending: :still_going } }
+    Crossing { members, ending: ending(branch, links[members[members.size - 1]].entry) }
+  })
+
+  Story { links, crossings }
+}
+
+// Returns the earliest of the crossings that the most animals joined.
+pub fn Story.largest(self) -> Size? { @crossings.find_min_by(crossing => -crossing.members.size) }
+
+fn link_entries(entries: [Entry]) -> List<Link> {
+  var links = List<Link>(), latest = Map<AnimalId, LinkId>()
+  for id, entry in entries {
+    seen = entry.saw.map(other => latest.get(other) else panic("a swimmer must have entered"))
+    tipped_by: LinkId? = if entry.needed() == 0 { none } else { seen.sorted()[entry.needed() - 1] }
+    if tipped_by is some(tipper) { links[tipper].followers.push(id) }
+    links.push(Link { entry, seen, tipped_by })
+    latest[entry.id] = id
+  }
+
+  links
+}
+
+// Two entries are in one crossing if either saw the other, or they went in together and near each
+// other.
+fn group(links: [Link]) -> List<List<LinkId>> {
+  var roots: List<LinkId> = List.filled_by(links.size, id => id)
+  for id, link in links {
+    for other in link.seen { join(edit roots, id, other) }
+    for other in reverse 0..id {
+      if links[other].entry.tick != link.entry.tick { break }
+      (here, there) = (link.entry.spot.tile(), links[other].entry.spot.tile())
+      if here.is_in_range(there) { join(edit roots, id, other) }
+    }
+  }
+
+  var groups = Map<LinkId, List<LinkId>>()
+  for id in 0..links.size { groups.get_or_insert(root(edit roots, id), []).push(id) }
+  groups.values()
+}
+
+fn join(edit roots: [LinkId], a: LinkId, b: LinkId) {
+  (first, second) = (root(edit roots, a), root(edit roots, b))
+  roots[max(first, second)] = min(first, second)
+}
+
+fn root(edit roots: [LinkId], id: LinkId) -> LinkId {
+  var at = id
+  while roots[at] != at {
+    roots[at] = roots[roots[at]]
+    at = roots[at]
+  }
+
+  at
+}
+
+// The links of the animals that are in the water. One that was swept back has older links too.
+fn still_swimming(links: [Link], day: World) -> Set<LinkId> {
+  var latest = Map<AnimalId, LinkId>()
+  for id, link in links {
+    if day.herd[link.entry.id].activity is :swimming(_) { latest[link.entry.id] = id }
+  }
+
+  Set.of(latest.values())
+}
+
+fn ending(branch: Branch, last: Entry) -> Ending {
+  after = branch.world_at(last.tick + 1)
+  if after.herd.all(member => member.activity is not :waiting) { return :nobody_left }
+  if after.tick >= river.flood_tick { return :flood }
+
+  holdout = nearest_to_following(after, after.herd[last.id]) else return :unseen
+  if holdout.saw < holdout.needed { :too_few(holdout) } else { :too_late(holdout) }
+}
+
+fn nearest_to_following(day: World, swimmer: Animal) -> Holdout? {
+  var nearest: Holdout? = none
+  for id, member in day.herd {
+    if member.activity is :waiting and day.site.land.can_see(member.tile(), swimmer.tile()) {
+      if nearest is some(best) and best.needed - best.saw <= day.shortfall(member) { continue }
+      nearest = Holdout { id, saw: day.sightings.at(member.tile()), needed: day.needs(member) }
+    }
+  }
+
+  nearest
+}
