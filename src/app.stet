@@ -1,6 +1,8 @@
 // The state of the game, and what the player can do to it. This module knows nothing about keys.
+import ./entry { Entry }
 import ./history { DayIsOver, History }
 import ./land { Tile, Tool }
+import ./replay { Replay }
 import ./river { River }
 
 pub const ticks_per_second = 10
@@ -11,10 +13,10 @@ pub table Speed | ticks_per_frame: Size | period: Duration | title: Str {
   slow          | 1                     | 400ms            | "¼×"
 }
 
-pub type Screen = choosing_river | bank | help
+pub type Screen = choosing_river | bank | help | replay(Replay)
 
-// What came of the player's last try at changing the land, if that needs saying.
-pub type Notice = refused(land.Refusal) | day_is_over | branched
+// What came of the player's last key, if that needs saying.
+pub type Notice = refused(land.Refusal) | day_is_over | branched | nothing_to_replay
 
 // Each river keeps its own day, so that the player can come back to it. `river` is the one shown.
 pub data App {
@@ -37,6 +39,21 @@ pub fn App.new(rivers: [River]) -> App {
 pub fn App.day(self) -> edit History { @days[@river] }
 
 pub fn App.open(edit self, screen: Screen) { (@screen, @is_running) = (screen, false) }
+
+pub fn App.open_replay(edit self) {
+  if Replay.new(@day().branch()) is some(found) {
+    @open(:replay(found))
+  } else {
+    @notice = :nothing_to_replay
+  }
+}
+
+// Goes back to the bank, at the time and place of an entry.
+pub fn App.visit(edit self, entered: Entry) {
+  @day().seek(entered.tick)
+  @cursor = entered.spot.tile()
+  @open(:bank)
+}
 
 pub fn App.toggle_running(edit self) { @is_running = not @is_running and not @day().now.is_over() }
 

@@ -47,6 +47,7 @@ pub fn show(state: App, zoom: Zoom) {
     ("x", "undo"),
     ("space", "run"),
     ("[ ]", "time"),
+    ("w", "why"),
     ("?", "help"),
   ])
 }
@@ -75,6 +76,7 @@ pub fn handle_keys(edit state: App) {
   handle_shaping_keys(edit state)
   handle_time_keys(edit state)
   if ui.is_pressed(:char('v')) { state.shows_sight = not state.shows_sight }
+  if ui.is_pressed(:char('w')) { state.open_replay() }
   if ui.is_pressed(:char('m')) { state.open(:choosing_river) }
   if ui.is_pressed(:char('?')) { state.open(:help) }
 }

@@ -17,7 +17,7 @@ pub data Holdout { id: AnimalId, saw: Size, needed: Size }
 // Why nobody followed a crossing's last animal. It's judged just after that one went in.
 pub type Ending =
   | still_going
-  | nobody_left
+  | nobody_left(Holdout)  // This one needed to see the most, of those who went.
   | flood
   | unseen             // Nobody who was waiting could see it.
   | too_few(Holdout)   // This one came the nearest to following.
@@ -33,7 +33,7 @@ pub fn Story.new(branch: Branch) -> Story {
   swimming = still_swimming(links, branch.latest)
   crossings = group(links).map(members => {
     if members.any(id => swimming.has(id)) { return Crossing { members, ending: :still_going } }
-    Crossing { members, ending: ending(branch, links[members[members.size - 1]].entry) }
+    Crossing { members, ending: ending(branch, members.map(id => links[id].entry)) }
   })
 
   Story { links, crossings }
@@ -98,9 +98,14 @@ fn still_swimming(links: [Link], day: World) -> Set<LinkId> {
   Set.of(latest.values())
 }
 
-fn ending(branch: Branch, last: Entry) -> Ending {
+fn ending(branch: Branch, entries: [Entry]) -> Ending {
+  last = entries[entries.size - 1]
   after = branch.world_at(last.tick + 1)
-  if after.herd.all(member => member.activity is not :waiting) { return :nobody_left }
+  if after.herd.all(member => member.activity is not :waiting) {
+    hardest = entries.max_by(entry => entry.needed()) else panic("a crossing is never empty")
+    return :nobody_left(Holdout { id: hardest.id, saw: hardest.saw.size, needed: hardest.needed() })
+  }
+
   if after.tick >= river.flood_tick { return :flood }
 
   holdout = nearest_to_following(after, after.herd[last.id]) else return :unseen

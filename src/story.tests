@@ -64,7 +64,9 @@ test "two crossings become one when an animal sees both" {
 
 test "a crossing that takes everyone ends with nobody left, but not while it's in the water" {
   [crossing] = story_at(900, with_bands([(6, 0)])).crossings else panic("not one crossing")
-  expect crossing.members.size == 6 and crossing.ending == :nobody_left
+  expect crossing.members.size == 6
+    and crossing.ending is :nobody_left(hardest)
+    and hardest.needed <= 2
   expect story_at(900, with_bands([(6, 0)])).links.last() is some(last)
     and story_at(last.entry.tick + 2, with_bands([(6, 0)])).crossings[0].ending == :still_going
 }

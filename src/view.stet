@@ -7,6 +7,7 @@ import ./gauges
 import ./help_view
 import ./history
 import ./map { Zoom }
+import ./replay_view
 import ./words
 
 // This runs again after every key or timer, so change the state only inside a handler, such as
@@ -44,6 +45,7 @@ fn screen(edit state: App, zoom: Zoom) {
       bank_view.show(state, zoom)
       bank_view.handle_keys(edit state)
     }
+    :replay(place) => replay_view.show(edit state, place, zoom)
     :help => help_view.show(edit state)
     :choosing_river => {
       bank_view.show(state, zoom)

@@ -1,8 +1,11 @@
 // The sentences that the game shows.
 import ./app { Notice, ticks_per_second }
+import ./entry { AnimalId, Entry }
 import ./land { Tile }
 import ./river
+import ./story { Ending, Link, Story }
 import ./world { Outcome, World }
+import ./animal
 
 pub fn clock(tick: Size) -> Text { "{tick / ticks_per_second}.{tick % ticks_per_second}s" }
 
@@ -20,9 +23,10 @@ pub table outcome_title(outcome: Outcome) -> Str {
 pub fn verdict(day: World, outcome: Outcome) -> Text {
   (across, size) = (day.tally().across.with_commas(), day.herd.size.with_commas())
   match outcome {
-    :carried => "Carried! {across} of {size} are across. Press m for another river."
-    :fizzled => "Fizzled: {across} of {size} got across. Press r to try again."
-    :crush => "A crush: {day.crushed.with_commas()} were swept out of jams. Press r to try again."
+    :carried => "Carried! {across} of {size} are across. Press w for how, or m for another river."
+    :fizzled => "Fizzled: {across} of {size} got across. Press w for why, or r to try again."
+    :crush =>
+      "A crush: {day.crushed.with_commas()} swept out of jams. Press w for why, or r to try again."
   }
 }
 
@@ -38,6 +42,7 @@ pub fn notice(news: Notice) -> Text {
     :refused(:already_used(tick)) =>
       "That work was done at {clock(tick)}. Rewind to then to take it back."
     :day_is_over => "The day is over. Press r or [ to rewind it."
+    :nothing_to_replay => "Nobody has gone in yet. Press space to let the day run."
     :branched => "This starts a new branch. The old one is kept."
   }
 }
@@ -58,4 +63,48 @@ pub fn tile_report(day: World, tile: Tile) -> Text {
     :steep_bank | :slope => "{terrain.title}, current {current}."
     else => "{terrain.title}."
   }
+}
+
+// Animals are numbered from 1 on the screen.
+pub fn name(id: AnimalId) -> Text { "#{id + 1}" }
+
+pub fn crossing_title(told: Story, position: Size) -> Text {
+  members = told.crossings[position].members
+  (first, last) = (told.links[members[0]].entry, told.links[members[members.size - 1]].entry)
+  span = "{clock(first.tick)} to {clock(last.tick)}"
+  "Crossing {position + 1} of {told.crossings.size}: {members.size.with_commas()} went in, from {span}"
+}
+
+pub fn ending(reason: Ending) -> Text {
+  match reason {
+    :still_going => "Some of them are still in the water."
+    :nobody_left(hardest) => "It carried everyone who was waiting. The hardest to persuade was {name(hardest.id)}, which needed to see {hardest.needed} and saw {hardest.saw}."
+    :flood => "It was still going when the flood came."
+    :unseen => "It stopped out of sight: nobody who was waiting could see the last one go in."
+    :too_few(holdout) => "It ran out of courage. Of those who saw the last one go in, {name(holdout.id)} came nearest to following, but it needed to see {holdout.needed} and saw {holdout.saw}."
+    :too_late(holdout) => "It left them behind. {name(holdout.id)} needed to see {holdout.needed} and saw {holdout.saw}, but didn't get to a way down in time."
+  }
+}
+
+// The sum that an animal did before it went in.
+pub fn reckoning(entered: Entry) -> Text {
+  sum = "threshold {entered.threshold} + current {entered.current} - hunger {entered.hunger}"
+  "{name(entered.id)} is {animal.temperament(entered.threshold).name}, and needed to see {entered.needed()}: {sum}."
+}
+
+pub fn encouragement(told: Story, link: Link) -> Text {
+  cause = if link.tipped_by is some(tipper) {
+    "{name(told.links[tipper].entry.id)} tipped it over"
+  } else {
+    "It led the way"
+  }
+
+  seen = if link.entry.saw.is_empty() {
+    "nobody crossing."
+  } else {
+    "{link.entry.saw.size} crossing:"
+  }
+
+  effect = if link.followers.is_empty() { "" } else { ", and it tipped {link.followers.size} more" }
+  "{cause}{effect}. It saw {seen}"
 }
