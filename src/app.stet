@@ -4,6 +4,7 @@ import ./history { DayIsOver, History }
 import ./land { Tile, Tool }
 import ./replay { Replay }
 import ./river { River }
+import ./story { Story, Summary }
 
 pub const ticks_per_second = 10
 
@@ -13,7 +14,10 @@ pub table Speed | ticks_per_frame: Size | period: Duration | title: Str {
   slow          | 1                     | 400ms            | "¼×"
 }
 
-pub type Screen = choosing_river | bank | help | replay(Replay)
+// `largest` has the largest crossing of each branch, or none if nobody went in.
+pub data Comparison { largest: List<Summary?>, selected: Size }
+
+pub type Screen = choosing_river | bank | help | replay(Replay) | branches(Comparison)
 
 // What came of the player's last key, if that needs saying.
 pub type Notice = refused(land.Refusal) | day_is_over | branched | nothing_to_replay
@@ -46,6 +50,16 @@ pub fn App.open_replay(edit self) {
   } else {
     @notice = :nothing_to_replay
   }
+}
+
+pub fn App.open_branches(edit self) {
+  largest = @day().branches.map(branch => Story.new(branch).summary_of_largest())
+  @open(:branches(Comparison { largest, selected: @day().position }))
+}
+
+pub fn App.switch_branch(edit self, position: Size) {
+  @day().switch_to(position)
+  @open(:bank)
 }
 
 // Goes back to the bank, at the time and place of an entry.

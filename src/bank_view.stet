@@ -46,8 +46,9 @@ pub fn show(state: App, zoom: Zoom) {
     ("g", "graze"),
     ("x", "undo"),
     ("space", "run"),
-    ("[ ]", "time"),
+    ("[]", "time"),
     ("w", "why"),
+    ("b", "branches"),
     ("?", "help"),
   ])
 }
@@ -77,6 +78,7 @@ pub fn handle_keys(edit state: App) {
   handle_time_keys(edit state)
   if ui.is_pressed(:char('v')) { state.shows_sight = not state.shows_sight }
   if ui.is_pressed(:char('w')) { state.open_replay() }
+  if ui.is_pressed(:char('b')) { state.open_branches() }
   if ui.is_pressed(:char('m')) { state.open(:choosing_river) }
   if ui.is_pressed(:char('?')) { state.open(:help) }
 }

@@ -27,7 +27,7 @@ pub fn header(state: App) {
   water = if now.tick >= river.flood_tick {
     "in flood"
   } else {
-    "water +{now.tick / river.ticks_per_rise}, flood at {river.flood_tick / app.ticks_per_second}s"
+    "water +{now.tick / river.ticks_per_rise}, flood {river.flood_tick / app.ticks_per_second}s"
   }
 
   ui.row(gap: 2, () => {
@@ -35,6 +35,7 @@ pub fn header(state: App) {
     ui.label("{words.clock(now.tick)} {pace} {state.speed.title}")
     ui.label(water, style: Style { color: palette.swimming })
     ui.spacer()
+    if state.day().branches.size > 1 { ui.label("branch {state.day().position + 1}") }
     ui.label("work left {now.site.land.work_left()}", style: Style { color: palette.accent })
   })
 }

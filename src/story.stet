@@ -26,6 +26,8 @@ pub type Ending =
 // Entries that are joined by who saw whom, in the order that they happened.
 pub data Crossing { members: List<LinkId>, ending: Ending }
 
+pub data Summary { size: Size, ending: Ending }
+
 pub data Story { links: List<Link>, crossings: List<Crossing> }
 
 pub fn Story.new(branch: Branch) -> Story {
@@ -41,6 +43,11 @@ pub fn Story.new(branch: Branch) -> Story {
 
 // Returns the earliest of the crossings that the most animals joined.
 pub fn Story.largest(self) -> Size? { @crossings.find_min_by(crossing => -crossing.members.size) }
+
+pub fn Story.summary_of_largest(self) -> Summary? {
+  crossing = @crossings[try @largest()]
+  Summary { size: crossing.members.size, ending: crossing.ending }
+}
 
 fn link_entries(entries: [Entry]) -> List<Link> {
   var links = List<Link>(), latest = Map<AnimalId, LinkId>()

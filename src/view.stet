@@ -3,6 +3,7 @@ import extra/term_ui as ui
 import extra/tui { Style }
 import ./app { App }
 import ./bank_view
+import ./branches_view
 import ./gauges
 import ./help_view
 import ./history
@@ -46,6 +47,7 @@ fn screen(edit state: App, zoom: Zoom) {
       bank_view.handle_keys(edit state)
     }
     :replay(place) => replay_view.show(edit state, place, zoom)
+    :branches(comparison) => branches_view.show(edit state, comparison)
     :help => help_view.show(edit state)
     :choosing_river => {
       bank_view.show(state, zoom)

@@ -1,9 +1,10 @@
 // The sentences that the game shows.
 import ./app { Notice, ticks_per_second }
 import ./entry { AnimalId, Entry }
+import ./history { Branch }
 import ./land { Tile }
 import ./river
-import ./story { Ending, Link, Story }
+import ./story { Ending, Link, Story, Summary }
 import ./world { Outcome, World }
 import ./animal
 
@@ -43,7 +44,7 @@ pub fn notice(news: Notice) -> Text {
       "That work was done at {clock(tick)}. Rewind to then to take it back."
     :day_is_over => "The day is over. Press r or [ to rewind it."
     :nothing_to_replay => "Nobody has gone in yet. Press space to let the day run."
-    :branched => "This starts a new branch. The old one is kept."
+    :branched => "This starts a new branch. Press b to compare it with the old one."
   }
 }
 
@@ -107,4 +108,26 @@ pub fn encouragement(told: Story, link: Link) -> Text {
 
   effect = if link.followers.is_empty() { "" } else { ", and it tipped {link.followers.size} more" }
   "{cause}{effect}. It saw {seen}"
+}
+
+pub fn branch_title(position: Size, branch: Branch) -> Text {
+  origin = if branch.fork is some(fork) {
+    ", from {fork.parent + 1} at {clock(fork.tick)}"
+  } else {
+    ""
+  }
+
+  works = branch.latest.site.land.works
+  paths = works.count(work => work.tool is :open_path).with_noun("path", "paths")
+  banks = works.count(work => work.tool is :ease_bank).with_noun("eased bank", "eased banks")
+  patches = works.count(work => work.tool is :lay_grazing).with_noun("patch", "patches")
+  "Branch {position + 1}{origin}: {paths}, {banks}, {patches}"
+}
+
+pub fn branch_summary(branch: Branch, largest: Summary?) -> Text {
+  crossing = largest else return "Nobody has gone in by {clock(branch.end())}."
+  (across, crushed) =
+    (branch.latest.tally().across.with_commas(), branch.latest.crushed.with_commas())
+  totals = "{across} across and {crushed} swept out of jams by {clock(branch.end())}."
+  "{totals} The largest crossing took {crossing.size.with_commas()}. {ending(crossing.ending)}"
 }

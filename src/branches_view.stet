@@ -1,0 +1,43 @@
+// Every way that the day has been played, one above another, to compare or go back to.
+import extra/term_ui as ui
+import extra/tui { Style }
+import ./app { App, Comparison }
+import ./gauges
+import ./history { Branch }
+import ./palette
+import ./story { Summary }
+import ./words
+
+pub fn show(edit state: App, take comparison: Comparison) {
+  branches = state.day().branches
+  ui.label("Branches of the day at {state.day().now.river.name}", style: palette.strong)
+  ui.label("Rewind and change the bank to start another.", style: palette.faint)
+  selected = ui.list("branches", branches.size, comparison.selected, position => {
+    card(position, branches[position], comparison.largest[position])
+  })
+
+  gauges.keys([("↑↓", "choose"), ("enter", "go to its end"), ("w", "replay"), ("esc", "back")])
+
+  state.screen = :branches(Comparison { ..comparison, selected })
+  if ui.is_pressed(:enter) { state.switch_branch(selected) }
+  if ui.is_pressed(:char('w')) {
+    state.switch_branch(selected)
+    state.open_replay()
+  }
+
+  if ui.is_pressed(:escape) or ui.is_pressed(:char('b')) { state.open(:bank) }
+}
+
+fn card(position: Size, branch: Branch, largest: Summary?) {
+  ui.row(gap: 2, () => {
+    ui.label(words.branch_title(position, branch), style: palette.strong)
+    ui.spacer()
+    if branch.latest.outcome() is some(outcome) {
+      ui.label(words.outcome_title(outcome), style: Style { color: gauges.outcome_color(outcome) })
+    }
+  })
+
+  gauges.timeline(branch, branch.fork?.tick)
+  ui.text(words.branch_summary(branch, largest))
+  ui.label("")
+}
