@@ -16,6 +16,8 @@ pub type Current = Int where 0 <= it <= 99
 
 pub type Temperament = bold | steady | timid
 
+pub type Mood = calm | hesitating | willing
+
 pub type Activity = waiting | swimming(strain: Size) | swept(ticks_to_rejoin: Size) | across
 
 // `band` is the position, in the river's list, of the band that it arrived with.
@@ -55,11 +57,16 @@ pub table temperament(threshold: Threshold) -> Temperament {
 }
 
 // An animal that sees nearly enough goes down to the water, and hesitates there.
-pub fn is_tempted(seen: Size, needs: Size) -> Bool { seen + seen / 4 + 2 >= needs }
+pub fn mood(seen: Size, needs: Size) -> Mood {
+  if seen >= needs { :willing } else if seen + seen / 4 + 2 >= needs { :hesitating } else { :calm }
+}
 
-test is_tempted {
-  0, 2   => true
-  0, 3   => false
-  40, 52 => true
-  40, 53 => false
+test mood {
+  0, 0   => :willing
+  0, 2   => :hesitating
+  0, 3   => :calm
+  40, 40 => :willing
+  40, 41 => :hesitating
+  40, 52 => :hesitating
+  40, 53 => :calm
 }

@@ -4,7 +4,7 @@ import ./rivers
 // Watches the first river fizzle, rewinds it, and carries it with two paths and an eased bank.
 fn after_two_tries() -> Player {
   var player = Player.new(rivers.all)
-  player.press("\rnrplpkklen")
+  player.press("\rnrplpkkhhen")
   player
 }
 

@@ -67,7 +67,8 @@ test "a list that's too long for the screen scrolls to show every name" {
 
 test "the arrows follow encouragement, and Enter goes to an animal that was seen" {
   var player = at_sample_bank()
-  player.press("nw\x1b[F")
+  player.press("nw")
+  while place(player).link().entry.needed() < 2 { player.press(down) }
   follower = place(player).link()
   player.press(left)
   expect place(player).rows[place(player).row].link == follower.tipped_by
@@ -75,7 +76,9 @@ test "the arrows follow encouragement, and Enter goes to an animal that was seen
   player.press(right)
   expect place(player).rows[place(player).row].link == tipper.followers[0]
 
-  player.press("\x1b[F\t" + right + "\r")
+  player.press("\x1b[H")
+  while place(player).link() != follower { player.press(down) }
+  player.press("\t" + right + "\r")
   expect place(player).link().entry.id == follower.entry.saw[1]
   expect player.session.focused_name() == "tree"
 }

@@ -101,3 +101,15 @@ test "every entry is in one crossing, with everyone that it saw" (seed: u8) {
     }
   }
 }
+
+// The hesitating used to fill the ways down, and this crossing ended with the willing stuck behind.
+test "a narrow crossing ends for want of courage, and not of room" {
+  var day = History.new(River {
+    ..rivers.all[0],
+    bands: rivers.all[0].bands.map(band => Band { ..band, size: band.size.ceil_div(2) + 3 }),
+  })
+
+  for column in [19, 20] { day.shape(:open_path, Tile { column, row: 10 }) }
+  day.seek(900)
+  expect Story.new(day.branch()).summary_of_largest()?.ending is some(:too_few(_))
+}

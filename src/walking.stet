@@ -1,6 +1,6 @@
 // How the animals on the near side move: to their band, to grazing, or down to the water.
 import random { Rng }
-import ./animal { Animal, Spot, max_hunger }
+import ./animal { Animal, Mood, Spot, max_hunger }
 import ./land { Tile, tile_count }
 import ./routes { Route }
 import ./site { Site }
@@ -15,9 +15,12 @@ const directions = [(0, -1), (0, 1), (-1, 0), (1, 0)]
 
 // `pull` is how many more neighbors an animal will put up with to get half a tile closer to its
 // goal, and `max_crowd` is the fullest tile that it will push into.
+//
+// The willing push harder than the hesitating, who would otherwise block every way down.
 table Gait | pull: Int | max_crowd: Int | tries: Int {
   ambling  | 2         | 24             | 1
-  pressing | 8         | 36             | 3
+  edging   | 4         | 28             | 2
+  pressing | 8         | 40             | 3
 }
 
 // How many animals are on each tile.
@@ -40,16 +43,11 @@ pub fn Crowds.record_move(edit self, from: Tile, to: Tile) {
 }
 
 // Moves a waiting animal for one tick, and may make it hungrier.
-pub fn wander(
-  edit walker: Animal,
-  is_tempted: Bool,
-  site: Site,
-  edit crowds: Crowds,
-  edit rng: Rng,
-) {
+pub fn wander(edit walker: Animal, mood: Mood, site: Site, edit crowds: Crowds, edit rng: Rng) {
   tile = walker.tile()
-  walker.spot = if is_tempted and site.to_slope.distance(tile) is not none {
-    walk(walker.spot, site.to_slope, :pressing, edit crowds, edit rng)
+  walker.spot = if mood is not :calm and site.to_slope.distance(tile) is not none {
+    gait: Gait = if mood is :willing { :pressing } else { :edging }
+    walk(walker.spot, site.to_slope, gait, edit crowds, edit rng)
   } else if site.to_grazing.is_within(tile, grazing_reach) {
     walk(walker.spot, site.to_grazing, :ambling, edit crowds, edit rng)
   } else {

@@ -1,7 +1,7 @@
 // Everything at one tick, and the step to the next. A world always has the same future, unless the
 // land is changed, and the replay depends on that.
 import random
-import ./animal { Animal }
+import ./animal { Animal, Mood }
 import ./entry { Entry, Sightings }
 import ./land { Land, Tile, Tool }
 import ./river { River }
@@ -55,12 +55,13 @@ pub fn World.shortfall(self, member: Animal) -> Int {
   @needs(member) - @sightings.at(member.tile())
 }
 
-fn World.is_tempted(self, member: Animal) -> Bool {
-  @tick < river.flood_tick and animal.is_tempted(@sightings.at(member.tile()), @needs(member))
+fn World.mood(self, member: Animal) -> Mood {
+  if @tick >= river.flood_tick { return :calm }
+  animal.mood(@sightings.at(member.tile()), @needs(member))
 }
 
 pub fn World.is_hesitating(self, member: Animal) -> Bool {
-  member.activity is :waiting and @is_tempted(member) and @shortfall(member) > 0
+  member.activity is :waiting and @mood(member) is :hesitating
 }
 
 pub fn World.swimmer_count(self) -> Size { @herd.count(member => member.activity is :swimming(_)) }
@@ -121,7 +122,7 @@ pub fn World.step(edit self) -> List<Entry> {
     var member = @herd[id]
     match member.activity {
       :waiting if entries.any(entered => entered.id == id) => swimming.plunge(edit member)
-      :waiting => walking.wander(edit member, @is_tempted(member), @site, edit crowds, edit rng)
+      :waiting => walking.wander(edit member, @mood(member), @site, edit crowds, edit rng)
       :swimming(strain) => {
         is_jammed = swimming.is_jam(crowds, member.tile())
         swimming.swim(edit member, strain, @site, @tick, edit crowds, edit climbs, edit rng)
