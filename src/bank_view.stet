@@ -62,6 +62,8 @@ fn message(state: App) {
       color: gauges.outcome_color(outcome),
       bold: true,
     })
+  } else if state.day().branch().last_wave(now.tick) is some(count) {
+    ui.label(words.lull(count), style: Style { color: palette.accent })
   } else {
     ui.label(now.river.advice)
   }

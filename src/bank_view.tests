@@ -1,5 +1,6 @@
 import ./land { Tile }
-import ./playing { at_sample_bank, up }
+import ./playing { Player, at_sample_bank, up }
+import ./rivers
 
 test "the day waits for Space, runs at ten ticks a second, and pauses again" {
   var player = at_sample_bank()
@@ -82,4 +83,12 @@ test "the cursor's line says what the animals there see and need" {
   player.state.cursor = watcher.tile()
   player.look()
   expect player.sees("waiting. They see 0 crossing, and need ")
+}
+
+test "the player is told as soon as a crossing has stopped" {
+  var player = Player.new(rivers.all)
+  player.press("\r]]]]")
+  expect player.sees("6 swim") and not player.sees("The water is empty")
+  player.press("]]")
+  expect player.sees("The water is empty after 6 went in")
 }

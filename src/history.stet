@@ -34,6 +34,17 @@ pub fn Branch.world_at(self, tick: Size) -> Frozen<World> {
   Frozen.of(replayed)
 }
 
+// If the water has emptied by this tick, returns how many went in since it was last empty.
+pub fn Branch.last_wave(self, tick: Size) -> Size? {
+  require tick <= @beats.size
+
+  past = @beats[..tick]
+  last = try past.find_last_where(beat => beat.swimming > 0)
+  if last == tick - 1 { return none }
+  first = past[..last].find_last_where(beat => beat.swimming == 0) else 0
+  past[first..].sum(beat => beat.entries.size)
+}
+
 // Runs the day on to this tick, or until it's over.
 fn Branch.run_to(edit self, tick: Size) {
   var day: World = @latest

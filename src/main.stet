@@ -7,6 +7,7 @@ import screen_io { ScreenIo }
 import terminal
 import extra/term_ui as ui
 import ./app { App }
+import ./palette
 import ./rivers
 import ./view
 
@@ -16,14 +17,15 @@ data Options is cli.Cli {}
 // How long the program has to finish after a signal such as SIGTERM.
 const time_to_stop = 5s
 
+// Without `uses_alt: false`, Esc and a quick second key would be read as one key.
+const options = ui.Options { theme: palette.theme, uses_mouse: false, uses_alt: false }
+
 // Takes over the terminal, runs the view until it ends, and then puts the terminal back.
 fn run_on_screen(edit app: App) -> ui.Ending {
   (ending, received) = terminal.full_screen(time_to_stop, screen => with ScreenIo = screen.io() {
-    ui.run(
-      edit app,
-      ui.Options { uses_mouse: false },
-      (edit draft, edit provider) => with ui.View = edit provider { view.show(edit draft) },
-    )
+    ui.run(edit app, options, (edit draft, edit provider) => with ui.View = edit provider {
+      view.show(edit draft)
+    })
   })
 
   // If a signal stopped the program, it exits by that signal once main has returned.

@@ -28,7 +28,8 @@ const blank_braille = 0x2800
 
 const jam_shade: Shade = (130, 25, 35)
 
-// The glyphs alone tell the terrains apart, for a terminal with no color.
+// The glyphs alone tell the terrains apart, for a terminal with no color. The water and the
+// far side are strong enough not to turn gray on one with 256.
 table look(terrain: Terrain) -> Look {
   :plain      => Look { glyphs: "  ", ink: (0, 0, 0), ground: (44, 38, 28) }
   :brush      => Look { glyphs: "♣♣", ink: (70, 125, 60), ground: (22, 48, 24) }
@@ -36,11 +37,11 @@ table look(terrain: Terrain) -> Look {
   :path       => Look { glyphs: "::", ink: (150, 125, 85), ground: (78, 62, 38) }
   :grazing    => Look { glyphs: "ww", ink: (200, 255, 120), ground: (50, 135, 30) }
   :steep_bank => Look { glyphs: "▀▀", ink: (105, 68, 44), ground: (62, 44, 30) }
-  :slope      => Look { glyphs: "//", ink: (235, 205, 150), ground: (140, 105, 55) }
-  :water      => Look { glyphs: "~~", ink: (75, 125, 175), ground: (14, 44, 78) }
-  :far_bank   => Look { glyphs: "▄▄", ink: (105, 68, 44), ground: (34, 62, 32) }
-  :landing    => Look { glyphs: "^^", ink: (235, 205, 150), ground: (140, 105, 55) }
-  :far_plain  => Look { glyphs: ", ", ink: (62, 98, 52), ground: (34, 62, 32) }
+  :slope      => Look { glyphs: "//", ink: (235, 205, 150), ground: (140, 105, 40) }
+  :water      => Look { glyphs: "~~", ink: (75, 125, 175), ground: (0, 40, 90) }
+  :far_bank   => Look { glyphs: "▄▄", ink: (105, 68, 44), ground: (20, 70, 20) }
+  :landing    => Look { glyphs: "^^", ink: (235, 205, 150), ground: (140, 105, 40) }
+  :far_plain  => Look { glyphs: ", ", ink: (62, 98, 52), ground: (20, 70, 20) }
 }
 
 pub fn width(zoom: Zoom) -> Size { land.columns * 2 * zoom }
@@ -78,7 +79,7 @@ pub fn draw(
         (glyph, ink) = if cell.ink is some(top) {
           (braille(cell.dots), top.color)
         } else {
-          (ground_glyph(day, tile, column, row), color(look(terrain).ink))
+          (ground_glyph(day, tile, column, row, zoom), color(look(terrain).ink))
         }
 
         frame.put(column - viewport.left, row - viewport.top, "{glyph}", Style {
@@ -134,12 +135,19 @@ fn ground_shade(day: World, tile: Tile, crowds: Crowds) -> Shade {
   terrain = day.site.land.at(tile)
   if terrain is not :water { return look(terrain).ground }
   if swimming.is_jam(crowds, tile) { return jam_shade }
-  lighter(look(terrain).ground, 3 * min(river.current(day.site.land, tile.column, day.tick), 22))
+  (red, green, blue) = look(terrain).ground
+  speed = min(river.current(day.site.land, tile.column, day.tick), 22)
+  (red, brighten(green, 3 * speed), brighten(blue, 3 * speed))
 }
 
 // Ripples slide downstream, and there are more of them in a stronger current.
-fn ground_glyph(day: World, tile: Tile, column: Int, row: Int) -> Char {
+fn ground_glyph(day: World, tile: Tile, column: Int, row: Int, zoom: Zoom) -> Char {
   terrain = day.site.land.at(tile)
+
+  // A steep bank is drawn only along the water's edge, however high its tile is.
+  if terrain is :steep_bank and row % zoom != 0 { return ' ' }
+  if terrain is :far_bank and row % zoom != zoom - 1 { return ' ' }
+
   if terrain is :water {
     upstream = column + 1000 * row - day.tick / 3
     noise = (upstream * upstream * 31 + upstream * 17).floor_mod(47)

@@ -8,6 +8,7 @@ import ./gauges
 import ./help_view
 import ./history
 import ./map { Zoom }
+import ./palette
 import ./replay_view
 import ./words
 
@@ -16,7 +17,7 @@ import ./words
 pub fn show(edit state: App) {
   ui.with_size((columns, rows) => {
     if largest_zoom(columns, rows) is some(zoom) {
-      ui.row(height: :fill, () => {
+      ui.row(height: :fill, style: palette.page, () => {
         ui.spacer()
         ui.column(width: :fixed(map.width(zoom)), () => screen(edit state, zoom))
         ui.spacer()

@@ -31,6 +31,10 @@ pub fn verdict(day: World, outcome: Outcome) -> Text {
   }
 }
 
+pub fn lull(count: Size) -> Text {
+  "The water is empty after {count.with_commas()} went in. Press w for why, or r to try again."
+}
+
 pub fn notice(news: Notice) -> Text {
   match news {
     :refused(:wrong_ground(:open_path)) => "A path can only be opened through brush."
