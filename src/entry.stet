@@ -23,7 +23,35 @@ pub fn needs(member: Animal, ground: Land, tick: Size) -> Size {
   animal.needed(member.threshold, member.hunger, river.current(ground, member.tile().column, tick))
 }
 
-pub fn swimmers_seen_from(viewer: Tile, herd: [Animal], ground: Land) -> List<AnimalId> {
+pub spec fn sees_crossing(viewer: Tile, other: Animal, ground: Land) -> Bool {
+  other.activity is :swimming(_) and ground.can_see(viewer, other.tile())
+}
+
+// None is added, none is missing, and none is there twice.
+pub spec fn lists_exactly(ids: [AnimalId], viewer: Tile, herd: [Animal], ground: Land) -> Bool {
+  (every id in ids { id < herd.size and sees_crossing(viewer, herd[id], ground) })
+    and (every id in 0..herd.size {
+      if sees_crossing(viewer, herd[id], ground) { ids.has(id) }
+    })
+    and (every at in 1..ids.size { ids[at - 1] < ids[at] })
+}
+
+// The entry is true to the animal and the moment, and the animal saw enough.
+pub spec fn is_justified(entry: Entry, herd: [Animal], ground: Land, tick: Size) -> Bool {
+  member = herd.get(entry.id) else return false
+  member.activity is :waiting
+    and entry.tick == tick
+    and entry.spot == member.spot
+    and entry.threshold == member.threshold
+    and entry.hunger == member.hunger
+    and entry.current == river.current(ground, member.tile().column, tick)
+    and lists_exactly(entry.saw, member.tile(), herd, ground)
+    and entry.saw.size >= member.threshold + entry.current - member.hunger
+}
+
+fn swimmers_seen_from(viewer: Tile, herd: [Animal], ground: Land) -> List<AnimalId> {
+  claim lists_exactly(result, viewer, herd, ground)
+
   var seen = List<AnimalId>()
   for id, other in herd {
     if other.activity is :swimming(_) and ground.can_see(viewer, other.tile()) { seen.push(id) }
@@ -60,6 +88,8 @@ pub fn Sightings.at(self, viewer: Tile) -> Size { @counts[viewer.index()] }
 
 // Returns an entry for each animal that goes in at this tick. Each way down has room for one.
 pub fn decide(herd: [Animal], ground: Land, tick: Size, sightings: Sightings) -> List<Entry> {
+  claim every entry in result { is_justified(entry, herd, ground, tick) }
+
   var entries = List<Entry>()
   if tick >= river.flood_tick { return entries }
   for id, member in herd {

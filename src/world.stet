@@ -32,12 +32,16 @@ pub fn World.new(take source: River) -> World {
 }
 
 pub fn World.shape(edit self, tool: Tool, tile: Tile) {
+  claim @herd == old @herd
+
   var ground = @site.land
   ground.shape(tool, tile, @tick)
   @replace_land(ground)
 }
 
 pub fn World.take_back(edit self, tile: Tile) {
+  claim @herd == old @herd
+
   var ground = @site.land
   ground.take_back(tile, @tick)
   @replace_land(ground)
@@ -67,6 +71,8 @@ pub fn World.is_hesitating(self, member: Animal) -> Bool {
 pub fn World.swimmer_count(self) -> Size { @herd.count(member => member.activity is :swimming(_)) }
 
 pub fn World.tally(self) -> Tally {
+  claim result.waiting + result.swimming + result.swept + result.across == @herd.size
+
   Tally {
     waiting: @herd.count(member => member.activity is :waiting),
     hesitating: @herd.count(member => @is_hesitating(member)),
@@ -87,6 +93,10 @@ pub fn World.is_over(self) -> Bool {
 
 // Returns none until the day is over.
 pub fn World.outcome(self) -> Outcome? {
+  claim if result is not none {
+    every member in @herd { member.activity is :waiting | :across }
+  }
+
   if not @is_over() { return none }
   judge(@herd.count(member => member.activity is :across), @crushed, @herd.size)
 }
@@ -114,8 +124,29 @@ test judge {
   6, 101, 2000    => :crush
 }
 
+// All that can become of an animal in one tick. Only an entry puts it in the water, it can't get
+// across without swimming, and once it's swept away it counts down to rejoining.
+spec fn can_become(before: Animal, after: Animal, has_entry: Bool) -> Bool {
+  after.threshold == before.threshold and match before.activity {
+    :waiting => if has_entry { after.activity is :swimming(_) } else { after.activity is :waiting }
+    :swimming(_) => after.activity is not :waiting
+    :swept(0) => after.activity is :waiting
+    :swept(ticks) => after.activity is :swept(left) and left == ticks - 1
+    :across => after.activity is :across
+  }
+}
+
 // Moves on by one tick, and returns an entry for each animal that went into the water.
 pub fn World.step(edit self) -> List<Entry> {
+  claim @herd.size == (old @herd).size
+  claim every entered in result {
+    entry.is_justified(entered, old @herd, old @site.land, old @tick)
+  }
+
+  claim every id in 0..@herd.size {
+    can_become((old @herd)[id], @herd[id], result.any(entered => entered.id == id))
+  }
+
   entries = entry.decide(@herd, @site.land, @tick, @sightings)
   var rng = random.stream(@river.seed, @tick), crowds = Crowds.new(@herd), climbs = Climbs()
   for id in 0..@herd.size {
