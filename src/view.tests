@@ -46,3 +46,18 @@ test "the help fits the screen, and closes" {
   player.press(escape)
   expect player.state.screen == :bank
 }
+
+test "no run of keys loses an animal, overspends or breaks a screen" (choices: List<u8>) {
+  var player = at_sample_bank()
+  player.press("]]]")
+  for choice in choices.first_items(40) {
+    events = player.session.active_events().filter(event => event is not :key(:char('q'), _))
+    player.session.send_event(events[choice % events.size])
+    player.wait(50ms)
+    now = player.state.day().now
+    expect now.herd.size == 100 and now.site.land.work_left() >= 0
+    expect now.herd.all(
+      member => member.activity is not :waiting or now.site.land.at(member.tile()).is_walkable
+    )
+  }
+}

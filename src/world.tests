@@ -86,3 +86,12 @@ test "an animal hesitates only while it sees too few" {
 
   expect most >= 10
 }
+
+test "the rules hold through a crush, and the swept come back to try again" {
+  bold = river.Band { size: 100, boldest: 0, most_timid: 0, home: Tile { column: 34, row: 8 } }
+  var world = World.new(River { ..sample_river(), bands: [bold] }), entered = 0
+  for _ in 0..45 { entered += checked_step(edit world) }
+  for column in 35..40 { world.shape(:ease_bank, Tile { column, row: 7 }) }
+  while not world.is_over() { entered += checked_step(edit world) }
+  expect world.crushed > 0 and entered > 100
+}

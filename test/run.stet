@@ -1,6 +1,6 @@
 // Types into the built program, PROGRAM, on a terminal of its own, and checks what it draws.
 //
-// Keep this to starting, a key or two and quitting. Test whole screens with a ui.Session.
+// Whole screens are tested with a ui.Session, beside each view.
 import exec
 import net
 import settings
@@ -31,6 +31,12 @@ fn main() {
   wait_for(terminal, edit screen, "Who Crosses First")
   terminal.add("\r f".bytes)
   wait_for(terminal, edit screen, "6/1800 across")
+
+  // The Chute has the largest herd, and its crush makes the longest replay.
+  terminal.add("m\x1b[B\x1b[B\rn".bytes)
+  wait_for(terminal, edit screen, "A crush:")
+  terminal.add("w".bytes)
+  wait_for(terminal, edit screen, "when the flood came")
   terminal.add("q".bytes)
 
   // Read to the end, since it can't end while the terminal's buffer is full.
