@@ -43,6 +43,7 @@ pub fn header(state: App) {
 pub fn tally(now: World) {
   counts = now.tally()
   size = now.herd.size
+  limit = world.crush_limit(size)
   ui.styled_text(
     runs: [
       Run { text: "{counts.waiting - counts.hesitating} wait  " },
@@ -50,7 +51,10 @@ pub fn tally(now: World) {
       colored("{counts.swimming} swim  ", palette.swimming),
       colored("{counts.swept} swept  ", palette.swept),
       colored("{counts.across}/{world.goal(size)} across  ", palette.across),
-      Run { text: "crush {now.crushed}/{world.crush_limit(size)}" },
+      colored(
+        "crush {now.crushed}/{limit}",
+        if now.crushed > limit { palette.swept } else { palette.page.color },
+      ),
     ],
     wraps: false,
   )

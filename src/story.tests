@@ -113,3 +113,10 @@ test "a narrow crossing ends for want of courage, and not of room" {
   day.seek(900)
   expect Story.new(day.branch()).summary_of_largest()?.ending is some(:too_few(_))
 }
+
+test "a crossing that ended while others were willing would have left them behind" {
+  var day = History.new(with_bands([(60, 0)]))
+  day.seek(900)
+  first_ten = Story.new(day.branch()).links[..10].map(link => link.entry)
+  expect ending(day.branch(), first_ten) is :too_late(holdout) and holdout.saw >= holdout.needed
+}
