@@ -14,3 +14,26 @@
 4. Rewinding shows what really happened, and trying something else never changes an earlier try.
 5. I can't spend more work than the river allows, and a key that's refused costs me nothing.
 6. Every river can be won, and none is won by just watching.
+
+## Other rules
+- An animal sees nine tiles, but not through brush or rock. Other animals don't block its view.
+- Only swimmers count as crossing. Those who are swept or across encourage nobody, and those who go
+  in at the same tick don't see each other.
+- Hunger rises from 0 to 8, half as fast beside grazing. The current differs along the river, and
+  rises by one every ten seconds. Nobody enters after the flood at 90 seconds.
+- Animals enter only from a way down, one a tick from each. A way out takes one a tick, and a steep
+  far bank one in eight ticks.
+- An animal that sees nearly enough goes to the nearest way down and hesitates, and the willing push
+  past it. The rest go to grazing within twelve tiles' walk, or else to their band's own spot.
+- Swimmers tire with the current, and much faster in a jam of more than 14 on a tile. One that's
+  spent is swept away, and rejoins at the bottom right about six seconds later.
+- Only those swept out of a jam count toward a crush, and an animal counts each time. A crush is the
+  verdict even if enough got across.
+- Work can be done while the day runs, but can be taken back only at the moment when it was done.
+- A new branch keeps the work up to that moment, and not what the old branch did later.
+- The animal that tipped another is the one that made up the number it needed, counting those that
+  it saw in the order that they went in. An animal that needed to see nobody is a leader.
+- A crossing is all the entries that are joined by who saw whom, or that were made at the same tick
+  within nine tiles. Why it ended is judged just after its last animal went in.
+- A river's herd is the same in every game. Its branches last until the player quits, and nothing is
+  saved.
