@@ -43,6 +43,20 @@ pub fn sample_river(seed: Int = 1) -> River {
   }
 }
 
+// Three ways down, far apart. The widest is at the rapids and has no way out, so animals jam there,
+// are swept away and go in again.
+pub fn rough_river(seed: Int = 1) -> River {
+  River {
+    ..sample_river(seed),
+    plan: sample_plan.replace("==//==============", "==//========//////").replace("\n===", "\n=//"),
+    bands: [
+      Band { size: 80, boldest: 0, most_timid: 9, home: Tile { column: 37, row: 10 } },
+      Band { size: 12, boldest: 0, most_timid: 8, home: Tile { column: 2, row: 8 } },
+      Band { size: 8, boldest: 10, most_timid: 50, home: Tile { column: 22, row: 11 } },
+    ],
+  }
+}
+
 pub fn animal_at(
   column: Column,
   row: Row,

@@ -1,9 +1,10 @@
 import ./animal { Spot }
 import ./history { History }
 import ./land { Tile }
+import ./onlooker { Account, needed_by, seen_by }
 import ./river { Band, River }
 import ./rivers
-import ./samples { sample_river }
+import ./samples { rough_river, sample_river }
 
 fn entry_of(id: AnimalId, tick: Size, column: land.Column, needs: Size, saw: [AnimalId]) -> Entry {
   Entry {
@@ -119,4 +120,77 @@ test "a crossing that ended while others were willing would have left them behin
   day.seek(900)
   first_ten = Story.new(day.branch()).links[..10].map(link => link.entry)
   expect ending(day.branch(), first_ten) is :too_late(holdout) and holdout.saw >= holdout.needed
+}
+
+// Why a crossing ended, from the onlooker's film.
+fn ending_seen(account: Account, members: [Size]) -> Ending {
+  dives = members.map(dive => account.dives[dive])
+  is_in_water = dives.any(dive => {
+    account.film[dive.tick + 1..].all(day => day.herd[dive.id].activity is :swimming(_))
+  })
+
+  if is_in_water { return :still_going }
+  last = dives[dives.size - 1]
+  after = account.film[last.tick + 1]
+  if not after.herd.any(member => member.activity is :waiting) {
+    most = dives.map(dive => dive.needed).max()
+    hardest = dives.first_where(dive => dive.needed == most) else panic("one has the most")
+    return :nobody_left(Holdout { id: hardest.id, saw: hardest.seen.size, needed: hardest.needed })
+  }
+
+  if after.tick >= 900 { return :flood }
+  var watchers = List<Holdout>()
+  for id, member in after.herd {
+    if member.activity is :waiting
+        and after.site.land.can_see(member.tile(), after.herd[last.id].tile()) {
+      watchers.push(Holdout { id, saw: seen_by(after, member), needed: needed_by(after, member) })
+    }
+  }
+
+  [nearest, ..] = watchers.sorted_by(watcher => watcher.needed - watcher.saw) else return :unseen
+  if nearest.saw >= nearest.needed { :too_late(nearest) } else { :too_few(nearest) }
+}
+
+// Returns the story of a day up to this tick, after comparing all of it with an onlooker's.
+fn checked_story(tick: Size, source: River) -> Story {
+  (story, account) = (story_at(tick, source), Account.new(World.new(source), tick))
+  expect story.links.size == account.dives.size
+  for id, dive in account.dives {
+    link = story.links[id]
+    expect link.entry == Entry {
+      id: dive.id,
+      tick: dive.tick,
+      spot: dive.member.spot,
+      threshold: dive.member.threshold,
+      hunger: dive.member.hunger,
+      current: dive.current,
+      saw: dive.seen.map(other => account.dives[other].id).sorted(),
+    }
+
+    expect link.seen.sorted() == dive.seen and link.tipped_by == dive.tipper
+    expect link.followers == account.followers(id)
+  }
+
+  expect story.crossings == account.crossings()
+    .map(members => Crossing { members, ending: ending_seen(account, members) })
+
+  story
+}
+
+test "the story agrees with an onlooker's, at any time of day" (seed: u8, seconds: u8) {
+  set_time_limit(120s)
+  _ = checked_story(5 * Int(seconds), rough_river(seed))
+}
+
+test "the story agrees with an onlooker's when animals go in twice, and when nobody is left" {
+  rough = checked_story(1000, rough_river())
+  expect Set.of(rough.links.map(link => link.entry.id)).size < rough.links.size
+  expect rough.crossings.size > 1
+  expect checked_story(1000, with_bands([(10, 0), (10, 6)])).crossings[0].ending is :nobody_left(_)
+}
+
+test "leaders at one tick are one crossing within nine tiles, and two beyond that or a tick apart" {
+  (tick, column, crossings) = each((0, 11, 1), (0, 12, 2), (1, 3, 2))
+  leaders = [entry_of(0, 0, 2, needs: 0, saw: []), entry_of(1, tick, column, needs: 0, saw: [])]
+  expect group(link_entries(leaders)).size == crossings
 }

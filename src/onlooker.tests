@@ -1,0 +1,90 @@
+// A slow account of a day, written from the rules' words, to compare with the game's own story. It
+// only looks at the herd from one tick to the next, and never at the entries that a step returns.
+import ./animal { Animal }
+import ./world { World }
+
+// `member` is the animal as it stood on the bank. `seen` and `tipper` are positions in the list of
+// dives, and `seen` is in the order that they went in.
+pub data Dive {
+  id: Size,
+  tick: Size,
+  member: Animal,
+  current: Int,
+  needed: Int,
+  seen: List<Size>,
+  tipper: Size?,
+}
+
+// `film` has the world at each tick.
+pub data Account { film: List<World>, dives: List<Dive> }
+
+// Watches from dawn to this tick, or to the end of the day if that comes first.
+pub fn Account.new(take dawn: World, until: Size) -> Account {
+  var day = dawn, account = Account { film: [], dives: [] }, in_water = List<Size>()
+  account.film.push(day)
+  while day.tick < until and not day.is_over() {
+    before = copy day
+    _ = day.step()
+    first_new = account.dives.size
+    for id, member in before.herd {
+      if member.activity is :swimming(_) or day.herd[id].activity is not :swimming(_) { continue }
+      seen = in_water.filter(dive => {
+        before.site.land.can_see(member.tile(), before.herd[account.dives[dive].id].tile())
+      })
+
+      (current, needed) = (current_at(before, member), needed_by(before, member))
+      tipper: Size? = if needed == 0 { none } else { seen[needed - 1] }
+      account.dives.push(Dive { id, tick: before.tick, member, current, needed, seen, tipper })
+    }
+
+    in_water.retain(dive => day.herd[account.dives[dive].id].activity is :swimming(_))
+    for dive in first_new..account.dives.size { in_water.push(dive) }
+    account.film.push(day)
+  }
+
+  account
+}
+
+fn current_at(day: World, member: Animal) -> Int {
+  day.site.land.flow(member.tile().column) + day.tick / 100
+}
+
+pub fn needed_by(day: World, member: Animal) -> Int {
+  max(0, member.threshold + current_at(day, member) - member.hunger)
+}
+
+pub fn seen_by(day: World, member: Animal) -> Int {
+  day.herd.count(
+    other => other.activity is :swimming(_) and day.site.land.can_see(member.tile(), other.tile())
+  )
+}
+
+pub fn Account.positions(self) -> List<Size> { List.filled_by(@dives.size, dive => dive) }
+
+// The dives that this one tipped.
+pub fn Account.followers(self, dive: Size) -> List<Size> {
+  @positions().filter(other => @dives[other].tipper == dive)
+}
+
+// How many followed from this dive, directly or not.
+pub fn Account.reach(self, dive: Size) -> Int {
+  @followers(dive).sum(follower => 1 + @reach(follower))
+}
+
+// Each crossing's dives, in the order that they happened.
+pub fn Account.crossings(self) -> List<List<Size>> {
+  var crossings = List<List<Size>>()
+  for dive in @positions() {
+    joined = crossings.filter(members => members.any(earlier => @is_joined(earlier, dive)))
+    crossings.retain(members => not joined.has(members))
+    crossings.push((joined.flat_map(members => members) + [dive]).sorted())
+  }
+
+  crossings.sorted()
+}
+
+fn Account.is_joined(self, earlier: Size, later: Size) -> Bool {
+  (here, there) = (@dives[earlier].member.tile(), @dives[later].member.tile())
+  is_near = (here.column - there.column).pow(2) + (here.row - there.row).pow(2) <= 81
+  @dives[later].seen.has(earlier) or (@dives[earlier].tick == @dives[later].tick and is_near)
+}
