@@ -1,3 +1,4 @@
+import ./playing { cells }
 import ./samples { sample_river }
 
 fn drawn(day: World, viewport: Viewport) -> Text {
@@ -35,4 +36,41 @@ test "there are dots on just the tiles that have animals" {
 test "a viewport cuts off the top and the left" {
   text = drawn(World.new(sample_river()), Viewport { zoom: 1, left: 48, top: 2 })
   expect text.starts_with("^^^^^^▄")
+}
+
+// The replay relies on these two, to show who was seen and from where.
+test "an animal's ink shows in its own character, over any of lower rank" {
+  day = World.new(sample_river())
+  chosen = each(0, 50, 99)
+  var frame = Frame.new((80, 18))
+  draw(
+    edit frame,
+    day,
+    Viewport { zoom: 1 },
+    _ => false,
+    (id, _) => {
+      if id == chosen { Ink { color: :red, rank: 1 } } else { Ink { color: :blue } }
+    },
+  )
+
+  var red = List<(Int, Int)>()
+  for row, line in cells(frame) {
+    for column, (_, style) in line {
+      if style.color == :red { red.push((column, row)) }
+    }
+  }
+
+  expect red == [(day.herd[chosen].spot.x / 2, day.herd[chosen].spot.y / 4)]
+}
+
+test "just the lit tiles have a different background" {
+  day = World.new(sample_river())
+  lit = Tile { column: 7, row: 4 }
+  var dark = Frame.new((80, 18)), bright = Frame.new((80, 18))
+  draw(edit dark, day, Viewport { zoom: 1 }, _ => false, (_, _) => Ink { color: :blue })
+  draw(edit bright, day, Viewport { zoom: 1 }, tile => tile == lit, (_, _) => Ink { color: :blue })
+  (before, after) = (cells(dark), cells(bright))
+  expect all_tiles.filter(tile => {
+    before[tile.row][2 * tile.column].1.background != after[tile.row][2 * tile.column].1.background
+  }) == [lit]
 }

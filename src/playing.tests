@@ -1,5 +1,6 @@
 // Plays the game with no terminal.
 import extra/term_ui as ui
+import extra/tui { Frame, Style }
 import ./app { App }
 import ./river { River }
 import ./samples { sample_river }
@@ -11,10 +12,15 @@ pub const right = "\x1b[C"
 pub const left = "\x1b[D"
 pub const escape = "\x1b"
 
-pub data Player { state: App, session: ui.Session, screen: Text = "" }
+pub data Player { state: App, session: ui.Session, frame: Frame, screen: Text = "" }
 
 pub fn Player.new(rivers: [River], size: (Int, Int) = (80, 24)) -> Player {
-  var player = Player { state: App.new(rivers), session: ui.Session.new(size) }
+  var player = Player {
+    state: App.new(rivers),
+    session: ui.Session.new(size),
+    frame: Frame.new(size),
+  }
+
   player.look()
   player
 }
@@ -28,8 +34,9 @@ pub fn at_sample_bank() -> Player {
 
 pub fn Player.look(edit self) {
   edit state = @state
-  frame = @session.render((edit provider) => with ui.View = edit provider { view.show(edit state) })
-  @screen = frame.text()
+  @frame =
+    @session.render((edit provider) => with ui.View = edit provider { view.show(edit state) })
+  @screen = @frame.text()
 }
 
 pub fn Player.press(edit self, keys: Str) {
@@ -47,3 +54,8 @@ pub fn Player.wait(edit self, time: Duration) {
 pub fn Player.sees(self, text: Str) -> Bool { @screen.contains(text) }
 
 pub fn Player.tick(self) -> Int { @state.day().now.tick }
+
+// Each row of a frame, as its characters with their styles.
+pub fn cells(frame: Frame) -> List<List<(Char, Style)>> {
+  frame.runs().map(row => row.flat_map(run => run.text.char_list().map(char => (char, run.style))))
+}

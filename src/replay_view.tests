@@ -1,5 +1,9 @@
-import ./playing { Player, at_sample_bank, down, escape, left, right }
+import extra/tui { Frame }
+import ./onlooker { Account }
+import ./playing { Player, at_sample_bank, cells, down, escape, left, right }
 import ./rivers
+import ./samples { rough_river }
+import ./world { World }
 
 fn place(player: Player) -> Replay {
   :replay(shown) = player.state.screen else panic("the replay isn't open")
@@ -92,4 +96,112 @@ test "Enter goes to that moment on the bank, and Escape leaves the time alone" {
   moment = place(player).link().entry
   player.press("\r")
   expect player.tick() == moment.tick and player.state.cursor == moment.spot.tile()
+}
+
+fn name_in(account: Account, dive: Size) -> Text { "#{account.dives[dive].id + 1}" }
+
+fn time_of(account: Account, dive: Size) -> Text {
+  "{(F64(account.dives[dive].tick) / 10.0).to_fixed(1)}s"
+}
+
+// The two lines below the tree, as the onlooker would put them.
+fn sentences(account: Account, position: Size) -> List<Text> {
+  dive = account.dives[position]
+  Animal { threshold, hunger, .. } = dive.member
+  kind = if threshold < 10 { "bold" } else if threshold < 35 { "steady" } else { "timid" }
+  sum = "threshold {threshold} + current {dive.current} - hunger {hunger}"
+  cause =
+    dive.tipper.map(tipper => "{name_in(account, tipper)} tipped it over") else "It led the way"
+  followers = account.followers(position).size
+  effect = if followers > 0 { ", and it tipped {followers} more" } else { "" }
+  seen = if dive.seen.is_empty() { "nobody crossing." } else { "{dive.seen.size} crossing:" }
+  [
+    "{name_in(account, position)} is {kind}, and needed to see {dive.needed}: {sum}.",
+    "{cause}{effect}. It saw {seen}",
+  ]
+}
+
+// The words of a dive's line in the tree.
+fn tree_line(account: Account, dive: Size) -> Text {
+  reach = account.reach(dive)
+  mark = if account.dives[dive].tipper is none { "◆" } else if reach == 0 { "○" } else { "●" }
+  following = if reach == 0 { "" } else { " +{reach}" }
+  "{mark} {name_in(account, dive)}{following} {time_of(account, dive)}"
+}
+
+// The bank around a dive, drawn from the onlooker's film of the tick at which it was decided.
+fn filmed_scene(account: Account, position: Size, zoom: Zoom) -> Frame {
+  dive = account.dives[position]
+  (day, tile) = (account.film[dive.tick], dive.member.tile())
+  seen = dive.seen.map(other => account.dives[other].id)
+  tipper = dive.tipper.map(other => account.dives[other].id)
+  first_column = (tile.column - 10).clamp(0, 19)
+  expect seen.all(id => 0 <= day.herd[id].tile().column - first_column < 21)
+  expect tile.row < 12
+
+  var frame = Frame.new((42 * zoom, 12 * zoom))
+  viewport = Viewport { zoom, left: first_column * 2 * zoom }
+  map.draw(
+    edit frame,
+    day,
+    viewport,
+    other => day.site.land.can_see(tile, other),
+    (id, _) => {
+      if id == dive.id { return Ink { color: palette.accent, rank: 3 } }
+      if tipper == id { return Ink { color: palette.tipper, rank: 2 } }
+      if seen.has(id) { return Ink { color: palette.swimming, rank: 1 } }
+      Ink { color: palette.bystander }
+    },
+  )
+
+  map.draw_cursor(edit frame, tile, viewport)
+  frame
+}
+
+fn expect_true_screen(player: Player, account: Account, dive: Size, zoom: Zoom) {
+  (lines, below) = (player.screen.lines(), 3 + 12 * zoom)
+  expect lines[below..below + 2].map(line => copy line.trim()) == sentences(account, dive)
+  expect lines[3..below].any(
+    line => line.words().list().join(" ").contains(tree_line(account, dive))
+  )
+
+  names = lines[below + 2..].flat_map(line => line.words().filter(word => word.starts_with("#")))
+  seen = account.dives[dive].seen.sorted_by(other => account.dives[other].id)
+  expect names.map(name => copy name) == seen.map(other => name_in(account, other))
+
+  shown = cells(player.frame)[3..below]
+  for row, filmed in cells(filmed_scene(account, dive, zoom)) {
+    expect shown[row][..42 * zoom] == filmed
+  }
+}
+
+test "every screen of the replay tells what an onlooker saw" {
+  set_time_limit(120s)
+  (seed, zoom): (Int, Zoom) = each((1, 1), (3, 2))
+  account = Account.new(World.new(rough_river(seed)), 2000)
+  crossings = account.crossings()
+  var player = Player.new([rough_river(seed)], (80 * zoom, 6 + 18 * zoom))
+  player.press("\rnw")
+  largest = crossings.find_min_by(members => -members.size) else panic("someone went in")
+  expect crossings.size >= 3
+  for turn in 0..crossings.size {
+    position = (largest + turn) % crossings.size
+    members = crossings[position]
+    span = "{time_of(account, members[0])} to {time_of(account, members[members.size - 1])}"
+    expect player.sees(
+      "Crossing {position + 1} of {crossings.size}: {members.size} went in, from {span}"
+    )
+
+    rows = place(player).rows.map(row => row.link)
+    expect rows.sorted() == members
+    for dive in rows {
+      expect_true_screen(player, account, dive, zoom)
+      player.press(down)
+    }
+
+    player.press("]")
+  }
+
+  player.press("[")
+  expect place(player).position == (largest + crossings.size - 1) % crossings.size
 }

@@ -5,4 +5,12 @@ test "an ending names the holdout, with what it needed and saw" {
     .ends_with("#12 came nearest to following, but it needed to see 8 and saw 6.")
   expect ending(:too_late(Holdout { id: 11, saw: 8, needed: 6 }))
     .contains("#12 needed to see 6 and saw 8")
+  expect ending(:nobody_left(Holdout { id: 11, saw: 8, needed: 6 }))
+    .ends_with("persuade was #12, which needed to see 6 and saw 8.")
+}
+
+test "an ending with no holdout still says what happened" {
+  expect ending(:still_going).contains("still in the water")
+  expect ending(:flood).contains("when the flood came")
+  expect ending(:unseen).contains("out of sight")
 }
