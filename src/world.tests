@@ -1,4 +1,4 @@
-import ./samples { sample_river }
+import ./samples { animal_at, sample_river }
 
 // These two are written from the rules' words, and share only the line of sight with the game.
 fn ids_in_sight(world: World, viewer: Animal) -> List<Int> {
@@ -94,4 +94,31 @@ test "the rules hold through a crush, and the swept come back to try again" {
   for column in 35..40 { world.shape(:ease_bank, Tile { column, row: 7 }) }
   while not world.is_over() { entered += checked_step(edit world) }
   expect world.crushed > 0 and entered > 100
+}
+
+// The sample river at dawn, with this herd in place of its own.
+fn with_herd(herd: [Animal]) -> World {
+  dawn = World.new(sample_river())
+  World { ..dawn, herd, sightings: Sightings.new(herd, dawn.site.land) }
+}
+
+test "only an animal that's swept out of a jam counts toward a crush, and it counts each time" {
+  (crowd, counted) = each((14, 0), (15, 15))
+  spent = List.filled(crowd, animal_at(10, 5, activity: :swimming(600)))
+  var world = World { ..with_herd(spent), crushed: 15 }
+  _ = world.step()
+  expect world.tally().swept == crowd and world.crushed == 15 + counted
+}
+
+test "a jam counts for nothing until it sweeps someone away" {
+  var world = with_herd(List.filled(30, animal_at(10, 5, activity: :swimming(0))))
+  _ = world.step()
+  expect world.tally().swimming == 30 and world.crushed == 0
+}
+
+test "an animal is back with the herd about six seconds after it's swept away" {
+  var world = with_herd([animal_at(10, 5, activity: :swimming(600))])
+  _ = world.step()
+  while world.tally().swept == 1 { _ = world.step() }
+  expect world.tick == 1 + 61 and world.tally().waiting == 1
 }
