@@ -11,7 +11,7 @@ pub const jam_size = 14
 
 // An animal is swept away when its strain passes `stamina`. Each tick adds the current, and more
 // in a jam.
-const stamina = 600
+pub const stamina = 600
 const strain_per_tick = 2
 const strain_in_jam = 30
 
@@ -23,7 +23,11 @@ const landing_reach = 8
 // A way out takes one animal a tick, and a steep bank takes one in this many.
 const ticks_per_steep_climb = 8
 
-pub fn is_jam(crowds: Crowds, tile: Tile) -> Bool { crowds.at(tile) > jam_size }
+pub fn is_jam(crowds: Crowds, tile: Tile) -> Bool {
+  claim result == (crowds.at(tile) >= 15)
+
+  crowds.at(tile) > jam_size
+}
 
 // The tiles of the far bank that someone has climbed during this tick.
 pub type Climbs = List<Tile>

@@ -125,20 +125,37 @@ test judge {
 }
 
 // All that can become of an animal in one tick. Only an entry puts it in the water, it can't get
-// across without swimming, and once it's swept away it counts down to rejoining.
+// across without swimming, and it can't swim for ever. Once it's swept away, it counts down six
+// seconds, and rejoins at the bottom right.
+//
+// The time and the place are written out, so that changing a constant doesn't change the rule.
 spec fn can_become(before: Animal, after: Animal, has_entry: Bool) -> Bool {
   after.threshold == before.threshold and match before.activity {
     :waiting => if has_entry { after.activity is :swimming(_) } else { after.activity is :waiting }
-    :swimming(_) => after.activity is not :waiting
-    :swept(0) => after.activity is :waiting
+    :swimming(strain) => after.activity is :across | :swept(60)
+      or (after.activity is :swimming(more) and strain < more <= swimming.stamina)
+    :swept(0) => after.activity is :waiting and after.tile() == Tile { column: 39, row: 17 }
     :swept(ticks) => after.activity is :swept(left) and left == ticks - 1
     :across => after.activity is :across
   }
 }
 
+// `life` is one animal at each tick, from its last in the water. It's swept for 61 ticks, and no
+// longer.
+pub proof fn the_swept_rejoin(life: [Animal]) {
+  require life.size > 62, life[0].activity is :swimming(_), life[1].activity is :swept(_)
+  require every at in 1..life.size {
+    can_become(life[at - 1], life[at], false) or can_become(life[at - 1], life[at], true)
+  }
+
+  claim life[62].activity is :waiting
+
+  prove every at in 1..=61 { life[at].activity is :swept(left) and left == 61 - at }
+}
+
 // Moves on by one tick, and returns an entry for each animal that went into the water.
 pub fn World.step(edit self) -> List<Entry> {
-  claim @herd.size == (old @herd).size
+  claim @herd.size == (old @herd).size and @tick == old @tick + 1
   claim every entered in result {
     entry.is_justified(entered, old @herd, old @site.land, old @tick)
   }
