@@ -1,4 +1,6 @@
 // The decision to enter the water, and the record of it that the replay shows.
+part proofs/sightings
+
 import ./animal { Animal, Current, Hunger, Spot, Threshold }
 import ./land { Land, Tile, all_tiles, tile_count }
 import ./river
@@ -27,6 +29,10 @@ pub spec fn sees_crossing(viewer: Tile, other: Animal, ground: Land) -> Bool {
   other.activity is :swimming(_) and ground.can_see(viewer, other.tile())
 }
 
+pub spec fn count_seen(viewer: Tile, herd: [Animal], ground: Land) -> Int {
+  herd.count(other => sees_crossing(viewer, other, ground))
+}
+
 // None is added, none is missing, and none is there twice.
 pub spec fn lists_exactly(ids: [AnimalId], viewer: Tile, herd: [Animal], ground: Land) -> Bool {
   (every id in ids { id < herd.size and sees_crossing(viewer, herd[id], ground) })
@@ -51,6 +57,7 @@ pub spec fn is_justified(entry: Entry, herd: [Animal], ground: Land, tick: Size)
 
 fn swimmers_seen_from(viewer: Tile, herd: [Animal], ground: Land) -> List<AnimalId> {
   claim lists_exactly(result, viewer, herd, ground)
+  claim result.size == count_seen(viewer, herd, ground)
 
   var seen = List<AnimalId>()
   for id, other in herd {
@@ -64,14 +71,38 @@ fn swimmers_seen_from(viewer: Tile, herd: [Animal], ground: Land) -> List<Animal
 // quicker than listing them for each animal.
 pub type Sightings { counts: List<Size> } where counts.size == tile_count
 
+// Each waiting animal is told how many it can see.
+pub spec fn Sightings.are_true(self, herd: [Animal], ground: Land) -> Bool {
+  every member in herd {
+    if member.activity is :waiting {
+      @at(member.tile()) == count_seen(member.tile(), herd, ground)
+    }
+  }
+}
+
 pub fn Sightings.new(herd: [Animal], ground: Land) -> Sightings {
+  claim result.are_true(herd, ground)
+
   var swimmers = List.filled(tile_count, 0), is_watching = List.filled(tile_count, false)
-  for member in herd {
+  for id, member in herd {
+    invariant every other in herd[..id] {
+      if other.activity is :waiting { is_watching[other.tile().index()] }
+    }
+
+    invariant every index in 0..tile_count { swimmers[index] == swimmers_on(index, herd[..id]) }
+
     if member.activity is :swimming(_) { swimmers[member.tile().index()] += 1 }
     if member.activity is :waiting { is_watching[member.tile().index()] = true }
   }
 
   targets = all_tiles.filter(tile => swimmers[tile.index()] > 0)
+  proof tiles_are_in_order()
+  prove every viewer in all_tiles {
+    seen_among(targets, swimmers, viewer, ground) == count_seen(viewer, herd, ground)
+  } by {
+    busy_tiles_add_up(swimmers, viewer, herd, ground)
+  }
+
   Sightings {
     counts: all_tiles.map(viewer => {
       if not is_watching[viewer.index()] { return 0 }

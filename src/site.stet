@@ -12,6 +12,8 @@ pub type Site {
 }
 
 pub fn Site.new(take land: Land, homes: [Tile]) -> Site {
+  claim result.land == old land
+
   Site {
     to_slope: Route.to_terrain(land, :on_foot, :slope),
     to_landing: Route.to_terrain(land, :swimming, :landing),

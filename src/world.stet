@@ -23,6 +23,8 @@ pub type World {
   pub readonly tick: Size = 0,
   pub readonly crushed: Size = 0,
 }
+  // The counts are never out of date, whether the herd has moved or the land has changed.
+  claim @sightings.are_true(@herd, @site.land)
 
 pub fn World.new(take source: River) -> World {
   site = Site.new(source.land(), source.homes())
@@ -59,13 +61,14 @@ pub fn World.shortfall(self, member: Animal) -> Int {
   @needs(member) - @sightings.at(member.tile())
 }
 
-fn World.mood(self, member: Animal) -> Mood {
-  if @tick >= river.flood_tick { return :calm }
-  animal.mood(@sightings.at(member.tile()), @needs(member))
+// This isn't a method, since a step calls it while the herd is moving.
+fn mood(member: Animal, sightings: Sightings, ground: Land, tick: Size) -> Mood {
+  if tick >= river.flood_tick { return :calm }
+  animal.mood(sightings.at(member.tile()), entry.needs(member, ground, tick))
 }
 
 pub fn World.is_hesitating(self, member: Animal) -> Bool {
-  member.activity is :waiting and @mood(member) is :hesitating
+  member.activity is :waiting and mood(member, @sightings, @site.land, @tick) is :hesitating
 }
 
 pub fn World.swimmer_count(self) -> Size { @herd.count(member => member.activity is :swimming(_)) }
@@ -170,7 +173,10 @@ pub fn World.step(edit self) -> List<Entry> {
     var member = @herd[id]
     match member.activity {
       :waiting if entries.any(entered => entered.id == id) => swimming.plunge(edit member)
-      :waiting => walking.wander(edit member, @mood(member), @site, edit crowds, edit rng)
+      :waiting => {
+        feeling = mood(member, @sightings, @site.land, @tick)
+        walking.wander(edit member, feeling, @site, edit crowds, edit rng)
+      }
       :swimming(strain) => {
         is_jammed = swimming.is_jam(crowds, member.tile())
         swimming.swim(edit member, strain, @site, @tick, edit crowds, edit climbs, edit rng)
