@@ -42,10 +42,13 @@ pub spec fn lists_exactly(ids: [AnimalId], viewer: Tile, herd: [Animal], ground:
     and (every at in 1..ids.size { ids[at - 1] < ids[at] })
 }
 
-// The entry is true to the animal and the moment, and the animal saw enough.
+// The entry is true to the animal and the moment, and the animal saw enough from a way down, before
+// the flood.
 pub spec fn is_justified(entry: Entry, herd: [Animal], ground: Land, tick: Size) -> Bool {
   member = herd.get(entry.id) else return false
   member.activity is :waiting
+    and ground.at(member.tile()) is :slope
+    and tick < 900
     and entry.tick == tick
     and entry.spot == member.spot
     and entry.threshold == member.threshold
@@ -53,6 +56,32 @@ pub spec fn is_justified(entry: Entry, herd: [Animal], ground: Land, tick: Size)
     and entry.current == river.current(ground, member.tile().column, tick)
     and lists_exactly(entry.saw, member.tile(), herd, ground)
     and entry.saw.size >= member.threshold + entry.current - member.hunger
+}
+
+// It's on a way down before the flood, and sees enough.
+pub spec fn is_ready(member: Animal, herd: [Animal], ground: Land, tick: Size) -> Bool {
+  tile = member.tile()
+  member.activity is :waiting
+    and ground.at(tile) is :slope
+    and tick < 900
+    and count_seen(tile, herd, ground)
+      >= member.threshold + river.current(ground, tile.column, tick) - member.hunger
+}
+
+// Every animal that's ready goes in, unless one with a lower id takes its way down.
+pub spec fn none_holds_back(entries: [Entry], herd: [Animal], ground: Land, tick: Size) -> Bool {
+  every id, member in herd {
+    if is_ready(member, herd, ground, tick) {
+      any entry in entries { entry.id <= id and entry.spot.tile() == member.tile() }
+    }
+  }
+}
+
+// No two are from the same way down, and so no animal has two.
+pub spec fn take_turns(entries: [Entry]) -> Bool {
+  every later in 0..entries.size {
+    every earlier in 0..later { entries[earlier].spot.tile() != entries[later].spot.tile() }
+  }
 }
 
 fn swimmers_seen_from(viewer: Tile, herd: [Animal], ground: Land) -> List<AnimalId> {
@@ -120,10 +149,24 @@ pub fn Sightings.at(self, viewer: Tile) -> Size { @counts[viewer.index()] }
 // Returns an entry for each animal that goes in at this tick. Each way down has room for one.
 pub fn decide(herd: [Animal], ground: Land, tick: Size, sightings: Sightings) -> List<Entry> {
   claim every entry in result { is_justified(entry, herd, ground, tick) }
+  claim if sightings.are_true(herd, ground) { none_holds_back(result, herd, ground, tick) }
+  claim take_turns(result)
 
   var entries = List<Entry>()
   if tick >= river.flood_tick { return entries }
   for id, member in herd {
+    invariant every entry in entries { entry.id < id }
+    invariant take_turns(entries)
+    invariant if sightings.are_true(herd, ground) {
+      every other in 0..id {
+        if is_ready(herd[other], herd, ground, tick) {
+          any entry in entries {
+            entry.id <= other and entry.spot.tile() == herd[other].tile()
+          }
+        }
+      }
+    }
+
     tile = member.tile()
     if member.activity is not :waiting or ground.at(tile) is not :slope { continue }
     if sightings.at(tile) < needs(member, ground, tick) { continue }

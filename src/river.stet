@@ -21,6 +21,9 @@ pub data Band { size: Size, boldest: Threshold, most_timid: Threshold, home: Til
 pub data River { name: Text, advice: Text, plan: Text, budget: Size, bands: List<Band>, seed: Int }
 
 pub fn current(land: Land, column: land.Column, tick: Size) -> Current {
+  // It rises by one every ten seconds, until the flood at 90.
+  claim if tick < 900 { result == land.flow(column) + tick / 100 }
+
   if tick >= flood_tick { flood_current } else { land.flow(column) + tick / ticks_per_rise }
 }
 

@@ -163,6 +163,8 @@ pub fn World.step(edit self) -> List<Entry> {
     entry.is_justified(entered, old @herd, old @site.land, old @tick)
   }
 
+  claim entry.none_holds_back(result, old @herd, old @site.land, old @tick)
+  claim entry.take_turns(result)
   claim every id in 0..@herd.size {
     can_become((old @herd)[id], @herd[id], result.any(entered => entered.id == id))
   }
