@@ -120,17 +120,52 @@ pub fn Land.take_back(edit self, tile: Tile, tick: Size) {
   @works.remove(position)
 }
 
+// A line goes `length` along and `rise` sideways. Of the tiles that are `along` from its start, it
+// crosses the one within half a tile of it, or the later of two.
+spec fn crosses(length: Int, rise: Int, along: Int, sideways: Int) -> Bool {
+  0 < along < length and -length < 2 * (sideways * length - rise * along) <= length
+}
+
+// `tile` is the one that's so many steps along the straight line from `viewer` to `target`.
+spec fn is_on_line(tile: Tile, step: Int, viewer: Tile, target: Tile) -> Bool {
+  (right, down) = (target.column - viewer.column, target.row - viewer.row)
+  steps = max(right.abs(), down.abs())
+  crosses(steps, right, step, tile.column - viewer.column)
+    and crosses(steps, down, step, tile.row - viewer.row)
+}
+
+spec fn Land.is_clear(self, step: Int, viewer: Tile, target: Tile) -> Bool {
+  every tile: Tile {
+    if is_on_line(tile, step, viewer, target) { @at(tile) is not :brush | :rock }
+  }
+}
+
 // True if `target` is in range, with no brush or rock on the straight line to it.
 pub fn Land.can_see(self, viewer: Tile, target: Tile) -> Bool {
+  claim result
+    == ((target.column - viewer.column).power(2) + (target.row - viewer.row).power(2) <= 9 * 9
+      and every step in 1..9 { @is_clear(step, viewer, target) })
+
   if not viewer.is_in_range(target) { return false }
   (right, down) = (target.column - viewer.column, target.row - viewer.row)
   steps = max(right.abs(), down.abs())
+  prove steps <= 9
   for step in 1..steps {
+    invariant every earlier in 1..step { @is_clear(earlier, viewer, target) }
+
     between = Tile {
       column: viewer.column + nearest(right * step, steps),
       row: viewer.row + nearest(down * step, steps),
     }
 
+    prove is_on_line(between, step, viewer, target)
+    prove every tile: Tile {
+      if is_on_line(tile, step, viewer, target) { tile == between }
+    } by {
+      cases steps
+    }
+
+    prove @is_clear(step, viewer, target) == not @at(between).blocks_sight
     if @at(between).blocks_sight { return false }
   }
 
