@@ -76,6 +76,8 @@ pub type Land {
 
 // `plan` has a line of digits, which are the flows, and then a line of symbols for each row.
 pub fn Land.new(plan: Str, budget: Size) -> Land {
+  claim result.budget == budget and result.works.is_empty()
+
   lines = plan.lines()
   if lines.size != rows + 1 or lines.any(line => line.size != columns) {
     panic("a plan is the wrong size")
@@ -94,12 +96,35 @@ pub fn Land.at(self, tile: Tile) -> Terrain { @terrain[tile.index()] }
 
 pub fn Land.flow(self, column: Column) -> Flow { @flows[column] }
 
-pub fn Land.work_left(self) -> Int { @budget - @works.sum(work => work.tool.cost) }
+pub fn Land.work_left(self) -> Int {
+  claim result >= 0
+
+  @budget - @works.sum(work => work.tool.cost)
+}
+
+// The player can have this work done: it suits the ground, and there's enough work left.
+pub spec fn Land.allows(self, tool: Tool, tile: Tile) -> Bool {
+  tool.cost <= @work_left() and match tool {
+    :open_path => @at(tile) is :brush
+    :ease_bank => @at(tile) is :steep_bank | :far_bank
+    :lay_grazing => @at(tile) is :plain
+  }
+}
+
+spec fn Land.differs_only_at(self, other: Land, changed: Tile) -> Bool {
+  @flows == other.flows and every tile: Tile { tile == changed or @at(tile) == other.at(tile) }
+}
 
 pub fn Land.shape(edit self, tool: Tool, tile: Tile, tick: Size) {
   claim @budget == old @budget
+  claim succeeds == (old self).allows(tool, tile)
   claim if fails { identical(self, old self) }
-  claim if succeeds { @work_left() == (old self).work_left() - tool.cost }
+  claim if succeeds {
+    @work_left() == (old self).work_left() - tool.cost
+      and @works == old @works + [Work { tool, tile, tick, replaced: (old self).at(tile) }]
+      and @at(tile) == reshaped(tool, (old self).at(tile))
+      and @differs_only_at(old self, tile)
+  }
 
   replaced = @at(tile)
   terrain = reshaped(tool, replaced) else fail Refusal.wrong_ground(tool)
@@ -113,6 +138,16 @@ pub fn Land.shape(edit self, tool: Tool, tile: Tile, tick: Size) {
 pub fn Land.take_back(edit self, tile: Tile, tick: Size) {
   claim @budget == old @budget
   claim if fails { identical(self, old self) }
+
+  // The work comes back only as the ground does.
+  claim if old @works.first_where(work => work.tile == tile) is some(work) and work.tick == tick {
+    succeeds
+      and @work_left() == (old self).work_left() + work.tool.cost
+      and @at(tile) == work.replaced
+      and @differs_only_at(old self, tile)
+  } else {
+    fails
+  }
 
   position = @works.find_where(work => work.tile == tile) else fail Refusal.nothing_there
   if @works[position].tick != tick { fail Refusal.already_used(@works[position].tick) }

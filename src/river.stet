@@ -35,10 +35,16 @@ pub fn River.herd_size(self) -> Int { @bands.sum(band => band.size) }
 
 // The herd at dawn. Each band is at the back of the plain, on its way to its home.
 pub fn River.herd(self) -> List<Animal> {
+  claim result.size == @bands.sum(band => band.size)
+
   var rng = random.new(@seed), herd = List<Animal>()
   for position, band in @bands {
+    invariant herd.size == @bands[..position].sum(earlier => earlier.size)
+
     tiles = arrival_tiles(@land(), band)
-    for _ in 0..band.size {
+    for arrived in 0..band.size {
+      invariant herd.size == @bands[..position].sum(earlier => earlier.size) + arrived
+
       tile = rng.choice(tiles) else panic("a band has nowhere to arrive")
       spot = Spot {
         x: tile.column * dots_per_tile + rng.below(dots_per_tile),

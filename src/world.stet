@@ -26,7 +26,13 @@ pub type World {
   // The counts are never out of date, whether the herd has moved or the land has changed.
   claim @sightings.are_true(@herd, @site.land)
 
+  // No animal is lost or added since dawn, and the work is what the river allows.
+  claim @herd.size == @river.bands.sum(band => band.size)
+  claim @site.land.budget == @river.budget
+
 pub fn World.new(take source: River) -> World {
+  claim result.tick == 0 and result.river.value == old source
+
   site = Site.new(source.land(), source.homes())
   herd = source.herd()
   sightings = Sightings.new(herd, site.land)
@@ -34,7 +40,12 @@ pub fn World.new(take source: River) -> World {
 }
 
 pub fn World.shape(edit self, tool: Tool, tile: Tile) {
-  claim @herd == old @herd
+  claim @herd == old @herd and @tick == old @tick
+  claim succeeds == (old @site.land).allows(tool, tile)
+  claim if fails { identical(self, old self) }
+  claim if succeeds {
+    @site.land.work_left() == (old @site.land).work_left() - tool.cost
+  }
 
   var ground = @site.land
   ground.shape(tool, tile, @tick)
@@ -42,7 +53,8 @@ pub fn World.shape(edit self, tool: Tool, tile: Tile) {
 }
 
 pub fn World.take_back(edit self, tile: Tile) {
-  claim @herd == old @herd
+  claim @herd == old @herd and @tick == old @tick
+  claim if fails { identical(self, old self) }
 
   var ground = @site.land
   ground.take_back(tile, @tick)
@@ -50,6 +62,8 @@ pub fn World.take_back(edit self, tile: Tile) {
 }
 
 fn World.replace_land(edit self, take ground: Land) {
+  proved require ground.budget == @site.land.budget
+
   @sightings = Sightings.new(@herd, ground)
   @site = Frozen.of(Site.new(ground, @river.homes()))
 }
@@ -98,6 +112,18 @@ pub fn World.is_over(self) -> Bool {
 pub fn World.outcome(self) -> Outcome? {
   claim if result is not none {
     every member in @herd { member.activity is :waiting | :across }
+  }
+
+  claim (result is not none) == every member in @herd {
+    member.activity is :across or (member.activity is :waiting and @tick >= 900)
+  }
+
+  // It's a crush past one in twenty, whoever got across. Otherwise nine in ten carry it.
+  claim if result is some(verdict) {
+    (verdict is :crush) == (20 * @crushed > @herd.size)
+      and (verdict is :carried)
+        == (20 * @crushed <= @herd.size
+          and 10 * @herd.count(member => member.activity is :across) >= 9 * @herd.size)
   }
 
   if not @is_over() { return none }
@@ -159,6 +185,7 @@ pub proof fn the_swept_rejoin(life: [Animal]) {
 // Moves on by one tick, and returns an entry for each animal that went into the water.
 pub fn World.step(edit self) -> List<Entry> {
   claim @herd.size == (old @herd).size and @tick == old @tick + 1
+  claim identical(@site, old @site) and identical(@river, old @river)
   claim every entered in result {
     entry.is_justified(entered, old @herd, old @site.land, old @tick)
   }

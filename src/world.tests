@@ -99,7 +99,12 @@ test "the rules hold through a crush, and the swept come back to try again" {
 // The sample river at dawn, with this herd in place of its own.
 fn with_herd(herd: [Animal]) -> World {
   dawn = World.new(sample_river())
-  World { ..dawn, herd, sightings: Sightings.new(herd, dawn.site.land) }
+  source = River {
+    ..sample_river(),
+    bands: [river.Band { ..dawn.river.bands[0], size: herd.size }],
+  }
+
+  World { ..dawn, river: Frozen.of(source), herd, sightings: Sightings.new(herd, dawn.site.land) }
 }
 
 test "only an animal that's swept out of a jam counts toward a crush, and it counts each time" {
