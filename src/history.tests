@@ -1,10 +1,6 @@
-import ./samples { sample_river }
+import ./samples { rough_river, sample_river }
 
 const bank = Tile { column: 26, row: 7 }
-
-fn is_same(a: World, b: World) -> Bool {
-  (a.tick, a.crushed) == (b.tick, b.crushed) and a.herd == b.herd and a.site.land == b.site.land
-}
 
 test "work at the latest moment stays on its branch, and work in the past starts another" {
   var day = History.new(sample_river())
@@ -33,59 +29,152 @@ test "refused work starts no branch, and the end of the day refuses all work" {
   expect day.branches.size == 1
 }
 
-type BankColumn = Int where 22 <= it <= 27
-type Move = seek(u8) | ease(BankColumn) | take_back(BankColumn) | switch(u8)
+// The model keeps every world of every branch, and never runs one twice.
+data Film { fork: Fork?, worlds: List<World>, beats: List<Beat> = [] }
+data Model { films: List<Film>, position: Size = 0, tick: Size = 0 }
+
+fn Model.now(self) -> read World { @films[@position].worlds[@tick] }
+
+fn Model.seek(edit self, target: Size) {
+  edit film = @films[@position]
+  var last = film.worlds[film.worlds.size - 1]
+  while last.tick < target and last.outcome() is none {
+    entries = last.step()
+    film.beats.push(Beat { entries, swimming: last.tally().swimming })
+    film.worlds.push(last)
+  }
+
+  @tick = min(target, last.tick)
+}
+
+// Returns false if the change is refused.
+fn Model.change(edit self, change: fn(edit World) fails land.Refusal) -> Bool {
+  var changed: World = @now()
+  if changed.outcome() is not none { return false }
+  change(edit changed) catch _ { return false }
+
+  film = @films[@position]
+  if @tick < film.beats.size {
+    fork = Fork { parent: @position, tick: @tick }
+    @films.push(Film { fork, worlds: film.worlds[..=@tick], beats: film.beats[..@tick] })
+    @position = @films.size - 1
+  }
+
+  @films[@position].worlds[@tick] = changed
+  true
+}
+
+// There are few enough of these that moves often name the same one. Together they cost more than
+// the budget, and two are on ground that's already a way down.
+const jobs: List<(Tool, Tile)> = [
+  (:open_path, Tile { column: 8, row: 9 }),
+  (:open_path, Tile { column: 21, row: 9 }),
+  (:lay_grazing, Tile { column: 20, row: 12 }),
+  (:lay_grazing, Tile { column: 30, row: 8 }),
+  (:ease_bank, Tile { column: 39, row: 2 }),
+] + List.filled_by(6, offset => (Tool.ease_bank, Tile { column: 22 + offset, row: 7 }))
+
+type Job = Int where 0 <= it < 11
+type Tick = Int where 0 <= it <= 1000
+type Move = seek(Tick) | skip(i8) | shape(Job) | take_back(Job) | switch(u8)
 type Moves = List<Move> where it.size <= 12
 
-// The model keeps every world of every branch, and never runs one twice.
-test "a history agrees with a film of every branch" (moves: Moves) {
-  var day = History.new(sample_river()), films: List<List<World>> = [[World.new(sample_river())]]
-  var position = 0, tick = 0
+fn make_move(edit day: History, edit model: Model, move: Move) {
+  match move {
+    :seek(target) => {
+      day.seek(target)
+      model.seek(target)
+    }
+    :skip(ticks) => make_move(edit day, edit model, :seek((model.tick + ticks).clamp(0, 1000)))
+    :switch(choice) => {
+      model.position = choice % model.films.size
+      model.tick = model.films[model.position].beats.size
+      day.switch_to(model.position)
+    }
+    :shape(job) => {
+      (tool, tile) = jobs[job]
+      is_done = {
+        day.shape(tool, tile)
+        true
+      } catch _ {
+        false
+      }
+
+      expect is_done == model.change((edit changed) => changed.shape(tool, tile))
+    }
+    :take_back(job) => {
+      (_, tile) = jobs[job]
+      is_done = {
+        day.take_back(tile)
+        true
+      } catch _ {
+        false
+      }
+
+      expect is_done == model.change((edit changed) => changed.take_back(tile))
+    }
+  }
+}
+
+// Returns the history after these moves. Each branch is then rewound to every `stride`th tick.
+fn checked_history(source: River, moves: [Move], stride: Size) -> History {
+  var day = History.new(source)
+  var model = Model { films: [Film { fork: none, worlds: [World.new(source)] }] }
   for move in moves {
-    var changed = films[position][tick]
-    match move {
-      :seek(target) => {
-        day.seek(target)
-        tick = target
-        while films[position].size <= tick {
-          var next = films[position][films[position].size - 1]
-          entries = next.step()
-          expect day.branch().beats[next.tick - 1].entries == entries
-          films[position].push(next)
-        }
-      }
-      :switch(choice) => {
-        position = choice % films.size
-        tick = films[position].size - 1
-        day.switch_to(position)
-      }
-      :ease(column) => {
-        day.shape(:ease_bank, Tile { column, row: 7 }) catch _ {}
-        changed.shape(:ease_bank, Tile { column, row: 7 }) catch _ {}
-      }
-      :take_back(column) => {
-        day.take_back(Tile { column, row: 7 }) catch _ {}
-        changed.take_back(Tile { column, row: 7 }) catch _ {}
-      }
-    }
-
-    if move is :ease(_) | :take_back(_) and not is_same(changed, films[position][tick]) {
-      if tick < films[position].size - 1 {
-        films.push(films[position][..=tick])
-        position = films.size - 1
-      }
-
-      films[position][tick] = changed
-    }
-
-    expect day.position == position and is_same(day.now, films[position][tick])
+    make_move(edit day, edit model, move)
+    expect day.position == model.position and day.now.value == model.now()
+    expect day.is_rewound() == (model.tick < model.films[model.position].beats.size)
   }
 
-  expect day.branches.size == films.size
-  for at, film in films {
-    expect day.branches[at].beats.size == film.size - 1
-    for shown in 0..film.size by 7 {
-      expect is_same(day.branches[at].world_at(shown), film[shown])
+  expect day.branches.size == model.films.size
+  for at, film in model.films {
+    branch = day.branches[at]
+    expect branch.fork == film.fork and branch.beats.map(beat => copy beat.value) == film.beats
+    expect branch.latest.value == film.worlds[film.beats.size]
+    for shown in 0..film.worlds.size by stride {
+      expect branch.world_at(shown).value == film.worlds[shown]
     }
   }
+
+  day
+}
+
+test "a history agrees with a film of every branch" (is_rough: Bool, moves: Moves) {
+  set_time_limit(120s)
+  _ = checked_history(if is_rough { rough_river() } else { sample_river() }, moves, stride: 7)
+}
+
+// Slack water and no way down, so a fearless band waits until a bank is eased, however late.
+fn closed_river() -> River {
+  River {
+    ..sample_river(),
+    plan: sample_river().plan.replace("2", "0").replace("//", "=="),
+    bands: [river.Band { size: 60, boldest: 0, most_timid: 0, home: Tile { column: 25, row: 8 } }],
+  }
+}
+
+test "a history agrees with its film when the flood catches a crossing" {
+  set_time_limit(120s)
+  caught: List<Move> = [:seek(880), :shape(8), :seek(1000), :shape(0)]
+  in_flood: List<Move> = [:seek(900), :shape(2), :seek(930), :shape(1), :seek(1000)]
+  undone: List<Move> = [:seek(880), :take_back(8), :seek(1000), :switch(0)]
+  day = checked_history(closed_river(), caught + in_flood + undone, stride: 1)
+  expect day.branches.all(branch => branch.latest.is_over())
+  expect day.branches.map(branch => branch.end() > 960) == [true, true, false]
+  expect day.branches.map(branch => branch.latest.site.land.works.size) == [1, 3, 0]
+}
+
+test "work on, just before and just after a kept tick is rewound with that tick" {
+  tick = each(49, 50, 51)
+  first: List<Move> = [:seek(tick), :shape(1), :shape(3), :seek(80), :shape(4), :seek(110)]
+  second: List<Move> = [:seek(tick), :take_back(3), :shape(9), :seek(110), :seek(0), :shape(2)]
+  day = checked_history(rough_river(), first + second, stride: 1)
+  expect day.branches.map(branch => branch.latest.site.land.work_left()) == [4, 7, 7]
+}
+
+test "a history agrees with its film on a day that ends early, with everyone across" {
+  few = River { ..sample_river(), bands: [river.Band { ..sample_river().bands[0], most_timid: 0 }] }
+  moves: List<Move> = [:seek(1000), :shape(0), :skip(-1), :shape(0), :seek(1000)]
+  day = checked_history(few, moves, stride: 1)
+  expect day.branches.size == 2 and day.now.outcome() == :carried and day.now.tick < 900
 }
