@@ -14,11 +14,37 @@ pub data Beat { entries: List<Entry>, swimming: Size }
 pub data Fork { parent: Size, tick: Size }
 
 // One way that the day went, from dawn to `latest`. `beats` has a step for each tick before that.
+//
+// `film` is the world as it was at each tick when the day was first run, with any work done during
+// that tick. It's only for the proofs, and takes no memory.
 pub type Branch {
   pub readonly fork: Fork?,
   pub readonly beats: List<Frozen<Beat>>,
   pub readonly latest: Frozen<World>,
   keyframes: List<Frozen<World>>,
+  film: ProofOnly<List<World>>,
+}
+  claim @beats.size == @latest.tick and @film.size == @latest.tick + 1
+  claim @film[@latest.tick] == @latest.value
+  claim every tick, day in @film { day.tick == tick }
+  claim are_keyframes_of(@keyframes, @film)
+
+// The world one tick later. It's optional so that a claim needn't show that a step returns.
+fn stepped(day: World) -> World? {
+  var next = day
+  _ = next.step()
+  next
+}
+
+// The keyframes are worlds of the film, in order, and each other world is a step from the last.
+spec fn are_keyframes_of(keyframes: [Frozen<World>], film: [World]) -> Bool {
+  (every kept in keyframes { kept.tick < film.size and film[kept.tick] == kept.value })
+    and (every later in 0..keyframes.size {
+      every earlier in 0..later { keyframes[earlier].tick < keyframes[later].tick }
+    })
+    and (every tick in 1..film.size {
+      stepped(film[tick - 1]) == film[tick] or any kept in keyframes { kept.tick == tick }
+    })
 }
 
 pub fn Branch.end(self) -> Size { @latest.tick }
@@ -27,10 +53,20 @@ pub fn Branch.end(self) -> Size { @latest.tick }
 pub fn Branch.world_at(self, tick: Size) -> Frozen<World> {
   require tick <= @end()
 
+  // Rewinding shows what really happened.
+  claim result.value == @film[tick]
+
   if tick == @end() { return @latest }
   keyframe = @keyframes.last_where(kept => kept.tick <= tick) else panic("dawn is always kept")
   var replayed: World = keyframe
-  while replayed.tick < tick { _ = replayed.step() }
+  prove every kept in @keyframes { kept.tick <= keyframe.tick or kept.tick > tick }
+  while replayed.tick < tick {
+    invariant keyframe.tick <= replayed.tick <= tick and replayed == @film[replayed.tick]
+
+    prove stepped(@film[replayed.tick]) == @film[replayed.tick + 1]
+    _ = replayed.step()
+  }
+
   Frozen.of(replayed)
 }
 
@@ -47,9 +83,19 @@ pub fn Branch.last_wave(self, tick: Size) -> Size? {
 
 // Runs the day on to this tick, or until it's over.
 fn Branch.run_to(edit self, tick: Size) {
+  claim (old @film).is_prefix_of(@film)
+
   var day: World = @latest
   while day.tick < tick and not day.is_over() {
+    invariant @beats.size == day.tick and @film.size == day.tick + 1 and @film[day.tick] == day
+    invariant every at, past in @film { past.tick == at }
+    invariant are_keyframes_of(@keyframes, @film)
+    invariant (old @film).is_prefix_of(@film)
+
+    spec before = day
     entries = day.step()
+    prove stepped(before) == day
+    @film = proof_only(@film + [day])
     @beats.push(Frozen.of(Beat { entries, swimming: day.swimmer_count() }))
     if day.tick % ticks_per_keyframe == 0 { @keyframes.push(Frozen.of(day)) }
   }
@@ -59,11 +105,16 @@ fn Branch.run_to(edit self, tick: Size) {
 
 // A branch with the same past as this one, which ends at `changed`.
 fn Branch.ending_at(self, changed: Frozen<World>, fork: Fork?) -> Branch {
+  proved require changed.tick <= @end()
+
+  claim result.film == @film[..changed.tick] + [changed.value]
+
   Branch {
     fork,
     beats: @beats[..changed.tick],
     latest: changed,
     keyframes: @keyframes.filter(kept => kept.tick < changed.tick) + [changed],
+    film: proof_only(@film[..changed.tick] + [changed.value]),
   }
 }
 
@@ -75,10 +126,18 @@ pub type History {
   pub readonly position: Size,
   pub readonly now: Frozen<World>,
 } where position < branches.size
+  claim @branches[@position].film.get(@now.tick) == @now.value
 
 pub fn History.new(source: River) -> History {
   dawn = Frozen.of(World.new(source))
-  first = Branch { fork: none, beats: [], latest: dawn, keyframes: [dawn] }
+  first = Branch {
+    fork: none,
+    beats: [],
+    latest: dawn,
+    keyframes: [dawn],
+    film: proof_only([dawn.value]),
+  }
+
   History { branches: [Frozen.of(first)], position: 0, now: dawn }
 }
 
@@ -98,8 +157,7 @@ pub fn History.seek(edit self, tick: Size) {
 pub fn History.switch_to(edit self, position: Size) {
   require position < @branches.size
 
-  @position = position
-  @now = @branch().latest
+  (@position, @now) = (position, @branches[position].latest)
 }
 
 pub fn History.shape(edit self, tool: Tool, tile: Tile) {
@@ -117,6 +175,8 @@ pub fn History.take_back(edit self, tile: Tile) {
 }
 
 fn History.record(edit self, changed: Frozen<World>) {
+  proved require changed.tick == @now.tick
+
   if @is_rewound() {
     fork = Fork { parent: @position, tick: changed.tick }
     @branches.push(Frozen.of(@branch().ending_at(changed, fork)))
