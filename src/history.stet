@@ -1,5 +1,6 @@
 // The record of a day at one river. It can be rewound, and changing the land in its past starts a
 // new branch.
+import ./animal { Animal }
 import ./entry { Entry }
 import ./land { Tile, Tool }
 import ./river { River }
@@ -28,6 +29,22 @@ pub type Branch {
   claim @film[@latest.tick] == @latest.value
   claim every tick, day in @film { day.tick == tick }
   claim are_keyframes_of(@keyframes, @film)
+  claim every tick, beat in @beats { is_record_of(beat, @film[tick], @film[tick + 1].herd) }
+
+// The beat has one true entry for each animal that went into the water, and no others.
+spec fn is_record_of(beat: Beat, before: World, after: [Animal]) -> Bool {
+  opaque
+
+  after.size == before.herd.size
+    and entry.take_turns(beat.entries)
+    and (every entered in beat.entries {
+      entry.is_justified(entered, before.herd, before.site.land, before.tick)
+    })
+    and (every id, member in before.herd {
+      beat.entries.any(entered => entered.id == id)
+        == (member.activity is not :swimming(_) and after[id].activity is :swimming(_))
+    })
+}
 
 // The world one tick later. It's optional so that a claim needn't show that a step returns.
 fn stepped(day: World) -> World? {
@@ -81,22 +98,37 @@ pub fn Branch.last_wave(self, tick: Size) -> Size? {
   past[first..].sum(beat => beat.entries.size)
 }
 
+// All of `earlier` is still here, though the day may have run on.
+spec fn Branch.carries_on(self, earlier: Branch) -> Bool {
+  @fork == earlier.fork and earlier.film.is_prefix_of(@film) and earlier.beats.is_prefix_of(@beats)
+}
+
+spec fn Branch.shares_past_with(self, other: Branch, tick: Int) -> Bool {
+  0 <= tick <= min(@end(), other.end())
+    and @film[..tick] == other.film[..tick]
+    and @beats[..tick] == other.beats[..tick]
+}
+
 // Runs the day on to this tick, or until it's over.
 fn Branch.run_to(edit self, tick: Size) {
-  claim (old @film).is_prefix_of(@film)
+  claim @carries_on(old self)
+  claim @end() == max(tick, (old self).end()) or (@end() < tick and @latest.is_over())
 
   var day: World = @latest
   while day.tick < tick and not day.is_over() {
     invariant @beats.size == day.tick and @film.size == day.tick + 1 and @film[day.tick] == day
     invariant every at, past in @film { past.tick == at }
     invariant are_keyframes_of(@keyframes, @film)
-    invariant (old @film).is_prefix_of(@film)
+    invariant (old @film).is_prefix_of(@film) and (old @beats).is_prefix_of(@beats)
+    invariant day.tick <= max(tick, (old self).end())
+    invariant every at, beat in @beats { is_record_of(beat, @film[at], @film[at + 1].herd) }
 
     spec before = day
     entries = day.step()
     prove stepped(before) == day
     @film = proof_only(@film + [day])
     @beats.push(Frozen.of(Beat { entries, swimming: day.swimmer_count() }))
+    prove is_record_of(@beats[before.tick], before, day.herd)
     if day.tick % ticks_per_keyframe == 0 { @keyframes.push(Frozen.of(day)) }
   }
 
@@ -105,9 +137,10 @@ fn Branch.run_to(edit self, tick: Size) {
 
 // A branch with the same past as this one, which ends at `changed`.
 fn Branch.ending_at(self, changed: Frozen<World>, fork: Fork?) -> Branch {
-  proved require changed.tick <= @end()
+  proved require changed.tick <= @end() and changed.herd == @film[changed.tick].herd
 
-  claim result.film == @film[..changed.tick] + [changed.value]
+  claim result.shares_past_with(self, changed.tick)
+  claim result.latest == changed and result.fork == fork
 
   Branch {
     fork,
@@ -145,8 +178,32 @@ pub fn History.branch(self) -> Frozen<Branch> { @branches[@position] }
 
 pub fn History.is_rewound(self) -> Bool { @now.tick < @branch().end() }
 
+spec fn History.has_same_branches_but(self, other: History, position: Int) -> Bool {
+  @branches.size == other.branches.size
+    and every at, branch in @branches { at == position or identical(branch, other.branches[at]) }
+}
+
+// What a change to the land does to the branches. In the past it adds one, and leaves all the rest
+// alone. At the end of a branch it changes only that last moment. Either way the past is the same.
+spec fn History.keeps_every_try(self, before: History) -> Bool {
+  tick = before.now.tick
+  @branch().shares_past_with(before.branch(), tick)
+    and @branch().end() == tick
+    and if before.is_rewound() {
+      identical(@branches, before.branches + [@branch()])
+        and @position == before.branches.size
+        and @branch().fork == Fork { parent: before.position, tick }
+    } else {
+      @position == before.position and @has_same_branches_but(before, @position)
+    }
+}
+
 // Goes to this tick, or to the end of the day if that comes first.
 pub fn History.seek(edit self, tick: Size) {
+  claim @now.tick == tick or (@now.tick < tick and @now.is_over())
+  claim @position == old @position and @has_same_branches_but(old self, @position)
+  claim @branch().carries_on((old self).branch())
+
   if tick > @branch().end() {
     @branches[@position].edit_value(branch => branch.run_to(tick))
   }
@@ -157,10 +214,18 @@ pub fn History.seek(edit self, tick: Size) {
 pub fn History.switch_to(edit self, position: Size) {
   require position < @branches.size
 
+  claim identical(@branches, old @branches) and @position == position
+
   (@position, @now) = (position, @branches[position].latest)
 }
 
 pub fn History.shape(edit self, tool: Tool, tile: Tile) {
+  claim succeeds == (not (old @now).is_over() and (old @now).site.land.allows(tool, tile))
+  claim if succeeds { @keeps_every_try(old self) } else { identical(self, old self) }
+  claim if succeeds {
+    @now.site.land.work_left() == (old @now).site.land.work_left() - tool.cost
+  }
+
   if @now.is_over() { fail DayIsOver {} }
   var changed: World = @now
   changed.shape(tool, tile)
@@ -168,6 +233,8 @@ pub fn History.shape(edit self, tool: Tool, tile: Tile) {
 }
 
 pub fn History.take_back(edit self, tile: Tile) {
+  claim if succeeds { @keeps_every_try(old self) } else { identical(self, old self) }
+
   if @now.is_over() { fail DayIsOver {} }
   var changed: World = @now
   changed.take_back(tile)
@@ -175,7 +242,9 @@ pub fn History.take_back(edit self, tile: Tile) {
 }
 
 fn History.record(edit self, changed: Frozen<World>) {
-  proved require changed.tick == @now.tick
+  proved require changed.tick == @now.tick and changed.herd == @now.herd
+
+  claim @keeps_every_try(old self) and @now == changed
 
   if @is_rewound() {
     fork = Fork { parent: @position, tick: changed.tick }
