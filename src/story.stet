@@ -30,7 +30,50 @@ pub data Summary { size: Size, ending: Ending }
 
 pub data Story { links: List<Link>, crossings: List<Crossing> }
 
+// `seen` has each animal of `saw` by the last of its entries before this one, which is at `id`.
+spec fn names_its_witnesses(link: Link, id: Int, entries: [Entry]) -> Bool {
+  link.seen.size == link.entry.saw.size and every at, seen in link.seen {
+    seen < id <= entries.size
+      and entries[seen].id == link.entry.saw[at]
+      and every later in seen + 1..id { entries[later].id != link.entry.saw[at] }
+  }
+}
+
+// Those that it saw go in before the tipper weren't enough, and with the tipper they were.
+spec fn names_its_tipper(link: Link) -> Bool {
+  needs = link.entry.threshold + link.entry.current - link.entry.hunger
+  tipper = link.tipped_by else return needs <= 0
+  link.seen.has(tipper)
+    and link.seen.count(other => other < tipper) < needs
+    and link.seen.count(other => other <= tipper) >= needs
+}
+
+spec fn tells(links: [Link], entries: [Entry]) -> Bool {
+  links.size == entries.size and every id, link in links {
+    link.entry == entries[id] and names_its_witnesses(link, id, entries) and names_its_tipper(link)
+  }
+}
+
+proof fn is_nth_smallest(ids: [LinkId], at: Int) {
+  require 0 <= at < ids.size
+
+  claim ids.has(ids.sorted()[at])
+  claim ids.count(other => other < ids.sorted()[at]) <= at
+  claim ids.count(other => other <= ids.sorted()[at]) > at
+
+  ordered = ids.sorted()
+  nth = ordered[at]
+  prove ordered == ordered[..at] + ordered[at..]
+  prove ordered[at..].count(other => other < nth) == 0
+  count_join(ordered[..at], ordered[at..], other => other < nth)
+  prove ordered == ordered[..at + 1] + ordered[at + 1..]
+  prove ordered[..at + 1].count(other => other <= nth) == at + 1
+  count_join(ordered[..at + 1], ordered[at + 1..], other => other <= nth)
+}
+
 pub fn Story.new(branch: Branch) -> Story {
+  claim tells(result.links, branch.beats.flat_map(beat => beat.entries))
+
   links = link_entries(branch.beats.flat_map(beat => beat.entries))
   swimming = still_swimming(links, branch.latest)
   crossings = group(links).map(members => {
@@ -50,10 +93,31 @@ pub fn Story.summary_of_largest(self) -> Summary? {
 }
 
 fn link_entries(entries: [Entry]) -> List<Link> {
+  claim tells(result, entries)
+
   var links = List<Link>(), latest = Map<AnimalId, LinkId>()
   for id, entry in entries {
+    invariant links.size == id
+    invariant every at, link in links {
+      link.entry == entries[at]
+        and names_its_witnesses(link, at, entries)
+        and names_its_tipper(link)
+    }
+
+    invariant every other, last in latest {
+      last < id
+        and entries[last].id == other
+        and every later in last + 1..id { entries[later].id != other }
+    }
+
     seen = entry.saw.map(other => latest.get(other) else panic("a swimmer must have entered"))
     tipped_by: LinkId? = if entry.needed() == 0 { none } else { seen.sorted()[entry.needed() - 1] }
+    if entry.needed() > 0 {
+      proof is_nth_smallest(seen, entry.needed() - 1)
+    }
+
+    prove names_its_tipper(Link { entry, seen, tipped_by })
+    prove names_its_witnesses(Link { entry, seen, tipped_by }, id, entries)
     if tipped_by is some(tipper) { links[tipper].followers.push(id) }
     links.push(Link { entry, seen, tipped_by })
     latest[entry.id] = id
