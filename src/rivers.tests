@@ -1,6 +1,7 @@
+import ./animal { Animal }
 import ./land { Terrain, Tool, all_tiles }
 import ./routes { Route }
-import ./world { World }
+import ./world { Outcome, World }
 
 fn at(tool: Tool, row: land.Row, columns: [land.Column]) -> List<(Tool, Tile)> {
   columns.map(column => (tool, Tile { column, row }))
@@ -41,32 +42,101 @@ test "every herd is thousands strong, and a swept animal can walk back to its ba
 
 test "left alone, the first river stops after six" { expect play_out(0, []).tally().across == 6 }
 
+// What comes of a river if it's only watched, and work that carries it. Every river needs one.
+fn known_play(name: Str) -> (Outcome, List<(Tool, Tile)>) {
+  match name {
+    "The First Six" => (:fizzled, at(:open_path, 10, [19, 20]) + at(:ease_bank, 8, [21]))
+    "Strangers" => (:fizzled, at(:lay_grazing, 12, [15, 26]))
+    "The Chute" => (:crush, at(:ease_bank, 2, [15, 16, 17, 18, 19, 21, 22]))
+    "Thorn Gates" => (
+      :fizzled,
+      at(:open_path, 9, [10])
+        + at(:open_path, 8, [9])
+        + at(:open_path, 12, [30])
+        + at(:lay_grazing, 12, [11])
+        + at(:lay_grazing, 10, [24])
+        + at(:ease_bank, 8, [14, 17, 19, 21, 24])
+        + at(:ease_bank, 3, [19, 20, 21, 22, 25]),
+    )
+    else => panic("nobody has shown that {name} can be won")
+  }
+}
+
 test "no river is won by watching" {
   set_time_limit(120s)
-  (position, outcome) = each((0, world.Outcome.fizzled), (1, :fizzled), (2, :crush), (3, :fizzled))
-  expect play_out(position, []).outcome() == outcome
+  position = each(0..all.size)
+  (outcome, _) = known_play(all[position].name)
+  expect outcome != :carried and play_out(position, []).outcome() == outcome
 }
 
-test "paths and a wider way down carry The First Six" {
-  works = at(:open_path, 10, [19, 20]) + at(:ease_bank, 8, [21])
-  expect play_out(0, works).outcome() == :carried
+test "every river can be won" {
+  set_time_limit(120s)
+  position = each(0..all.size)
+  (_, works) = known_play(all[position].name)
+  expect play_out(position, works).outcome() == :carried
 }
 
-test "grazing carries Strangers" {
-  expect play_out(1, at(:lay_grazing, 12, [15, 26])).outcome() == :carried
+fn is_on_its_own_ground(day: World, member: Animal) -> Bool {
+  terrain = day.site.land.at(member.tile())
+  match member.activity {
+    :waiting => terrain.is_walkable
+    :swimming(_) | :swept(_) => terrain is :water
+    :across => terrain is :far_bank | :landing | :far_plain
+  }
 }
 
-test "more ways out carry The Chute" {
-  expect play_out(2, at(:ease_bank, 2, [15, 16, 17, 18, 19, 21, 22])).outcome() == :carried
+// A twentieth of each herd, and bolder, so that it's quick to run and still goes in.
+fn thinned(source: River, seed: Int) -> River {
+  bands = source.bands.map(band => Band {
+    size: band.size.ceil_div(20),
+    boldest: 0,
+    most_timid: band.most_timid / 5,
+    home: band.home,
+  })
+
+  River { ..source, bands, seed }
 }
 
-test "all three tools carry Thorn Gates" {
-  works = at(:open_path, 9, [10])
-    + at(:open_path, 8, [9])
-    + at(:open_path, 12, [30])
-    + at(:lay_grazing, 12, [11])
-    + at(:lay_grazing, 10, [24])
-    + at(:ease_bank, 8, [14, 17, 19, 21, 24])
-    + at(:ease_bank, 3, [19, 20, 21, 22, 25])
-  expect play_out(3, works).outcome() == :carried
+type Jobs = List<(Tool, u16, u8)> where it.size <= 10
+
+test "on each river, any work leaves every animal on its own ground, and the day ends" (
+  position: u8,
+  seed: u8,
+  jobs: Jobs,
+) {
+  set_time_limit(120s)
+  var day = World.new(thinned(all[position % all.size], seed))
+  for (tool, choice, wait) in jobs {
+    suitable = all_tiles.filter(tile => land_allows(day, tool, tile))
+    if not suitable.is_empty() { day.shape(tool, suitable[choice % suitable.size]) }
+    for _ in 0..wait / 4 { step_on_own_ground(edit day) }
+  }
+
+  while not day.is_over() {
+    expect day.tick < 980
+    step_on_own_ground(edit day)
+  }
+}
+
+fn land_allows(day: World, tool: Tool, tile: Tile) -> Bool {
+  var ground = day.site.land
+  {
+    ground.shape(tool, tile, 0)
+    true
+  } catch _ {
+    false
+  }
+}
+
+fn step_on_own_ground(edit day: World) {
+  _ = day.step()
+  expect day.herd.filter(member => not is_on_its_own_ground(day, member)) == []
+}
+
+// The test above found this one, whose animals used to step off the bank and into the river.
+test "an animal that's across stays out of the water where the far bank bends" {
+  var day = World.new(thinned(all[0], 0))
+  suitable = all_tiles.filter(tile => land_allows(day, :ease_bank, tile))
+  day.shape(:ease_bank, suitable[44])
+  while not day.is_over() { step_on_own_ground(edit day) }
 }

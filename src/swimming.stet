@@ -119,9 +119,12 @@ pub fn drift(edit member: Animal, ticks_left: Size, site: Site, edit rng: Rng) {
   }
 }
 
-// An animal that's across walks on to the top of the map.
-pub fn walk_on(edit member: Animal, edit rng: Rng) {
-  if rng.below(2) == 0 and member.spot.offset(rng.between(-1, 1), -1) is some(to) {
+// An animal that's across walks on to the top of the map. Where the bank bends, there's water
+// beside it.
+pub fn walk_on(edit member: Animal, site: Site, edit rng: Rng) {
+  if rng.below(2) == 0
+      and member.spot.offset(rng.between(-1, 1), -1) is some(to)
+      and site.land.at(to.tile()) is not :water {
     member.spot = to
   }
 }

@@ -212,7 +212,7 @@ pub fn World.step(edit self) -> List<Entry> {
         if is_jammed and member.activity is :swept(_) { @crushed += 1 }
       }
       :swept(ticks_left) => swimming.drift(edit member, ticks_left, @site, edit rng)
-      :across => swimming.walk_on(edit member, edit rng)
+      :across => swimming.walk_on(edit member, @site, edit rng)
     }
 
     @herd[id] = member
