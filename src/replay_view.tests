@@ -158,6 +158,24 @@ fn filmed_scene(account: Account, position: Size, zoom: Zoom) -> Frame {
   frame
 }
 
+// The names in these rows of the screen, with their colors.
+fn colored_names(player: Player, from: Size, to: Size) -> List<(Text, Color)> {
+  player.frame.runs()[from..to].flat_map(row => row.flat_map(run => {
+    run.text.words().filter(word => word.starts_with("#")).map(name => (copy name, run.style.color))
+  }))
+}
+
+// The tree shows how bold each animal is, and the list below picks out the tipper.
+fn expect_true_colors(player: Player, account: Account, position: Size, zoom: Zoom) {
+  (dive, below) = (account.dives[position], 3 + 12 * zoom)
+  color = palette.of_temperament(animal.temperament(dive.member.threshold))
+  expect colored_names(player, 3, below).has((name_in(account, position), color))
+
+  picked_out = colored_names(player, below + 2, player.frame.rows)
+    .filter(((_, shown)) => shown == palette.tipper)
+  expect picked_out.first()?.0 == dive.tipper.map(tipper => name_in(account, tipper))
+}
+
 fn expect_true_screen(player: Player, account: Account, dive: Size, zoom: Zoom) {
   (lines, below) = (player.screen.lines(), 3 + 12 * zoom)
   expect lines[below..below + 2].map(line => copy line.trim()) == sentences(account, dive)
@@ -169,6 +187,7 @@ fn expect_true_screen(player: Player, account: Account, dive: Size, zoom: Zoom) 
   seen = account.dives[dive].seen.sorted_by(other => account.dives[other].id)
   expect names.map(name => copy name) == seen.map(other => name_in(account, other))
 
+  expect_true_colors(player, account, dive, zoom)
   shown = cells(player.frame)[3..below]
   for row, filmed in cells(filmed_scene(account, dive, zoom)) {
     expect shown[row][..42 * zoom] == filmed
@@ -192,6 +211,8 @@ test "every screen of the replay tells what an onlooker saw" {
       "Crossing {position + 1} of {crossings.size}: {members.size} went in, from {span}"
     )
 
+    reason = words.ending(place(player).story.crossings[position].ending)
+    expect player.screen.lines()[1..3].join(" ").words().list().join(" ") == reason
     rows = place(player).rows.map(row => row.link)
     expect rows.sorted() == members
     for dive in rows {

@@ -1,7 +1,7 @@
 import ./animal { Spot }
 import ./history { History }
 import ./land { Tile }
-import ./onlooker { Account, needed_by, seen_by }
+import ./onlooker { Account, Dive, needed_by, seen_by }
 import ./river { Band, River }
 import ./rivers
 import ./samples { rough_river, sample_river }
@@ -129,7 +129,10 @@ fn ending_seen(account: Account, members: [Size]) -> Ending {
     account.film[dive.tick + 1..].all(day => day.herd[dive.id].activity is :swimming(_))
   })
 
-  if is_in_water { return :still_going }
+  if is_in_water { :still_going } else { ending_after(account, dives) }
+}
+
+fn ending_after(account: Account, dives: [Dive]) -> Ending {
   last = dives[dives.size - 1]
   after = account.film[last.tick + 1]
   if not after.herd.any(member => member.activity is :waiting) {
@@ -193,4 +196,33 @@ test "leaders at one tick are one crossing within nine tiles, and two beyond tha
   (tick, column, crossings) = each((0, 11, 1), (0, 12, 2), (1, 3, 2))
   leaders = [entry_of(0, 0, 2, needs: 0, saw: []), entry_of(1, tick, column, needs: 0, saw: [])]
   expect group(link_entries(leaders)).size == crossings
+}
+
+// Returns the ending that there would have been after each entry, had it been the last.
+fn checked_endings(source: River) -> List<(Size, Ending)> {
+  account = Account.new(World.new(source), 1000)
+  var day = History.new(source)
+  day.seek(1000)
+  entries = Story.new(day.branch()).links.map(link => link.entry)
+  List.filled_by(entries.size, last => {
+    reason = ending(day.branch(), entries[..=last])
+    expect reason == ending_after(account, account.dives[..=last])
+    (entries[last].tick, reason)
+  })
+}
+
+test "an ending is judged just after the last animal went in, and seeing just enough isn't too few" {
+  reasons = checked_endings(rough_river(3)).map(((_, reason)) => reason)
+  expect reasons.any(reason => reason is :too_late(holdout) and holdout.saw == holdout.needed)
+  expect reasons.any(reason => reason is :too_few(holdout) and holdout.saw + 1 == holdout.needed)
+}
+
+test "only a crossing whose last animal went in at the last tick is ended by the flood" {
+  set_time_limit(120s)
+
+  // In slack water with no way out, the swept keep coming back to try again.
+  plan = sample_river().plan.replace("2", "0").replace("^", "O").replace("_", "O")
+  endings = checked_endings(River { ..with_bands([(250, 0)]), plan })
+  expect endings.any(((tick, _)) => tick == 899) and endings.any(((tick, _)) => tick == 898)
+  expect endings.all(((tick, reason)) => (reason is :flood) == (tick == 899))
 }
