@@ -1,6 +1,9 @@
-import ./land { Tile }
-import ./playing { Player, at_sample_bank, up }
+import ./land { Tile, all_tiles }
+import ./onlooker { Account, needed_by, seen_by }
+import ./playing { Player, at_sample_bank, cells, up }
 import ./rivers
+import ./samples { rough_river }
+import ./world { World }
 
 test "the day waits for Space, runs at ten ticks a second, and pauses again" {
   var player = at_sample_bank()
@@ -91,4 +94,82 @@ test "the player is told as soon as a crossing has stopped" {
   expect player.sees("6 swim") and not player.sees("The water is empty")
   player.press("]]")
   expect player.sees("The water is empty after 6 went in")
+}
+
+fn at_rough_bank() -> Player {
+  var player = Player.new([rough_river()])
+  player.press("\r")
+  player
+}
+
+test "the counts on the screen are the herd's, and add up to it all day" {
+  var player = at_rough_bank()
+  while not player.state.day().now.is_over() {
+    player.press("]")
+    now = player.state.day().now
+    hesitating = now.herd.count(member => now.is_hesitating(member))
+    swimming = now.herd.count(member => member.activity is :swimming(_))
+    swept = now.herd.count(member => member.activity is :swept(_))
+    across = now.herd.count(member => member.activity is :across)
+    rest = 100 - hesitating - swimming - swept - across
+    expect player.screen.lines()[20].trim()
+      == "{rest} wait  {hesitating} hesitate  {swimming} swim  {swept} swept  {across}/90 across  crush {now.crushed}/5"
+
+    is_red = player.frame.runs()[20]
+      .any(run => run.text.contains("crush") and run.style.color == palette.swept)
+
+    expect is_red == (now.crushed > 5)
+  }
+
+  expect player.sees("A crush: {player.state.day().now.crushed} swept out of jams")
+  player.press("m")
+  expect not player.sees("Carried")
+}
+
+test "the cursor's line gives the true figures for every tile where animals wait" {
+  var player = at_rough_bank()
+  player.press("]]]")
+  now = player.state.day().now
+  waiting = now.herd.filter(member => member.activity is :waiting)
+  expect waiting.any(member => seen_by(now, member) > 0)
+  for tile, group in waiting.group_by(member => member.tile()) {
+    needs = group.map(member => needed_by(now, member)).sorted()
+    (least, most) = (needs[0], needs[needs.size - 1])
+    range = if least == most { "{least}" } else { "{least} to {most}" }
+    player.state.cursor = tile
+    player.look()
+    expect player.sees(
+      ": {group.size} waiting. They see {seen_by(now, group[0])} crossing, and need {range}."
+    )
+  }
+}
+
+test "each lull counts only those who went in since the last" {
+  account = Account.new(World.new(rough_river()), 1000)
+  var player = at_rough_bank(), wave = 0, lulls = 0
+  for day in account.film[1..] {
+    wave += account.dives.count(dive => dive.tick == day.tick - 1)
+    if wave > 0 and day.tally().swimming == 0 {
+      player.state.day().seek(day.tick)
+      player.look()
+      expect player.sees("The water is empty after {wave} went in")
+      (wave, lulls) = (0, lulls + 1)
+    }
+  }
+
+  expect lulls >= 2
+}
+
+test "v lights up just what can be seen from the cursor" {
+  var player = at_sample_bank()
+  dark = cells(player.frame)
+  player.press("v")
+  bright = cells(player.frame)
+  (ground, cursor) = (player.state.day().now.site.land, player.state.cursor)
+  for tile in all_tiles {
+    // The cursor's brackets cover the nearer half of the tile on each side of it.
+    (row, column) = (tile.row + 1, 2 * tile.column + Int(tile.column > cursor.column))
+    is_lit = dark[row][column].1.background != bright[row][column].1.background
+    expect is_lit == ground.can_see(cursor, tile)
+  }
 }

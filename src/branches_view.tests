@@ -1,5 +1,6 @@
 import ./playing { Player, at_sample_bank, escape, up }
 import ./rivers
+import ./samples { rough_river }
 
 // Watches the first river fizzle, rewinds it, and carries it with two paths and an eased bank.
 fn after_two_tries() -> Player {
@@ -34,4 +35,16 @@ test "a branch on which nobody has gone in says so" {
   var player = at_sample_bank()
   player.press("b")
   expect player.sees("Nobody has gone in by 0.0s.")
+}
+
+test "each branch names the one that it came from, with its own totals" {
+  var player = Player.new([rough_river()])
+  player.press("\rnr]jgb" + up + "\rr]]gb")
+  first = player.state.day().branches[0].latest
+  text = player.screen.words().list().join(" ")
+  expect text.contains("Branch 2, from 1 at 2.0s") and text.contains("Branch 3, from 1 at 4.0s")
+  expect text.contains("0 patches A crush")
+  expect text.contains(
+    "{first.tally().across} across and {first.crushed} swept out of jams by 90.0s"
+  )
 }

@@ -127,3 +127,16 @@ test "an animal is back with the herd about six seconds after it's swept away" {
   while world.tally().swept == 1 { _ = world.step() }
   expect world.tick == 1 + 61 and world.tally().waiting == 1
 }
+
+test "the swept don't count toward a jam" {
+  spent = List.filled(14, animal_at(10, 5, activity: :swimming(600)))
+  var world = with_herd(spent + [animal_at(10, 5, activity: :swept(30))])
+  _ = world.step()
+  expect world.tally().swept == 15 and world.crushed == 0
+}
+
+test "nobody hesitates in the flood, however many it sees" {
+  crowded =
+    with_herd([animal_at(24, 7)] + List.filled(59, animal_at(24, 5, activity: :swimming(0))))
+  expect World { ..crowded, tick: 900 }.tally().hesitating == 0
+}
