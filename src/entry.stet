@@ -118,6 +118,7 @@ pub fn Sightings.new(herd: [Animal], ground: Land) -> Sightings {
       if other.activity is :waiting { is_watching[other.tile().index()] }
     }
 
+    // This is all that the proof below needs to know about `swimmers`.
     invariant every index in 0..tile_count { swimmers[index] == swimmers_on(index, herd[..id]) }
 
     if member.activity is :swimming(_) { swimmers[member.tile().index()] += 1 }
@@ -156,7 +157,6 @@ pub fn decide(herd: [Animal], ground: Land, tick: Size, sightings: Sightings) ->
   if tick >= river.flood_tick { return entries }
   for id, member in herd {
     invariant every entry in entries { entry.id < id }
-    invariant take_turns(entries)
     invariant if sightings.are_true(herd, ground) {
       every other in 0..id {
         if is_ready(herd[other], herd, ground, tick) {

@@ -76,11 +76,12 @@ pub fn Branch.world_at(self, tick: Size) -> Frozen<World> {
   if tick == @end() { return @latest }
   keyframe = @keyframes.last_where(kept => kept.tick <= tick) else panic("dawn is always kept")
   var replayed: World = keyframe
+
+  // Work always leaves a keyframe, so there's none to redo between this one and `tick`.
   prove every kept in @keyframes { kept.tick <= keyframe.tick or kept.tick > tick }
   while replayed.tick < tick {
     invariant keyframe.tick <= replayed.tick <= tick and replayed == @film[replayed.tick]
 
-    prove stepped(@film[replayed.tick]) == @film[replayed.tick + 1]
     _ = replayed.step()
   }
 
@@ -117,11 +118,6 @@ fn Branch.run_to(edit self, tick: Size) {
   var day: World = @latest
   while day.tick < tick and not day.is_over() {
     invariant @beats.size == day.tick and @film.size == day.tick + 1 and @film[day.tick] == day
-    invariant every at, past in @film { past.tick == at }
-    invariant are_keyframes_of(@keyframes, @film)
-    invariant (old @film).is_prefix_of(@film) and (old @beats).is_prefix_of(@beats)
-    invariant day.tick <= max(tick, (old self).end())
-    invariant every at, beat in @beats { is_record_of(beat, @film[at], @film[at + 1].herd) }
 
     spec before = day
     entries = day.step()

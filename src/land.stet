@@ -200,7 +200,6 @@ pub fn Land.can_see(self, viewer: Tile, target: Tile) -> Bool {
       cases steps
     }
 
-    prove @is_clear(step, viewer, target) == not @at(between).blocks_sight
     if @at(between).blocks_sight { return false }
   }
 

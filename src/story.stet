@@ -39,7 +39,7 @@ spec fn names_its_witnesses(link: Link, id: Int, entries: [Entry]) -> Bool {
   }
 }
 
-// Those that it saw go in before the tipper weren't enough, and with the tipper they were.
+// Of those that it saw, the ones who went in before the tipper were too few, and with it enough.
 spec fn names_its_tipper(link: Link) -> Bool {
   needs = link.entry.threshold + link.entry.current - link.entry.hunger
   tipper = link.tipped_by else return needs <= 0
@@ -54,6 +54,7 @@ spec fn tells(links: [Link], entries: [Entry]) -> Bool {
   }
 }
 
+// At most `at` of the ids are below the one that sorts to `at`, and more than that are up to it.
 proof fn is_nth_smallest(ids: [LinkId], at: Int) {
   require 0 <= at < ids.size
 
@@ -63,12 +64,8 @@ proof fn is_nth_smallest(ids: [LinkId], at: Int) {
 
   ordered = ids.sorted()
   nth = ordered[at]
-  prove ordered == ordered[..at] + ordered[at..]
   prove ordered[at..].count(other => other < nth) == 0
-  count_join(ordered[..at], ordered[at..], other => other < nth)
-  prove ordered == ordered[..at + 1] + ordered[at + 1..]
   prove ordered[..at + 1].count(other => other <= nth) == at + 1
-  count_join(ordered[..at + 1], ordered[at + 1..], other => other <= nth)
 }
 
 pub fn Story.new(branch: Branch) -> Story {
@@ -116,8 +113,6 @@ fn link_entries(entries: [Entry]) -> List<Link> {
       proof is_nth_smallest(seen, entry.needed() - 1)
     }
 
-    prove names_its_tipper(Link { entry, seen, tipped_by })
-    prove names_its_witnesses(Link { entry, seen, tipped_by }, id, entries)
     if tipped_by is some(tipper) { links[tipper].followers.push(id) }
     links.push(Link { entry, seen, tipped_by })
     latest[entry.id] = id

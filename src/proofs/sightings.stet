@@ -23,7 +23,6 @@ proof fn tiles_add_up(viewer: Tile, herd: [Animal], ground: Land) {
   if herd.last() is some(last) {
     rest = herd[..herd.size - 1]
     tiles_add_up(viewer, rest, ground)
-    prove all_tiles[last.tile().index()] == last.tile()
     sum_differs_at(
       all_tiles,
       last.tile().index(),
