@@ -105,7 +105,7 @@ fn at_rough_bank() -> Player {
 test "the counts on the screen are the herd's, and add up to it all day" {
   var player = at_rough_bank()
   while not player.state.day().now.is_over() {
-    player.press("]")
+    player.press(if player.state.day().now.swimmer_count() > 0 { "." } else { "]" })
     now = player.state.day().now
     hesitating = now.herd.count(member => now.is_hesitating(member))
     swimming = now.herd.count(member => member.activity is :swimming(_))

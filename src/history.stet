@@ -229,6 +229,12 @@ pub fn History.shape(edit self, tool: Tool, tile: Tile) {
 }
 
 pub fn History.take_back(edit self, tile: Tile) {
+  spec undone = (old @now).site.land.undoable(tile, (old @now).tick)
+  claim succeeds == (not (old @now).is_over() and undone is not none)
+  claim if succeeds and undone is some(work) {
+    @now.site.land.work_left() == (old @now).site.land.work_left() + work.tool.cost
+  }
+
   claim if succeeds { @keeps_every_try(old self) } else { identical(self, old self) }
 
   if @now.is_over() { fail DayIsOver {} }

@@ -97,7 +97,8 @@ pub fn Land.at(self, tile: Tile) -> Terrain { @terrain[tile.index()] }
 pub fn Land.flow(self, column: Column) -> Flow { @flows[column] }
 
 pub fn Land.work_left(self) -> Int {
-  claim result >= 0
+  claim 0 <= result <= @budget
+  claim result + @works.sum(work => work.tool.cost) == @budget
 
   @budget - @works.sum(work => work.tool.cost)
 }
@@ -109,6 +110,12 @@ pub spec fn Land.allows(self, tool: Tool, tile: Tile) -> Bool {
     :ease_bank => @at(tile) is :steep_bank | :far_bank
     :lay_grazing => @at(tile) is :plain
   }
+}
+
+// The work on this tile, if it was done at this tick.
+pub spec fn Land.undoable(self, tile: Tile, tick: Size) -> Work? {
+  work = try @works.first_where(done => done.tile == tile)
+  if work.tick == tick { work } else { none }
 }
 
 spec fn Land.differs_only_at(self, other: Land, changed: Tile) -> Bool {
@@ -140,13 +147,11 @@ pub fn Land.take_back(edit self, tile: Tile, tick: Size) {
   claim if fails { identical(self, old self) }
 
   // The work comes back only as the ground does.
-  claim if old @works.first_where(work => work.tile == tile) is some(work) and work.tick == tick {
-    succeeds
-      and @work_left() == (old self).work_left() + work.tool.cost
+  claim succeeds == ((old self).undoable(tile, tick) is not none)
+  claim if (old self).undoable(tile, tick) is some(work) {
+    @work_left() == (old self).work_left() + work.tool.cost
       and @at(tile) == work.replaced
       and @differs_only_at(old self, tile)
-  } else {
-    fails
   }
 
   position = @works.find_where(work => work.tile == tile) else fail Refusal.nothing_there

@@ -1,8 +1,10 @@
 import extra/tui { Frame }
+import ./land { Tile }
 import ./onlooker { Account }
 import ./playing { Player, at_sample_bank, cells, down, escape, left, right }
+import ./river { Band, River }
 import ./rivers
-import ./samples { rough_river }
+import ./samples { rough_river, sample_river }
 import ./world { World }
 
 fn place(player: Player) -> Replay {
@@ -171,9 +173,10 @@ fn expect_true_colors(player: Player, account: Account, position: Size, zoom: Zo
   color = palette.of_temperament(animal.temperament(dive.member.threshold))
   expect colored_names(player, 3, below).has((name_in(account, position), color))
 
-  picked_out = colored_names(player, below + 2, player.frame.rows)
-    .filter(((_, shown)) => shown == palette.tipper)
-  expect picked_out.first()?.0 == dive.tipper.map(tipper => name_in(account, tipper))
+  tipper = dive.tipper.map(other => name_in(account, other))
+  for (name, shown) in colored_names(player, below + 2, player.frame.rows) {
+    expect (shown == palette.tipper) == (tipper == name)
+  }
 }
 
 fn expect_true_screen(player: Player, account: Account, dive: Size, zoom: Zoom) {
@@ -185,7 +188,11 @@ fn expect_true_screen(player: Player, account: Account, dive: Size, zoom: Zoom) 
 
   names = lines[below + 2..].flat_map(line => line.words().filter(word => word.starts_with("#")))
   seen = account.dives[dive].seen.sorted_by(other => account.dives[other].id)
-  expect names.map(name => copy name) == seen.map(other => name_in(account, other))
+
+  // The rest of a longer list has to be scrolled to, which another test does.
+  room = 6 * zoom * (80 * zoom / 6)
+  expect names.map(name => copy name)
+    == seen.first_items(room).map(other => name_in(account, other))
 
   expect_true_colors(player, account, dive, zoom)
   shown = cells(player.frame)[3..below]
@@ -225,4 +232,24 @@ test "every screen of the replay tells what an onlooker saw" {
 
   player.press("[")
   expect place(player).position == (largest + crossings.size - 1) % crossings.size
+}
+
+test "the replay is as true of the steady and the timid as of the bold" {
+  set_time_limit(120s)
+  home = Tile { column: 25, row: 8 }
+  source = River {
+    ..sample_river(),
+    plan: sample_river().plan.replace("==//==", "//////"),
+    bands: [Band { size: 150, boldest: 0, most_timid: 40, home }],
+  }
+
+  account = Account.new(World.new(source), 2000)
+  var player = Player.new([source])
+  player.press("\rnw")
+  dives = place(player).rows.map(row => row.link)
+  expect dives.any(dive => account.dives[dive].member.threshold >= 35)
+  for dive in dives {
+    expect_true_screen(player, account, dive, 1)
+    player.press(down)
+  }
 }

@@ -54,7 +54,11 @@ pub fn World.shape(edit self, tool: Tool, tile: Tile) {
 
 pub fn World.take_back(edit self, tile: Tile) {
   claim @herd == old @herd and @tick == old @tick
+  claim succeeds == ((old @site.land).undoable(tile, @tick) is not none)
   claim if fails { identical(self, old self) }
+  claim if (old @site.land).undoable(tile, @tick) is some(work) {
+    @site.land.work_left() == (old @site.land).work_left() + work.tool.cost
+  }
 
   var ground = @site.land
   ground.take_back(tile, @tick)
