@@ -27,6 +27,7 @@
   past it. The rest go to grazing within twelve tiles' walk, or else to their band's own spot.
 - Swimmers tire with the current, and much faster in a jam of more than 14 on a tile. One that's
   spent is swept away, and rejoins at the bottom right about six seconds later.
+- An animal that's across walks on over the far side, and never steps back into the river.
 - Only those swept out of a jam count toward a crush, and an animal counts each time. A crush is the
   verdict even if enough got across.
 - Work can be done while the day runs, but can be taken back only at the moment when it was done.

@@ -32,19 +32,44 @@ Esc. Then type `rplpkkhhe`, which rewinds, opens two paths and eases a bank, and
 When the herd is over, `b` shows both tries.
 
 ## What's proved
-- In each tick, an animal enters the water only if the swimmers that it can see number at least its
-  threshold, plus the current, less its hunger.
-- Each animal that enters gets a record, which lists exactly those swimmers: none added, none missing
-  and none twice.
-- Neither a tick nor work on the bank changes the herd's total, and the counts of waiting, swimming,
-  swept and across add up to it. A swept animal counts down each tick and then rejoins, and there's
-  no verdict while any is swimming or swept.
-- The work on a bank never costs more than its budget, and a refused tool leaves the land as it was.
+- **Entering.** An animal enters the water only from a way down, before the flood, and when the
+  swimmers that it can see number at least its threshold, plus the current, less its hunger. One that
+  meets all that does go in, unless another takes its way down at that tick. Each takes only one.
+- **Sight and current.** An animal sees nine tiles in a straight line, unless brush or rock is on it.
+  The count that it acts on is never out of date. Until the flood, the current is its column's flow,
+  and one more for every ten seconds.
+- **The record.** A branch has one record for each time that an animal went in, and no others. It has
+  the animal's true threshold, hunger and current, and lists exactly the swimmers that it could see:
+  none added, none missing and none twice.
+- **The story.** The story behind the replay has every record, unchanged. It names as tipper the one
+  that made up the animal's number, and as leaders just those who needed to see nobody.
+- **The total.** The herd is always as large as the river's bands, and the counts of waiting,
+  swimming, swept and across add up to it. A swimmer tires at every tick, up to a limit. One that's
+  swept away is back at the bottom right 61 ticks later.
+- **The verdict.** It comes just when everyone is across, or the flood has come and nobody is
+  swimming or swept. It's a crush past one counted sweep for every twenty animals, and otherwise
+  carried if nine in ten are across.
+- **Rewinding.** Going back to a tick gives the very world that the day first ran through, with any
+  work done at that tick. Work in the past adds a branch with the same past, and changes no other.
+  Work at a branch's end changes only that moment. Running on changes nothing that has happened.
+- **Work.** It never costs more than the river's budget. Until the day is over, a tool is accepted
+  just when it suits the ground and can be paid for. Work can be taken back, for its full cost, just
+  at the tick when it was done. A refusal changes nothing in any branch.
+
+The proofs stop at the simulation, its history and the story's records. None covers a key or a screen.
+They take the land as it was read from a river's plan, and don't show that the game can't panic.
 
 ## What's only tested
-- Which tiles can be seen from which, and how strong the current is. The proofs take those as given.
-- That the replay's screen shows the whole of each record, who tipped whom, and why a crossing ended.
-- That rewinding shows what happened, and that a new branch leaves the others alone. These are
-  compared with a model that keeps every tick.
+- The replay's words, tree, list and scene, which animals make up a crossing, who followed whom, and
+  why a crossing ended. These are compared with an onlooker who only watches the herd move.
+- That the keys call the right things, and that the figures on the other screens are the herd's.
+- Walking, hunger, swimming and climbing out, with the numbers in NOTES.md. A jam is proved to begin
+  at 15 on a tile, but counting a tile's swimmers, and which sweeps count toward a crush, are tested.
+- That every animal stays on its own ground and the day ends, whatever work is done on each river.
 - That each river can be won, and that none is won by watching.
-- Walking, swimming, jams, the drawing and the keys.
+- Reading the plans, finding routes, and drawing the map.
+
+## What's checked as it runs
+Indexes and arithmetic that the compiler couldn't prove safe, and a few things that the code takes for
+granted, such as that a plan is well formed, that no animal is cut off from its band, and that every
+swimmer in a record has a record of its own. If one fails, the game panics.
