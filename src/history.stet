@@ -190,7 +190,9 @@ spec fn History.keeps_every_try(self, before: History) -> Bool {
         and @position == before.branches.size
         and @branch().fork == Fork { parent: before.position, tick }
     } else {
-      @position == before.position and @has_same_branches_but(before, @position)
+      @position == before.position
+        and @branch().fork == before.branch().fork
+        and @has_same_branches_but(before, @position)
     }
 }
 

@@ -181,7 +181,7 @@ pub proof fn the_swept_rejoin(life: [Animal]) {
     can_become(life[at - 1], life[at], false) or can_become(life[at - 1], life[at], true)
   }
 
-  claim life[62].activity is :waiting
+  claim life[62].activity is :waiting and life[62].tile() == Tile { column: 39, row: 17 }
 
   prove every at in 1..=61 { life[at].activity is :swept(left) and left == 61 - at }
 }
