@@ -23,6 +23,9 @@ proof fn tiles_add_up(viewer: Tile, herd: [Animal], ground: Land) {
   if herd.last() is some(last) {
     rest = herd[..herd.size - 1]
     tiles_add_up(viewer, rest, ground)
+
+    // The last animal adds to its own tile's term, and to no other.
+    prove all_tiles[last.tile().index()] == last.tile()
     sum_differs_at(
       all_tiles,
       last.tile().index(),
