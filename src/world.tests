@@ -1,4 +1,4 @@
-import ./samples { animal_at, sample_river }
+import ./samples { animal_at, sample_river, swimmer_at }
 
 // These two are written from the rules' words, and share only the line of sight with the game.
 fn ids_in_sight(world: World, viewer: Animal) -> List<Int> {
@@ -139,4 +139,12 @@ test "nobody hesitates in the flood, however many it sees" {
   crowded =
     with_herd([animal_at(24, 7)] + List.filled(59, animal_at(24, 5, activity: :swimming(0))))
   expect World { ..crowded, tick: 900 }.tally().hesitating == 0
+}
+
+test "a swimmer that takes the place of one that climbed out doesn't make a jam" {
+  (climber, newcomer) = (swimmer_at(24, 3), swimmer_at(24, 4))
+  tired = List.filled(13, animal_at(24, 3, activity: :swimming(590)))
+  var world = World { ..with_herd([climber, newcomer] + tired), tick: each(0..6) }
+  _ = world.step()
+  expect (world.tally().across, world.tally().swept, world.crushed) == (1, 0, 0)
 }
