@@ -23,6 +23,10 @@ const landing_reach = 8
 // A way out takes one animal a tick, and a steep bank takes one in this many.
 const ticks_per_steep_climb = 8
 
+pub spec fn is_jammed(tile: Tile, herd: [Animal]) -> Bool {
+  herd.count(member => member.activity is :swimming(_) and member.tile() == tile) >= 15
+}
+
 pub fn is_jam(crowds: Crowds, tile: Tile) -> Bool {
   claim result == (crowds.at(tile) >= 15)
 

@@ -186,6 +186,26 @@ pub proof fn the_swept_rejoin(life: [Animal]) {
   prove every at in 1..=61 { life[at].activity is :swept(left) and left == 61 - at }
 }
 
+// Between these two herds, the animal was swept out of a jam.
+spec fn is_crushed(id: Int, before: [Animal], after: [Animal]) -> Bool {
+  before.get(id) is some(member)
+    and member.activity is :swimming(_)
+    and swimming.is_jammed(member.tile(), before)
+    and after.get(id)?.activity is some(:swept(_))
+}
+
+// Beyond what the current takes, a swimmer tires a little in open water, and much more in a jam.
+spec fn tires_fairly(before: Animal, after: Animal, day: World) -> Bool {
+  :swimming(strain) = before.activity else return true
+  gentle = strain + 2 + river.current(day.site.land, before.tile().column, day.tick)
+  is_jammed = swimming.is_jammed(before.tile(), day.herd)
+  match after.activity {
+    :swimming(more) => if is_jammed { more > gentle + 20 } else { more == gentle }
+    :swept(_) => is_jammed or gentle > swimming.stamina
+    else => true
+  }
+}
+
 // Moves on by one tick, and returns an entry for each animal that went into the water.
 pub fn World.step(edit self) -> List<Entry> {
   claim @herd.size == (old @herd).size and @tick == old @tick + 1
@@ -199,6 +219,11 @@ pub fn World.step(edit self) -> List<Entry> {
   claim every id in 0..@herd.size {
     can_become((old @herd)[id], @herd[id], result.any(entered => entered.id == id))
   }
+
+  // Only a real jam wears a swimmer out, or counts toward a crush.
+  claim every id in 0..@herd.size { tires_fairly((old @herd)[id], @herd[id], old self) }
+  claim @crushed
+    == old @crushed + range_list(0, @herd.size).count(id => is_crushed(id, old @herd, @herd))
 
   entries = entry.decide(@herd, @site.land, @tick, @sightings)
   var rng = random.stream(@river.seed, @tick), crowds = Crowds.new(@herd), climbs = Climbs()
