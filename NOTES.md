@@ -25,8 +25,9 @@
   far bank one in eight ticks.
 - An animal that sees nearly enough goes to the nearest way down and hesitates, and the willing push
   past it. The rest go to grazing within twelve tiles' walk, or else to their band's own spot.
-- Swimmers tire with the current, and much faster in a jam of more than 14 on a tile. One that's
-  spent is swept away, and rejoins at the bottom right about six seconds later.
+- Swimmers tire with the current, and much faster in a jam of more than 14 on a tile, counted as
+  each tick begins. One that's spent is swept away, and rejoins at the bottom right about six seconds
+  later.
 - An animal that's across walks on over the far side, and never steps back into the river.
 - Only those swept out of a jam count toward a crush, and an animal counts each time. A crush is the
   verdict even if enough got across.

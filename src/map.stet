@@ -5,8 +5,7 @@ import ./entry { AnimalId }
 import ./land { Terrain, Tile, all_tiles }
 import ./palette
 import ./river
-import ./swimming
-import ./walking { Crowds }
+import ./swimming { Jams }
 import ./world { World }
 
 // At a zoom of 1, a tile is two characters wide and one high.
@@ -68,10 +67,10 @@ pub fn draw(
 ) {
   zoom = viewport.zoom
   cells = plot_herd(day, zoom, ink_of)
-  crowds = Crowds.new(day.herd)
+  jams = Jams.new(day.herd)
   for tile in all_tiles {
     terrain = day.site.land.at(tile)
-    shade = ground_shade(day, tile, crowds)
+    shade = ground_shade(day, tile, jams)
     background = color(if is_lit(tile) { lighter(shade, 34) } else { shade })
     for row in tile.row * zoom..(tile.row + 1) * zoom {
       for column in tile.column * 2 * zoom..(tile.column + 1) * 2 * zoom {
@@ -131,10 +130,10 @@ fn braille(dots: u8) -> Char {
 }
 
 // Water is paler where it's faster, and red where swimmers are jammed.
-fn ground_shade(day: World, tile: Tile, crowds: Crowds) -> Shade {
+fn ground_shade(day: World, tile: Tile, jams: Jams) -> Shade {
   terrain = day.site.land.at(tile)
   if terrain is not :water { return look(terrain).ground }
-  if swimming.is_jam(crowds, tile) { return jam_shade }
+  if jams.has(tile) { return jam_shade }
   (red, green, blue) = look(terrain).ground
   speed = min(river.current(day.site.land, tile.column, day.tick), 22)
   (red, brighten(green, 3 * speed), brighten(blue, 3 * speed))

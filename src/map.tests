@@ -1,5 +1,5 @@
 import ./playing { cells }
-import ./samples { sample_river }
+import ./samples { rough_river, sample_river }
 
 fn drawn(day: World, viewport: Viewport) -> Text {
   var frame = Frame.new((width(viewport.zoom), height(viewport.zoom)))
@@ -73,4 +73,16 @@ test "just the lit tiles have a different background" {
   expect all_tiles.filter(tile => {
     before[tile.row][2 * tile.column].1.background != after[tile.row][2 * tile.column].1.background
   }) == [lit]
+}
+
+test "the water is red just where fifteen or more are swimming" {
+  var day = World.new(rough_river())
+  while day.crushed == 0 { _ = day.step() }
+  var frame = Frame.new((80, 18))
+  draw(edit frame, day, Viewport { zoom: 1 }, _ => false, (_, _) => Ink { color: :blue })
+  shown = cells(frame)
+  red = all_tiles.filter(tile => shown[tile.row][2 * tile.column].1.background == color(jam_shade))
+  swimmers = day.herd.filter(member => member.activity is :swimming(_))
+  expect red == all_tiles.filter(tile => swimmers.count(member => member.tile() == tile) >= 15)
+  expect not red.is_empty()
 }

@@ -1,7 +1,7 @@
 // How animals move once they're in the river: across it, or down it and back to the herd.
 import random { Rng }
 import ./animal { Animal, Current, Spot, dots_per_tile }
-import ./land { Tile }
+import ./land { Tile, tile_count }
 import ./river
 import ./site { Site }
 import ./walking { Crowds }
@@ -27,11 +27,26 @@ pub spec fn is_jammed(tile: Tile, herd: [Animal]) -> Bool {
   herd.count(member => member.activity is :swimming(_) and member.tile() == tile) >= 15
 }
 
-pub fn is_jam(crowds: Crowds, tile: Tile) -> Bool {
-  claim result == (crowds.at(tile) >= 15)
+// Where swimmers are jammed as a tick begins. That holds for the whole tick, whoever moves first.
+pub type Jams { swimmers: List<Int> } where swimmers.size == tile_count
 
-  crowds.at(tile) > jam_size
+pub fn Jams.new(herd: [Animal]) -> Jams {
+  claim every tile: Tile { result.has(tile) == is_jammed(tile, herd) }
+
+  var swimmers = List.filled(tile_count, 0)
+  for id, member in herd {
+    invariant every tile: Tile {
+      swimmers[tile.index()]
+        == herd[..id].count(other => other.activity is :swimming(_) and other.tile() == tile)
+    }
+
+    if member.activity is :swimming(_) { swimmers[member.tile().index()] += 1 }
+  }
+
+  Jams { swimmers }
 }
+
+pub fn Jams.has(self, tile: Tile) -> Bool { @swimmers[tile.index()] > jam_size }
 
 // The tiles of the far bank that someone has climbed during this tick.
 pub type Climbs = List<Tile>
@@ -47,6 +62,7 @@ pub fn plunge(edit member: Animal) {
 pub fn swim(
   edit swimmer: Animal,
   strain: Size,
+  is_in_jam: Bool,
   site: Site,
   tick: Size,
   edit crowds: Crowds,
@@ -55,7 +71,7 @@ pub fn swim(
 ) {
   tile = swimmer.tile()
   current = river.current(site.land, tile.column, tick)
-  total = strain + strain_per_tick + current + if is_jam(crowds, tile) { strain_in_jam } else { 0 }
+  total = strain + strain_per_tick + current + if is_in_jam { strain_in_jam } else { 0 }
   if total > stamina {
     swimmer.activity = :swept(ticks_to_rejoin)
   } else if climb(swimmer.spot, site, tick, edit climbs) is some(ashore) {

@@ -5,11 +5,21 @@ fn survivors(take herd: List<Animal>, start: Size) -> Int {
   site = Site.new(sample_land(), [])
   var rng = random.new(1), tick = start
   while herd.any(member => member.activity is :swimming(_)) {
+    jams = Jams.new(herd)
     var crowds = Crowds.new(herd), climbs = Climbs()
     for edit member in herd {
       :swimming(strain) = member.activity else continue
       expect site.land.at(member.tile()) == :water
-      swim(edit member, strain, site, tick, edit crowds, edit climbs, edit rng)
+      swim(
+        edit member,
+        strain,
+        jams.has(member.tile()),
+        site,
+        tick,
+        edit crowds,
+        edit climbs,
+        edit rng,
+      )
     }
 
     tick += 1
@@ -36,7 +46,17 @@ test "the flood sweeps away a swimmer who has just set out" {
 fn tiring(crowd: Size, column: land.Column = 10, tick: Size = 0) -> Int {
   var swimmer = swimmer_at(column, 5), climbs = Climbs(), rng = random.new(1)
   var crowds = Crowds.new(List.filled(crowd, swimmer))
-  swim(edit swimmer, 100, Site.new(sample_land(), []), tick, edit crowds, edit climbs, edit rng)
+  is_in_jam = Jams.new(List.filled(crowd, swimmer)).has(swimmer.tile())
+  swim(
+    edit swimmer,
+    100,
+    is_in_jam,
+    Site.new(sample_land(), []),
+    tick,
+    edit crowds,
+    edit climbs,
+    edit rng,
+  )
   :swimming(strain) = swimmer.activity else panic("it left the water")
   strain - 100
 }
@@ -58,7 +78,7 @@ fn climbing_ticks(column: land.Column) -> List<Int> {
     var queue = List.filled(3, swimmer_at(column, 3))
     var crowds = Crowds.new(queue), climbs = Climbs()
     for edit member in queue {
-      swim(edit member, 0, site, tick, edit crowds, edit climbs, edit rng)
+      swim(edit member, 0, false, site, tick, edit crowds, edit climbs, edit rng)
       if member.activity is :across { ticks.push(tick) }
     }
   }

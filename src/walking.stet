@@ -23,7 +23,8 @@ table Gait | pull: Int | max_crowd: Int | tries: Int {
   pressing | 8         | 40             | 3
 }
 
-// How many animals are on each tile.
+// How many animals are on each tile, for choosing where to move. One that dives in, climbs out or
+// is swept away stays in its tile's count until the next tick.
 pub type Crowds { counts: List<Int> } where counts.size == tile_count
 
 pub fn Crowds.new(herd: [Animal]) -> Crowds {

@@ -6,7 +6,7 @@ import ./entry { Entry, Sightings }
 import ./land { Land, Tile, Tool }
 import ./river { River }
 import ./site { Site }
-import ./swimming { Climbs }
+import ./swimming { Climbs, Jams }
 import ./walking { Crowds }
 
 // Where the herd is. `hesitating` counts those of the waiting who see nearly enough to go.
@@ -226,8 +226,12 @@ pub fn World.step(edit self) -> List<Entry> {
     == old @crushed + range_list(0, @herd.size).count(id => is_crushed(id, old @herd, @herd))
 
   entries = entry.decide(@herd, @site.land, @tick, @sightings)
+  jams = Jams.new(@herd)
   var rng = random.stream(@river.seed, @tick), crowds = Crowds.new(@herd), climbs = Climbs()
   for id in 0..@herd.size {
+    invariant @crushed
+      == old @crushed + range_list(0, id).count(other => is_crushed(other, old @herd, @herd))
+
     var member = @herd[id]
     match member.activity {
       :waiting if entries.any(entered => entered.id == id) => swimming.plunge(edit member)
@@ -236,8 +240,17 @@ pub fn World.step(edit self) -> List<Entry> {
         walking.wander(edit member, feeling, @site, edit crowds, edit rng)
       }
       :swimming(strain) => {
-        is_jammed = swimming.is_jam(crowds, member.tile())
-        swimming.swim(edit member, strain, @site, @tick, edit crowds, edit climbs, edit rng)
+        is_jammed = jams.has(member.tile())
+        swimming.swim(
+          edit member,
+          strain,
+          is_jammed,
+          @site,
+          @tick,
+          edit crowds,
+          edit climbs,
+          edit rng,
+        )
         if is_jammed and member.activity is :swept(_) { @crushed += 1 }
       }
       :swept(ticks_left) => swimming.drift(edit member, ticks_left, @site, edit rng)
