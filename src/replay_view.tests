@@ -253,3 +253,26 @@ test "the replay is as true of the steady and the timid as of the bold" {
     player.press(down)
   }
 }
+
+test "the replay says why a crossing carried the herd, though a few stayed behind" {
+  var player = Player.new([rivers.all[1]])
+  player.press("\rjjhhhhgLLlgn")
+  expect player.sees("Carried!") and player.state.day().now.tally().waiting > 0
+  player.press("w")
+  expect player.screen.lines()[1].starts_with("It carried") and player.sees("hardest to persuade")
+}
+
+test "a crossing that was all swept away didn't carry anyone" {
+  var player = Player.new([
+    River {
+      ..sample_river(),
+      plan: sample_river().plan.replace("^", "O").replace("_", "O"),
+      bands: [Band { size: 10, boldest: 0, most_timid: 0, home: Tile { column: 25, row: 8 } }],
+    },
+  ])
+
+  player.press("\rn")
+  expect player.sees("Fizzled: 0 of 10")
+  player.press("w")
+  expect player.sees("10 went in") and not player.screen.lines()[1].contains("carried")
+}
