@@ -71,6 +71,12 @@ pub fn Account.reach(self, dive: Size) -> Int {
   @followers(dive).sum(follower => 1 + @reach(follower))
 }
 
+// True if the swim that began with this dive ended on the far side.
+pub fn Account.got_across(self, dive: Dive) -> Bool {
+  ashore = @film[dive.tick + 1..].first_where(day => day.herd[dive.id].activity is not :swimming(_))
+  ashore is some(day) and day.herd[dive.id].activity is :across
+}
+
 // Each crossing's dives, in the order that they happened.
 pub fn Account.crossings(self) -> List<List<Size>> {
   var crossings = List<List<Size>>()

@@ -5,6 +5,7 @@ import ./onlooker { Account, Dive, needed_by, seen_by }
 import ./river { Band, River }
 import ./rivers
 import ./samples { rough_river, sample_river }
+import ./words
 
 fn entry_of(id: AnimalId, tick: Size, column: land.Column, needs: Size, saw: [AnimalId]) -> Entry {
   Entry {
@@ -225,4 +226,30 @@ test "only a crossing whose last animal went in at the last tick is ended by the
   endings = checked_endings(River { ..with_bands([(250, 0)]), plan })
   expect endings.any(((tick, _)) => tick == 899) and endings.any(((tick, _)) => tick == 898)
   expect endings.all(((tick, reason)) => (reason is :flood) == (tick == 899))
+}
+
+type Fearless = Int where 1 <= it <= 90
+type Stragglers = Int where 0 <= it <= 10
+type FarBank = eased | steep | sheer
+
+test "a crossing is said to have carried the herd just if it got nine in ten across" (
+  fearless: Fearless,
+  stragglers: Stragglers,
+  far_bank: FarBank,
+) {
+  set_time_limit(120s)
+  wide = sample_river().plan.replace("==//==", "//////")
+  plan = match far_bank {
+    :eased => wide
+    :steep => wide.replace("^", "_")
+    :sheer => wide.replace("^", "O").replace("_", "O")
+  }
+
+  source = River { ..with_bands([(fearless, 0), (stragglers, 999)]), plan }
+  (story, account) = (story_at(1000, source), Account.new(World.new(source), 1000))
+  for position, members in account.crossings() {
+    across = members.count(dive => account.got_across(account.dives[dive]))
+    expect words.ending(story.crossings[position].ending).contains("carried")
+      == (10 * across >= 9 * (fearless + stragglers))
+  }
 }
