@@ -36,6 +36,7 @@
 - The animal that tipped another is the one that made up the number it needed, counting those that
   it saw in the order that they went in. An animal that needed to see nobody is a leader.
 - A crossing is all the entries that are joined by who saw whom, or that were made at the same tick
-  within nine tiles. Why it ended is judged just after its last animal went in.
+  within nine tiles. It carried the herd if it got nine in ten across by itself. Otherwise, why it
+  ended is judged just after its last animal went in.
 - A river's herd is the same in every game. Its branches last until the player quits, and nothing is
   saved.

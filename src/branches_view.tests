@@ -18,7 +18,7 @@ test "the branches show why one crossing carried the herd and another stopped af
   expect text.contains("Branch 1: 0 paths, 0 eased banks, 0 patches Fizzled")
   expect text.contains("took 6. It stopped out of sight")
   expect text.contains("Branch 2, from 1 at 0.0s: 2 paths, 1 eased bank, 0 patches Carried")
-  expect text.contains("took 2,000. It carried everyone")
+  expect text.contains("took 2,000. It carried 2,000 across")
 }
 
 test "Enter and w go to the chosen branch, and Escape doesn't" {

@@ -14,10 +14,13 @@ pub data Link { entry: Entry, seen: List<LinkId>, tipped_by: LinkId?, followers:
 
 pub data Holdout { id: AnimalId, saw: Size, needed: Size }
 
-// Why nobody followed a crossing's last animal. It's judged just after that one went in.
+// A crossing has carried the herd if it got nine in ten across. Otherwise its ending says why
+// nobody followed its last animal, judged just after that one went in. `hardest` needed to see the
+// most, of those who went.
 pub type Ending =
   | still_going
-  | nobody_left(Holdout)  // This one needed to see the most, of those who went.
+  | carried(across: Size, hardest: Holdout)
+  | nobody_left(hardest: Holdout)
   | flood
   | unseen             // Nobody who was waiting could see it.
   | too_few(Holdout)   // This one came the nearest to following.
@@ -72,10 +75,21 @@ pub fn Story.new(branch: Branch) -> Story {
   claim tells(result.links, branch.beats.flat_map(beat => beat.entries))
 
   links = link_entries(branch.beats.flat_map(beat => beat.entries))
-  swimming = still_swimming(links, branch.latest)
+  latest = latest_links(links)
+  herd = branch.latest.herd
   crossings = group(links).map(members => {
-    if members.any(id => swimming.has(id)) { return Crossing { members, ending: :still_going } }
-    Crossing { members, ending: ending(branch, members.map(id => links[id].entry)) }
+    entries = members.map(id => links[id].entry)
+    fates = members.filter(id => latest.has(id)).map(id => herd[links[id].entry.id].activity)
+    across = fates.count(fate => fate is :across)
+    reason: Ending = if fates.any(fate => fate is :swimming(_)) {
+      :still_going
+    } else if across >= world.goal(herd.size) {
+      :carried(across, hardest_to_persuade(entries))
+    } else {
+      ending(branch, entries)
+    }
+
+    Crossing { members, ending: reason }
   })
 
   Story { links, crossings }
@@ -154,22 +168,23 @@ fn root(edit roots: [LinkId], id: LinkId) -> LinkId {
   at
 }
 
-// The links of the animals that are in the water. One that was swept back has older links too.
-fn still_swimming(links: [Link], day: World) -> Set<LinkId> {
+// The last link of each animal. One that was swept back has older links too.
+fn latest_links(links: [Link]) -> Set<LinkId> {
   var latest = Map<AnimalId, LinkId>()
-  for id, link in links {
-    if day.herd[link.entry.id].activity is :swimming(_) { latest[link.entry.id] = id }
-  }
-
+  for id, link in links { latest[link.entry.id] = id }
   Set.of(latest.values())
+}
+
+fn hardest_to_persuade(entries: [Entry]) -> Holdout {
+  hardest = entries.max_by(entry => entry.needed()) else panic("a crossing is never empty")
+  Holdout { id: hardest.id, saw: hardest.saw.size, needed: hardest.needed() }
 }
 
 fn ending(branch: Branch, entries: [Entry]) -> Ending {
   last = entries[entries.size - 1]
   after = branch.world_at(last.tick + 1)
   if after.herd.all(member => member.activity is not :waiting) {
-    hardest = entries.max_by(entry => entry.needed()) else panic("a crossing is never empty")
-    return :nobody_left(Holdout { id: hardest.id, saw: hardest.saw.size, needed: hardest.needed() })
+    return :nobody_left(hardest_to_persuade(entries))
   }
 
   if after.tick >= river.flood_tick { return :flood }

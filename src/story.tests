@@ -64,10 +64,10 @@ test "two crossings become one when an animal sees both" {
   expect group(link_entries(apart + [entry_of(3, 1, 10, needs: 2, saw: [1, 2])])) == [[0, 1, 2, 3]]
 }
 
-test "a crossing that takes everyone ends with nobody left, but not while it's in the water" {
+test "a crossing that takes everyone has carried the herd, but not while it's in the water" {
   [crossing] = story_at(900, with_bands([(6, 0)])).crossings else panic("not one crossing")
   expect crossing.members.size == 6
-    and crossing.ending is :nobody_left(hardest)
+    and crossing.ending is :carried(6, hardest)
     and hardest.needed <= 2
   expect story_at(900, with_bands([(6, 0)])).links.last() is some(last)
     and story_at(last.entry.tick + 2, with_bands([(6, 0)])).crossings[0].ending == :still_going
@@ -113,7 +113,9 @@ test "a narrow crossing ends for want of courage, and not of room" {
 
   for column in [19, 20] { day.shape(:open_path, Tile { column, row: 10 }) }
   day.seek(900)
-  expect Story.new(day.branch()).summary_of_largest()?.ending is some(:too_few(_))
+  story = Story.new(day.branch())
+  largest = story.crossings[story.largest() else panic("someone went in")]
+  expect ending(day.branch(), largest.members.map(id => story.links[id].entry)) is :too_few(_)
 }
 
 test "a crossing that ended while others were willing would have left them behind" {
@@ -130,16 +132,23 @@ fn ending_seen(account: Account, members: [Size]) -> Ending {
     account.film[dive.tick + 1..].all(day => day.herd[dive.id].activity is :swimming(_))
   })
 
-  if is_in_water { :still_going } else { ending_after(account, dives) }
+  if is_in_water { return :still_going }
+  across = dives.count(dive => account.got_across(dive))
+  if 10 * across >= 9 * account.film[0].herd.size { return :carried(across, hardest_of(dives)) }
+  ending_after(account, dives)
+}
+
+fn hardest_of(dives: [Dive]) -> Holdout {
+  most = dives.map(dive => dive.needed).max()
+  hardest = dives.first_where(dive => dive.needed == most) else panic("one has the most")
+  Holdout { id: hardest.id, saw: hardest.seen.size, needed: hardest.needed }
 }
 
 fn ending_after(account: Account, dives: [Dive]) -> Ending {
   last = dives[dives.size - 1]
   after = account.film[last.tick + 1]
   if not after.herd.any(member => member.activity is :waiting) {
-    most = dives.map(dive => dive.needed).max()
-    hardest = dives.first_where(dive => dive.needed == most) else panic("one has the most")
-    return :nobody_left(Holdout { id: hardest.id, saw: hardest.seen.size, needed: hardest.needed })
+    return :nobody_left(hardest_of(dives))
   }
 
   if after.tick >= 900 { return :flood }
@@ -190,7 +199,11 @@ test "the story agrees with an onlooker's when animals go in twice, and when nob
   rough = checked_story(1000, rough_river())
   expect Set.of(rough.links.map(link => link.entry.id)).size < rough.links.size
   expect rough.crossings.size > 1
-  expect checked_story(1000, with_bands([(10, 0), (10, 6)])).crossings[0].ending is :nobody_left(_)
+
+  few = with_bands([(10, 0), (10, 6)])
+  expect checked_story(1000, few).crossings[0].ending is :carried(20, _)
+  no_way_out = River { ..few, plan: few.plan.replace("^", "O").replace("_", "O") }
+  expect checked_story(1000, no_way_out).crossings[0].ending is :nobody_left(_)
 }
 
 test "leaders at one tick are one crossing within nine tiles, and two beyond that or a tick apart" {
@@ -252,4 +265,10 @@ test "a crossing is said to have carried the herd just if it got nine in ten acr
     expect words.ending(story.crossings[position].ending).contains("carried")
       == (10 * across >= 9 * (fearless + stragglers))
   }
+}
+
+test "eighteen of twenty carry the herd, and seventeen don't" {
+  (fearless, is_carried) = each((18, true), (17, false))
+  story = checked_story(1000, with_bands([(fearless, 0), (20 - fearless, 999)]))
+  expect (story.crossings[0].ending is :carried(_, _)) == is_carried
 }

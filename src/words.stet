@@ -4,7 +4,7 @@ import ./entry { AnimalId, Entry }
 import ./history { Branch }
 import ./land { Tile }
 import ./river
-import ./story { Ending, Link, Story, Summary }
+import ./story { Ending, Holdout, Link, Story, Summary }
 import ./world { Outcome, World }
 import ./animal
 
@@ -83,12 +83,17 @@ pub fn crossing_title(told: Story, position: Size) -> Text {
 pub fn ending(reason: Ending) -> Text {
   match reason {
     :still_going => "Some of them are still in the water."
-    :nobody_left(hardest) => "It carried everyone who was waiting. The hardest to persuade was {name(hardest.id)}, which needed to see {hardest.needed} and saw {hardest.saw}."
+    :carried(across, hardest) => "It carried {across.with_commas()} across. {persuasion(hardest)}"
+    :nobody_left(hardest) => "Everyone who was waiting went in. {persuasion(hardest)}"
     :flood => "It was still going when the flood came."
     :unseen => "It stopped out of sight: nobody who was waiting could see the last one go in."
     :too_few(holdout) => "It ran out of courage. Of those who saw the last one go in, {name(holdout.id)} came nearest to following, but it needed to see {holdout.needed} and saw {holdout.saw}."
     :too_late(holdout) => "It left them behind. {name(holdout.id)} needed to see {holdout.needed} and saw {holdout.saw}, but didn't get to a way down in time."
   }
+}
+
+fn persuasion(hardest: Holdout) -> Text {
+  "The hardest to persuade was {name(hardest.id)}, which needed to see {hardest.needed} and saw {hardest.saw}."
 }
 
 // The sum that an animal did before it went in.

@@ -1,10 +1,10 @@
-import ./story { Holdout }
-
 test "an ending names the holdout, with what it needed and saw" {
   expect ending(:too_few(Holdout { id: 11, saw: 6, needed: 8 }))
     .ends_with("#12 came nearest to following, but it needed to see 8 and saw 6.")
   expect ending(:too_late(Holdout { id: 11, saw: 8, needed: 6 }))
     .contains("#12 needed to see 6 and saw 8")
+  expect ending(:carried(1993, Holdout { id: 11, saw: 8, needed: 6 }))
+    == "It carried 1,993 across. The hardest to persuade was #12, which needed to see 6 and saw 8."
   expect ending(:nobody_left(Holdout { id: 11, saw: 8, needed: 6 }))
     .ends_with("persuade was #12, which needed to see 6 and saw 8.")
 }
