@@ -173,3 +173,11 @@ test "v lights up just what can be seen from the cursor" {
     expect is_lit == ground.can_see(cursor, tile)
   }
 }
+
+test "the verdict is shown after work that was done while the day ran" {
+  var player = at_sample_bank()
+  player.press("n[ fg")
+  expect player.sees("new branch")
+  player.wait(1s)
+  expect player.sees("Fizzled: 60 of 100 got across")
+}
