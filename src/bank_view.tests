@@ -181,3 +181,33 @@ test "the verdict is shown after work that was done while the day ran" {
   player.wait(1s)
   expect player.sees("Fizzled: 60 of 100 got across")
 }
+
+// Each of these keys leaves a notice, though w does so only until someone has gone in.
+type Mistake = Int where 0 <= it < 4
+type Delay = Int where 0 <= it < 450
+
+test "a notice gives way whenever the day has something new to say" (
+  mistake: Mistake,
+  frames: Delay,
+) {
+  set_time_limit(120s)
+  key = ["p", "e", "x", "w"][mistake]
+  var player = at_rough_bank(), watcher = at_rough_bank(), frame = 0
+  player.press(" f")
+  watcher.press(" f")
+  while watcher.state.is_running {
+    if frame == if key == "w" { 0 } else { frames } {
+      player.press(key)
+      expect player.state.notice is not none
+    }
+
+    earlier = copy watcher.screen.lines()[22]
+    player.wait(50ms)
+    watcher.wait(50ms)
+    if watcher.screen.lines()[22] != earlier {
+      expect player.screen.lines()[22] == watcher.screen.lines()[22]
+    }
+
+    frame += 1
+  }
+}
