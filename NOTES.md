@@ -32,6 +32,8 @@
 - Only those swept out of a jam count toward a crush, and an animal counts each time. A crush is the
   verdict even if enough got across.
 - Work can be done while the day runs, but can be taken back only at the moment when it was done.
+- A notice, such as a refusal, stays until the next key, or until a crossing starts or stops or the
+  day ends.
 - A new branch keeps the work up to that moment, and not what the old branch did later.
 - The animal that tipped another is the one that made up the number it needed, counting those that
   it saw in the order that they went in. An animal that needed to see nobody is a leader.

@@ -19,7 +19,8 @@ pub data Comparison { largest: List<Summary?>, selected: Size }
 
 pub type Screen = choosing_river | bank | help | replay(Replay) | branches(Comparison)
 
-// What came of the player's last key, if that needs saying.
+// What came of the player's last key, if that needs saying. It gives way to news of the day: a
+// crossing that starts or stops, or the verdict.
 pub type Notice = refused(land.Refusal) | day_is_over | branched | nothing_to_replay
 
 // Each river keeps its own day, so that the player can come back to it. `river` is the one shown.
@@ -74,8 +75,11 @@ pub fn App.toggle_running(edit self) { @is_running = not @is_running and not @da
 pub fn App.change_speed(edit self) { @speed = Speed.all[(Int(@speed) + 1) % Speed.all.size] }
 
 pub fn App.play_frame(edit self) {
+  was_empty = @day().now.swimmer_count() == 0
   @day().seek(@day().now.tick + @speed.ticks_per_frame)
-  if @day().now.is_over() { @is_running = false }
+  (is_empty, is_over) = (@day().now.swimmer_count() == 0, @day().now.is_over())
+  if is_over { @is_running = false }
+  if is_over or is_empty != was_empty { @notice = none }
 }
 
 // Pauses, and moves through the day. It stops at dawn, and at the day's end.

@@ -70,7 +70,7 @@ fn message(state: App) {
 }
 
 pub fn handle_keys(edit state: App) {
-  // A notice stays until the next key.
+  // Any key clears a notice.
   ui.intercept_keys(_ => {
     state.notice = none
     false
