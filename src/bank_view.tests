@@ -182,6 +182,11 @@ test "the verdict is shown after work that was done while the day ran" {
   expect player.sees("Fizzled: 60 of 100 got across")
 }
 
+fn message_line(state: App) -> Text {
+  var session = ui.Session.new((80, 1))
+  session.render((edit provider) => with ui.View = edit provider { message(state) }).text()
+}
+
 // Each of these keys leaves a notice, though w does so only until someone has gone in.
 type Mistake = Int where 0 <= it < 4
 type Delay = Int where 0 <= it < 450
@@ -192,22 +197,18 @@ test "a notice gives way whenever the day has something new to say" (
 ) {
   set_time_limit(120s)
   key = ["p", "e", "x", "w"][mistake]
-  var player = at_rough_bank(), watcher = at_rough_bank(), frame = 0
+  var player = at_rough_bank()
+  if key != "w" { player.state.skip(2 * frames) }
   player.press(" f")
-  watcher.press(" f")
-  while watcher.state.is_running {
-    if frame == if key == "w" { 0 } else { frames } {
-      player.press(key)
-      expect player.state.notice is not none
+  var watcher = copy player.state, earlier = message_line(watcher)
+  player.press(key)
+  expect message_line(player.state) != earlier
+  while watcher.is_running {
+    player.state.play_frame()
+    watcher.play_frame()
+    if message_line(watcher) != earlier {
+      earlier = message_line(watcher)
+      expect message_line(player.state) == earlier
     }
-
-    earlier = copy watcher.screen.lines()[22]
-    player.wait(50ms)
-    watcher.wait(50ms)
-    if watcher.screen.lines()[22] != earlier {
-      expect player.screen.lines()[22] == watcher.screen.lines()[22]
-    }
-
-    frame += 1
   }
 }
