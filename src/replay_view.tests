@@ -276,3 +276,11 @@ test "a crossing that was all swept away didn't carry anyone" {
   player.press("w")
   expect player.sees("10 went in") and not player.screen.lines()[1].contains("carried")
 }
+
+test "w explains the few who have just stopped, and not a larger crossing" {
+  var player = Player.new([rivers.all[2]])
+  player.press("\rKkkkehehehehe" + "Llele" + "]".repeat(32))
+  expect player.sees("The water is empty after 1 went in. Press w for why")
+  player.press("w")
+  expect player.sees(": 1 went in, from")
+}
