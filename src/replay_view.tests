@@ -284,3 +284,24 @@ test "w explains the few who have just stopped, and not a larger crossing" {
   player.press("w")
   expect player.sees(": 1 went in, from")
 }
+
+test "in every lull, w opens the largest of the crossings that have just stopped" (
+  seed: u8,
+  is_rewound: Bool,
+) {
+  set_time_limit(120s)
+  account = Account.new(World.new(rough_river(seed)), 1000)
+  crossings = account.crossings()
+  var player = Player.new([rough_river(seed)]), last_empty = 0
+  player.press(if is_rewound { "\rn" } else { "\r" })
+  for day in account.film {
+    if day.tally().swimming > 0 or day.is_over() { continue }
+    stopped = crossings.filter(members => last_empty <= account.dives[members[0]].tick < day.tick)
+    last_empty = day.tick
+    largest = stopped.min_by(members => -members.size) else continue
+    player.state.day().seek(day.tick)
+    player.press("w")
+    expect place(player).crossing().members == largest
+    player.press("w")
+  }
+}
