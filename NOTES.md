@@ -40,5 +40,7 @@
 - A crossing is all the entries that are joined by who saw whom, or that were made at the same tick
   within nine tiles. It carried the herd if it got nine in ten across by itself. Otherwise, why it
   ended is judged just after its last animal went in.
+- The replay has the whole branch, even after a rewind. It opens at the largest crossing, or in a lull
+  at the largest of those that have just stopped.
 - A river's herd is the same in every game. Its branches last until the player quits, and nothing is
   saved.

@@ -1,6 +1,6 @@
 // The state of the game, and what the player can do to it. This module knows nothing about keys.
 import ./entry { Entry }
-import ./history { DayIsOver, History }
+import ./history { DayIsOver, History, Wave }
 import ./land { Tile, Tool }
 import ./replay { Replay }
 import ./river { River }
@@ -45,8 +45,8 @@ pub fn App.day(self) -> edit History { @days[@river] }
 
 pub fn App.open(edit self, screen: Screen) { (@screen, @is_running) = (screen, false) }
 
-pub fn App.open_replay(edit self) {
-  if Replay.new(@day().branch()) is some(found) {
+pub fn App.open_replay(edit self, wave: Wave? = none) {
+  if Replay.new(@day().branch(), wave) is some(found) {
     @open(:replay(found))
   } else {
     @notice = :nothing_to_replay

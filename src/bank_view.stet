@@ -62,8 +62,8 @@ fn message(state: App) {
       color: gauges.outcome_color(outcome),
       bold: true,
     })
-  } else if state.day().branch().last_wave(now.tick) is some(count) {
-    ui.label(words.lull(count), style: Style { color: palette.accent })
+  } else if state.day().stopped_wave() is some(wave) {
+    ui.label(words.lull(wave.size), style: Style { color: palette.accent })
   } else {
     ui.label(now.river.advice)
   }
@@ -79,7 +79,7 @@ pub fn handle_keys(edit state: App) {
   handle_shaping_keys(edit state)
   handle_time_keys(edit state)
   if ui.is_pressed(:char('v')) { state.shows_sight = not state.shows_sight }
-  if ui.is_pressed(:char('w')) { state.open_replay() }
+  if ui.is_pressed(:char('w')) { state.open_replay(state.day().stopped_wave()) }
   if ui.is_pressed(:char('b')) { state.open_branches() }
   if ui.is_pressed(:char('m')) { state.open(:choosing_river) }
   if ui.is_pressed(:char('?')) { state.open(:help) }

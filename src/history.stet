@@ -12,6 +12,9 @@ const ticks_per_keyframe = 25
 // One step of the world: who went in, and how many were then in the water.
 pub data Beat { entries: List<Entry>, swimming: Size }
 
+// All who went in between two ticks at which nobody was swimming.
+pub data Wave { start: Size, end: Size, size: Size }
+
 pub data Fork { parent: Size, tick: Size }
 
 // One way that the day went, from dawn to `latest`. `beats` has a step for each tick before that.
@@ -88,15 +91,15 @@ pub fn Branch.world_at(self, tick: Size) -> Frozen<World> {
   Frozen.of(replayed)
 }
 
-// If the water has emptied by this tick, returns how many went in since it was last empty.
-pub fn Branch.last_wave(self, tick: Size) -> Size? {
+// If the water has emptied by this tick, returns those who went in since it was last empty.
+fn Branch.last_wave(self, tick: Size) -> Wave? {
   require tick <= @beats.size
 
   past = @beats[..tick]
   last = try past.find_last_where(beat => beat.swimming > 0)
   if last == tick - 1 { return none }
   first = past[..last].find_last_where(beat => beat.swimming == 0) else 0
-  past[first..].sum(beat => beat.entries.size)
+  Wave { start: first, end: tick, size: past[first..].sum(beat => beat.entries.size) }
 }
 
 // All of `earlier` is still here, though the day may have run on.
@@ -173,6 +176,11 @@ pub fn History.new(source: River) -> History {
 pub fn History.branch(self) -> Frozen<Branch> { @branches[@position] }
 
 pub fn History.is_rewound(self) -> Bool { @now.tick < @branch().end() }
+
+// The wave that has just stopped, if nobody is swimming and the day isn't over.
+pub fn History.stopped_wave(self) -> Wave? {
+  if @now.is_over() { none } else { @branch().last_wave(@now.tick) }
+}
 
 spec fn History.has_same_branches_but(self, other: History, position: Int) -> Bool {
   @branches.size == other.branches.size

@@ -1,5 +1,5 @@
 // The player's place in the story of a branch.
-import ./history { Branch }
+import ./history { Branch, Wave }
 import ./outline { Row }
 import ./story { Crossing, Link, LinkId, Story }
 
@@ -12,10 +12,11 @@ pub type Replay {
   pub witness: Size = 0,
 }
 
-// Starts at the largest crossing. Returns none if nobody has gone in.
-pub fn Replay.new(branch: Branch) -> Replay? {
+// Starts at the largest crossing of the wave, or else of the branch. Returns none if nobody has
+// gone in.
+pub fn Replay.new(branch: Branch, wave: Wave?) -> Replay? {
   told = Frozen.of(Story.new(branch))
-  at_crossing(told, try told.largest())
+  at_crossing(told, try told.largest(wave))
 }
 
 fn at_crossing(told: Frozen<Story>, position: Size) -> Replay {

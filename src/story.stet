@@ -1,7 +1,7 @@
 // Reads a branch's entries as crossings, and works out who encouraged whom and why each one ended.
 import ./animal { Animal }
 import ./entry { AnimalId, Entry }
-import ./history { Branch }
+import ./history { Branch, Wave }
 import ./river
 import ./world { World }
 
@@ -95,8 +95,14 @@ pub fn Story.new(branch: Branch) -> Story {
   Story { links, crossings }
 }
 
-// Returns the earliest of the crossings that the most animals joined.
-pub fn Story.largest(self) -> Size? { @crossings.find_min_by(crossing => -crossing.members.size) }
+// Returns the earliest of the crossings with the most entries, in the wave if one is given.
+pub fn Story.largest(self, wave: Wave? = none) -> Size? {
+  @crossings.find_min_by(crossing => {
+    began = @links[crossing.members[0]].entry.tick
+    is_outside = wave is some(span) and not (span.start <= began < span.end)
+    (is_outside, -crossing.members.size)
+  })
+}
 
 pub fn Story.summary_of_largest(self) -> Summary? {
   crossing = @crossings[try @largest()]
