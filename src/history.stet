@@ -229,8 +229,10 @@ pub fn History.shape(edit self, tool: Tool, tile: Tile) {
   claim succeeds == (not (old @now).is_over() and (old @now).site.land.allows(tool, tile))
   claim if succeeds { @keeps_every_try(old self) } else { identical(self, old self) }
   claim if succeeds {
-    @now.site.land.work_left() == (old @now).site.land.work_left() - tool.cost
+    @now.site.land.is_shaped((old @now).site.land, tool, tile, @now.tick)
   }
+
+  claim @now.differs_only_in_land(old @now)
 
   if @now.is_over() { fail DayIsOver {} }
   var changed: World = @now
@@ -242,9 +244,10 @@ pub fn History.take_back(edit self, tile: Tile) {
   spec undone = (old @now).site.land.undoable(tile, (old @now).tick)
   claim succeeds == (not (old @now).is_over() and undone is not none)
   claim if succeeds and undone is some(work) {
-    @now.site.land.work_left() == (old @now).site.land.work_left() + work.tool.cost
+    @now.site.land.is_restored((old @now).site.land, work)
   }
 
+  claim @now.differs_only_in_land(old @now)
   claim if succeeds { @keeps_every_try(old self) } else { identical(self, old self) }
 
   if @now.is_over() { fail DayIsOver {} }

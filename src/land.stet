@@ -122,16 +122,31 @@ spec fn Land.differs_only_at(self, other: Land, changed: Tile) -> Bool {
   @flows == other.flows and every tile: Tile { tile == changed or @at(tile) == other.at(tile) }
 }
 
+// This is `before`, with just that work done, paid for and noted.
+pub spec fn Land.is_shaped(self, before: Land, tool: Tool, tile: Tile, tick: Size) -> Bool {
+  @work_left() == before.work_left() - tool.cost
+    and @works == before.works + [Work { tool, tile, tick, replaced: before.at(tile) }]
+    and @differs_only_at(before, tile)
+    and (before.at(tile), @at(tile)) is (:brush, :path)
+      | (:steep_bank, :slope)
+      | (:far_bank, :landing)
+      | (:plain, :grazing)
+}
+
+// This is `before`, without that one work. Its cost comes back only as its ground does.
+pub spec fn Land.is_restored(self, before: Land, work: Work) -> Bool {
+  @work_left() == before.work_left() + work.tool.cost
+    and @at(work.tile) == work.replaced
+    and @differs_only_at(before, work.tile)
+    and before.works.find(work) is some(at)
+    and @works == before.works[..at] + before.works[at + 1..]
+}
+
 pub fn Land.shape(edit self, tool: Tool, tile: Tile, tick: Size) {
   claim @budget == old @budget
   claim succeeds == (old self).allows(tool, tile)
   claim if fails { identical(self, old self) }
-  claim if succeeds {
-    @work_left() == (old self).work_left() - tool.cost
-      and @works == old @works + [Work { tool, tile, tick, replaced: (old self).at(tile) }]
-      and @at(tile) == reshaped(tool, (old self).at(tile))
-      and @differs_only_at(old self, tile)
-  }
+  claim if succeeds { @is_shaped(old self, tool, tile, tick) }
 
   replaced = @at(tile)
   terrain = reshaped(tool, replaced) else fail Refusal.wrong_ground(tool)
@@ -145,14 +160,8 @@ pub fn Land.shape(edit self, tool: Tool, tile: Tile, tick: Size) {
 pub fn Land.take_back(edit self, tile: Tile, tick: Size) {
   claim @budget == old @budget
   claim if fails { identical(self, old self) }
-
-  // The work comes back only as the ground does.
   claim succeeds == ((old self).undoable(tile, tick) is not none)
-  claim if (old self).undoable(tile, tick) is some(work) {
-    @work_left() == (old self).work_left() + work.tool.cost
-      and @at(tile) == work.replaced
-      and @differs_only_at(old self, tile)
-  }
+  claim if (old self).undoable(tile, tick) is some(work) { @is_restored(old self, work) }
 
   position = @works.find_where(work => work.tile == tile) else fail Refusal.nothing_there
   if @works[position].tick != tick { fail Refusal.already_used(@works[position].tick) }

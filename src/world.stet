@@ -39,13 +39,18 @@ pub fn World.new(take source: River) -> World {
   World { river: Frozen.of(source), site: Frozen.of(site), herd, sightings }
 }
 
+pub spec fn World.differs_only_in_land(self, other: World) -> Bool {
+  @herd == other.herd
+    and @tick == other.tick
+    and @crushed == other.crushed
+    and @river == other.river
+}
+
 pub fn World.shape(edit self, tool: Tool, tile: Tile) {
-  claim @herd == old @herd and @tick == old @tick
+  claim @differs_only_in_land(old self)
   claim succeeds == (old @site.land).allows(tool, tile)
   claim if fails { identical(self, old self) }
-  claim if succeeds {
-    @site.land.work_left() == (old @site.land).work_left() - tool.cost
-  }
+  claim if succeeds { @site.land.is_shaped(old @site.land, tool, tile, @tick) }
 
   var ground = @site.land
   ground.shape(tool, tile, @tick)
@@ -53,11 +58,11 @@ pub fn World.shape(edit self, tool: Tool, tile: Tile) {
 }
 
 pub fn World.take_back(edit self, tile: Tile) {
-  claim @herd == old @herd and @tick == old @tick
+  claim @differs_only_in_land(old self)
   claim succeeds == ((old @site.land).undoable(tile, @tick) is not none)
   claim if fails { identical(self, old self) }
   claim if (old @site.land).undoable(tile, @tick) is some(work) {
-    @site.land.work_left() == (old @site.land).work_left() + work.tool.cost
+    @site.land.is_restored(old @site.land, work)
   }
 
   var ground = @site.land
