@@ -39,6 +39,7 @@ spec fn is_record_of(beat: Beat, before: World, after: [Animal]) -> Bool {
   opaque
 
   after.size == before.herd.size
+    and beat.swimming == after.count(member => member.activity is :swimming(_))
     and entry.take_turns(beat.entries)
     and (every entered in beat.entries {
       entry.is_justified(entered, before.herd, before.site.land, before.tick)
@@ -161,6 +162,8 @@ pub type History {
   claim @branches[@position].film.get(@now.tick) == @now.value
 
 pub fn History.new(source: River) -> History {
+  claim result.now.tick == 0 and result.now.river.value == source and result.branches.size == 1
+
   dawn = Frozen.of(World.new(source))
   first = Branch {
     fork: none,

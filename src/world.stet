@@ -32,6 +32,7 @@ pub type World {
 
 pub fn World.new(take source: River) -> World {
   claim result.tick == 0 and result.river.value == old source
+  claim result.crushed == 0 and result.site.land.works.is_empty()
 
   site = Site.new(source.land(), source.homes())
   herd = source.herd()
@@ -168,7 +169,8 @@ test judge {
 //
 // The time and the place are written out, so that changing a constant doesn't change the rule.
 spec fn can_become(before: Animal, after: Animal, has_entry: Bool) -> Bool {
-  after.threshold == before.threshold and match before.activity {
+  hunger_gained = after.hunger - before.hunger
+  after.threshold == before.threshold and 0 <= hunger_gained <= 1 and match before.activity {
     :waiting => if has_entry { after.activity is :swimming(_) } else { after.activity is :waiting }
     :swimming(strain) => after.activity is :across | :swept(60)
       or (after.activity is :swimming(more) and strain < more <= swimming.stamina)
