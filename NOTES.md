@@ -5,6 +5,12 @@
   played another way. The game has both.
 - The spec doesn't say where a fizzle or a crush begins. Here the herd is carried if nine in ten get
   across, and it's a crush if jams sweep animals away more than once for every twenty in the herd.
+- Should a crossing's size count animals? It counts entries, so a swept animal that tries again counts
+  twice, and The Chute's herd of 3,000 shows "6,834 went in". So do a lull's count and the tree's `+12`.
+- Should the replay explain a crush? The verdict says "Press w for why", but the replay only says why
+  animals went in and why they stopped. It could also say where and when the jams were.
+- Should the flood take the blame for more? It ends a crossing only if the last animal went in at
+  89.9 s. One whose last went in at 89.8 s "left them behind" or "ran out of courage".
 
 ## What must always hold
 1. No animal enters the water unless the number that it can see crossing meets its own threshold,
@@ -20,7 +26,7 @@
 - Only swimmers count as crossing. Those who are swept or across encourage nobody, and those who go
   in at the same tick don't see each other.
 - Hunger rises from 0 to 8, half as fast beside grazing. The current differs along the river, and
-  rises by one every ten seconds. Nobody enters after the flood at 90 seconds.
+  rises by one every ten seconds. Nobody enters after the flood at 90 seconds, whose current is 60.
 - Animals enter only from a way down, one a tick from each. A way out takes one a tick, and a steep
   far bank one in eight ticks.
 - An animal that sees nearly enough goes to the nearest way down and hesitates, and the willing push
@@ -44,3 +50,4 @@
   at the largest of those that have just stopped.
 - A river's herd is the same in every game. Its branches last until the player quits, and nothing is
   saved.
+- The menu shows the river that's selected behind it, and Esc goes to that river just as Enter does.

@@ -35,6 +35,7 @@ When the herd is over, `b` shows both tries.
 - **Entering.** An animal enters the water only from a way down, before the flood, and when the
   swimmers that it can see number at least its threshold, plus the current, less its hunger. One that
   meets all that does go in, unless another takes its way down at that tick. Each takes only one.
+  A threshold never changes, and hunger never falls, or rises by more than one in a tick.
 - **Sight and current.** An animal sees nine tiles in a straight line, unless brush or rock is on it.
   The count that it acts on is never out of date. Until the flood, the current is its column's flow,
   and one more for every ten seconds.
@@ -46,6 +47,8 @@ When the herd is over, `b` shows both tries.
 - **The total.** The herd is always as large as the river's bands, and the counts of waiting,
   swimming, swept and across add up to it. A swimmer tires at every tick, up to a limit. One that's
   swept away is back at the bottom right 61 ticks later.
+- **Jams.** A jam is 15 or more swimmers on a tile as a tick begins. Only those in one tire faster
+  than a lone swimmer would, and just the sweeps out of one count toward a crush.
 - **The verdict.** It comes just when everyone is across, or the flood has come and nobody is
   swimming or swept. It's a crush past one counted sweep for every twenty animals, and otherwise
   carried if nine in ten are across.
@@ -54,17 +57,18 @@ When the herd is over, `b` shows both tries.
   Work at a branch's end changes only that moment. Running on changes nothing that has happened.
 - **Work.** It never costs more than the river's budget. Until the day is over, a tool is accepted
   just when it suits the ground and can be paid for. Work can be taken back, for its full cost, just
-  at the tick when it was done. A refusal changes nothing in any branch.
+  at the tick when it was done. Doing or undoing it changes only its own tile, and leaves the herd and
+  the crush count alone. A refusal changes nothing in any branch.
 
 The proofs stop at the simulation, its history and the story's records. None covers a key or a screen.
 They take the land as it was read from a river's plan, and don't show that the game can't panic.
 
 ## What's only tested
 - The replay's words, tree, list and scene, which animals make up a crossing, who followed whom, and
-  why a crossing ended. These are compared with an onlooker who only watches the herd move.
+  whether a crossing carried the herd or why it ended. These are compared with an onlooker who only
+  watches the herd move.
 - That the keys call the right things, and that the figures on the other screens are the herd's.
-- Walking, hunger, swimming and climbing out, with the numbers in NOTES.md. A jam is proved to begin
-  at 15 on a tile, but counting a tile's swimmers, and which sweeps count toward a crush, are tested.
+- Walking, how fast hunger rises, swimming and climbing out, with the numbers in NOTES.md.
 - That every animal stays on its own ground and the day ends, whatever work is done on each river.
 - That each river can be won, and that none is won by watching.
 - Reading the plans, finding routes, and drawing the map.
@@ -72,4 +76,5 @@ They take the land as it was read from a river's plan, and don't show that the g
 ## What's checked as it runs
 Indexes and arithmetic that the compiler couldn't prove safe, and a few things that the code takes for
 granted, such as that a plan is well formed, that no animal is cut off from its band, and that every
-swimmer in a record has a record of its own. If one fails, the game panics.
+swimmer in a record has a record of its own. If one fails during play, that key or frame is undone,
+and the last row says so. A bad plan stops the game as it starts.
