@@ -1,10 +1,6 @@
 # Notes
 
 ## Open questions about the spec
-- "A branching replay" could mean a tree of who encouraged whom, or a day that can be rewound and
-  played another way. The game has both.
-- The spec doesn't say where a fizzle or a crush begins. Here the herd is carried if nine in ten get
-  across, and it's a crush if jams sweep animals away more than once for every twenty in the herd.
 - Should a crossing's size count animals? It counts entries, so a swept animal that tries again counts
   twice, and The Chute's herd of 3,000 shows "6,834 went in". So do a lull's count and the tree's `+12`.
 - Should the replay explain a crush? The verdict says "Press w for why", but the replay only says why
@@ -22,6 +18,10 @@
 6. Every river can be won, and none is won by just watching.
 
 ## Other rules
+- The "branching replay" is both a tree of who encouraged whom, and a day that can be rewound and
+  played another way.
+- The herd is carried if nine in ten get across, and it's a crush if jams sweep animals away more than
+  once for every twenty in the herd.
 - An animal sees nine tiles, but not through brush or rock. Other animals don't block its view.
 - Only swimmers count as crossing. Those who are swept or across encourage nobody, and those who go
   in at the same tick don't see each other.
