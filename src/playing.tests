@@ -32,6 +32,13 @@ pub fn at_sample_bank() -> Player {
   player
 }
 
+// A player who has chosen this river, and then pressed these keys.
+pub fn after_keys(source: River, keys: Str) -> Player {
+  var player = Player.new([source])
+  player.press("\r" + keys)
+  player
+}
+
 pub fn Player.look(edit self) {
   edit state = @state
   @frame =
@@ -52,6 +59,9 @@ pub fn Player.wait(edit self, time: Duration) {
 }
 
 pub fn Player.sees(self, text: Str) -> Bool { @screen.contains(text) }
+
+// Like `sees`, for a paragraph that may have wrapped.
+pub fn Player.reads(self, text: Str) -> Bool { @screen.words().list().join(" ").contains(text) }
 
 pub fn Player.tick(self) -> Int { @state.day().now.tick }
 

@@ -1,7 +1,7 @@
 import extra/tui { Frame }
 import ./land { Tile }
 import ./onlooker { Account }
-import ./playing { Player, at_sample_bank, cells, down, escape, left, right }
+import ./playing { Player, after_keys, at_sample_bank, cells, down, escape, left, right }
 import ./river { Band, River }
 import ./rivers
 import ./samples { rough_river, sample_river }
@@ -304,4 +304,51 @@ test "in every lull, w opens the largest of the crossings that have just stopped
     expect place(player).crossing().members == largest
     player.press("w")
   }
+}
+
+test "the replay says when the jams were, and c goes to where they were worst" {
+  set_time_limit(120s)
+  (river, keys, jams, tick, column, swimmers) = each(
+    (2, "nw", "5,173 sweeps from 6.5s to 90.6s, 3,010", 65, 20, "River: 45 swimming, current 3."),
+    (
+      2,
+      "Kkkkehelllelenw",
+      "1,092 sweeps from 7.3s to 52.3s, 358",
+      73,
+      19,
+      "River: 24 swimming, current 3.",
+    ),
+    (3, "nw", "7 sweeps from 20.7s to 26.5s, 6", 212, 6, "River: "),
+  )
+
+  var player = after_keys(rivers.all[river], keys)
+  expect player.sees("Jams: {jams} at one tile. Press c to go there.")
+  player.press("c")
+  expect player.tick() == tick and player.state.cursor == Tile { column, row: 3 }
+  expect player.sees("paused") and player.sees(swimmers)
+}
+
+test "c stops just before the sweep, with the jam still on the map" {
+  var player = after_keys(rivers.all[2], "nwc")
+  expect player.sees("6.5s paused") and player.sees("crush 0/150")
+  player.press(".")
+  expect player.sees("crush 5/150")
+}
+
+test "a crossing that got the herd over in a crush doesn't read as a win" {
+  var player = after_keys(rivers.all[2], "Kkkkehelllelenw")
+  expect player.screen.lines()[1].trim() == "It got 2,981 across, but the day is a crush."
+  player.press("wb")
+  expect player.reads(". It got 2,981 across, but the day is a crush. ↑↓ choose")
+}
+
+test "a win tells of its jams too, and c does nothing for a crossing that had none" {
+  var player = after_keys(rivers.all[2], "KkkkHlelelelelellelenw")
+  expect player.sees("It carried 2,938 across. The hardest to persuade was")
+  expect player.sees("Jams: 42 sweeps from 21.0s to 42.0s, 42 at one tile. Press c to go there.")
+  player.press("]")
+  expect player.sees("Crossing 2 of 3: 5 went in, from 46.8s to 50.6s") and not player.sees("Jams")
+  before = copy player.screen
+  player.press("c")
+  expect player.screen == before
 }
