@@ -1,6 +1,7 @@
 // A slow account of a day, written from the rules' words, to compare with the game's own story. It
 // only looks at the herd from one tick to the next, and never at the entries that a step returns.
 import ./animal { Animal }
+import ./land { Tile }
 import ./world { World }
 
 // `member` is the animal as it stood on the bank. `seen` and `tipper` are positions in the list of
@@ -75,6 +76,23 @@ pub fn Account.reach(self, dive: Size) -> Int {
 pub fn Account.got_across(self, dive: Dive) -> Bool {
   ashore = @film[dive.tick + 1..].first_where(day => day.herd[dive.id].activity is not :swimming(_))
   ashore is some(day) and day.herd[dive.id].activity is :across
+}
+
+// For each of these dives that ended by being swept out of a jam, the tick and the tile of the
+// animal's last moment there.
+pub fn Account.sweeps(self, dives: [Size]) -> List<(Size, Tile)> {
+  dives.filter_map(position => {
+    Dive { id, tick, .. } = @dives[position]
+    out = try @film[tick + 1..].first_where(day => day.herd[id].activity is not :swimming(_))
+    last = @film[out.tick - 1]
+    tile = last.herd[id].tile()
+    crowd = last.herd.count(other => other.activity is :swimming(_) and other.tile() == tile)
+    if out.herd[id].activity is :swept(_) and crowd >= 15 { (last.tick, tile) } else { none }
+  })
+}
+
+pub fn Account.is_past_crush_limit(self) -> Bool {
+  20 * @sweeps(@positions()).size > @film[0].herd.size
 }
 
 // Each crossing's dives, in the order that they happened.

@@ -4,7 +4,7 @@ import ./onlooker { Account }
 import ./playing { Player, after_keys, at_sample_bank, cells, down, escape, left, right }
 import ./river { Band, River }
 import ./rivers
-import ./samples { rough_river, sample_river }
+import ./samples { rough_river, sample_river, two_fords }
 import ./world { World }
 
 fn place(player: Player) -> Replay {
@@ -102,9 +102,9 @@ test "Enter goes to that moment on the bank, and Escape leaves the time alone" {
 
 fn name_in(account: Account, dive: Size) -> Text { "#{account.dives[dive].id + 1}" }
 
-fn time_of(account: Account, dive: Size) -> Text {
-  "{(F64(account.dives[dive].tick) / 10.0).to_fixed(1)}s"
-}
+fn seconds(tick: Size) -> Text { "{(F64(tick) / 10.0).to_fixed(1)}s" }
+
+fn time_of(account: Account, dive: Size) -> Text { seconds(account.dives[dive].tick) }
 
 // The two lines below the tree, as the onlooker would put them.
 fn sentences(account: Account, position: Size) -> List<Text> {
@@ -351,4 +351,83 @@ test "a win tells of its jams too, and c does nothing for a crossing that had no
   before = copy player.screen
   player.press("c")
   expect player.screen == before
+}
+
+// The replay is open at the crossing that had these sweeps. It tells of them, and c goes to them.
+fn expect_true_jams(take visitor: Player, sweeps: [(Size, Tile)]) {
+  ticks = sweeps.map(((tick, _)) => tick).sorted()
+  at_tile = sweeps.group_by(((_, tile)) => tile)
+  ranked = sweeps.sorted_by(((tick, tile)) => (-at_tile[tile].size, tick, tile.column, tile.row))
+  before = copy visitor.screen
+  visitor.press("c")
+  [(tick, tile), ..] = ranked else {
+    expect not before.contains("Jams") and visitor.screen == before
+    return
+  }
+
+  count = if sweeps.size == 1 { "1 sweep" } else { "{sweeps.size.with_commas()} sweeps" }
+  span = "{seconds(ticks[0])} to {seconds(ticks[ticks.size - 1])}"
+  expect before.contains(
+    "Jams: {count} from {span}, {at_tile[tile].size} at one tile. Press c to go there."
+  )
+
+  expect visitor.sees("{seconds(tick)} paused") and visitor.state.cursor == tile
+}
+
+// Runs a day to this tick, and compares all that's said of its jams with what an onlooker saw.
+fn checked_jams(source: River, tick: Size) -> Account {
+  account = Account.new(World.new(source), tick)
+  crossings = account.crossings()
+  var player = after_keys(source, "")
+  player.state.skip(tick)
+  player.press("w")
+  if player.state.day().now.outcome() == :crush {
+    expect place(player).position == crossings.find_min_by(members => -account.sweeps(members).size)
+  }
+
+  for _ in crossings {
+    members = crossings[place(player).position]
+    expect_true_jams(player, account.sweeps(members))
+    across = members.count(dive => account.got_across(account.dives[dive]))
+    has_herd_over = 10 * across >= 9 * source.herd_size() and not player.sees("still in the water")
+    expect player.sees("It carried") == (has_herd_over and not account.is_past_crush_limit())
+    expect player.sees("It got {across} across, but the day is a crush.")
+      == (has_herd_over and account.is_past_crush_limit())
+
+    player.press("]")
+  }
+
+  expect crossings.sum(members => account.sweeps(members).size) == player.state.day().now.crushed
+  account
+}
+
+type Ford = Int where 0 <= it <= 120
+
+test "each crossing tells of just the jams that swept its own animals away" (
+  at_narrow: Ford,
+  at_wide: Ford,
+  seed: u8,
+  ticks_left: u8,
+) {
+  set_time_limit(120s)
+  _ = checked_jams(two_fords(at_narrow, 120 - at_wide, seed), 255 - ticks_left)
+}
+
+test "getting nine in ten across is a win up to the crush limit, and a crush past it" {
+  (herd_size, seed, sweeps, text) = each(
+    (50, 3, 1, "It carried 47 across."),
+    (57, 3, 2, "It carried 52 across."),
+    (50, 9, 3, "It got 47 across, but the day is a crush."),
+  )
+
+  source = two_fords(0, herd_size, seed)
+  account = checked_jams(source, 1000)
+  expect account.sweeps(account.positions()).size == sweeps and after_keys(source, "nw").sees(text)
+}
+
+test "at a crush's verdict, w opens the crossing that was crushed, and not a larger one" {
+  source = two_fords(120, 80)
+  _ = checked_jams(source, 1000)
+  expect after_keys(source, each("nw", "nbw")).sees(": 80 went in")
+  expect after_keys(source, "n,w").sees(": 120 went in")
 }

@@ -69,3 +69,22 @@ pub fn animal_at(
 pub fn swimmer_at(column: Column, row: Row) -> Animal {
   animal_at(column, row, activity: :swimming(0))
 }
+
+// Two fearless bands in slack water, out of each other's sight. One has a narrow way down. The
+// other has a wide one and a single way out, so it jams, and those who are swept away try again.
+pub fn two_fords(at_narrow: Size, at_wide: Size, seed: Int = 1) -> River {
+  River {
+    ..sample_river(seed),
+    plan: sample_plan
+      .replace("2", "0")
+      .replace("5", "0")
+      .replace("\n___", "\n_^^")
+      .replace("^^^_____________", "__________^_____")
+      .replace("\n===", "\n=/=")
+      .replace("//==============", "======//////////"),
+    bands: [
+      Band { size: at_narrow, boldest: 0, most_timid: 0, home: Tile { column: 1, row: 8 } },
+      Band { size: at_wide, boldest: 0, most_timid: 0, home: Tile { column: 35, row: 9 } },
+    ],
+  }
+}
