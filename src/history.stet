@@ -4,13 +4,14 @@ import ./animal { Animal }
 import ./entry { Entry }
 import ./land { Tile, Tool }
 import ./river { River }
-import ./world { World }
+import ./world { Events, Sweep, World }
 
 // A whole world is kept this often, and after each change to the land. The rest are run again.
 const ticks_per_keyframe = 25
 
-// One step of the world: who went in, and how many were then in the water.
-pub data Beat { entries: List<Entry>, swimming: Size }
+// One step of the world: who went in, who was swept out of a jam, and how many were then in the
+// water.
+pub data Beat { entries: List<Entry>, sweeps: List<Sweep>, swimming: Size }
 
 // All who went in between two ticks at which nobody was swimming.
 pub data Wave { start: Size, end: Size, size: Size }
@@ -34,12 +35,17 @@ pub type Branch {
   claim are_keyframes_of(@keyframes, @film)
   claim every tick, beat in @beats { is_record_of(beat, @film[tick], @film[tick + 1].herd) }
 
-// The beat has one true entry for each animal that went into the water, and no others.
+  // The crush count is the number of sweeps on record, at every tick.
+  claim every tick, day in @film { day.crushed == @beats[..tick].sum(beat => beat.sweeps.size) }
+
+// The beat has one true entry for each animal that went into the water, and no others, and the same
+// goes for its sweeps.
 spec fn is_record_of(beat: Beat, before: World, after: [Animal]) -> Bool {
   opaque
 
   after.size == before.herd.size
     and beat.swimming == after.count(member => member.activity is :swimming(_))
+    and world.are_sweeps_of(beat.sweeps, before, after)
     and entry.take_turns(beat.entries)
     and (every entered in beat.entries {
       entry.is_justified(entered, before.herd, before.site.land, before.tick)
@@ -124,10 +130,10 @@ fn Branch.run_to(edit self, tick: Size) {
     invariant @beats.size == day.tick and @film.size == day.tick + 1 and @film[day.tick] == day
 
     spec before = day
-    entries = day.step()
+    Events { entries, sweeps } = day.step()
     prove stepped(before) == day
     @film = proof_only(@film + [day])
-    @beats.push(Frozen.of(Beat { entries, swimming: day.swimmer_count() }))
+    @beats.push(Frozen.of(Beat { entries, sweeps, swimming: day.swimmer_count() }))
     prove is_record_of(@beats[before.tick], before, day.herd)
     if day.tick % ticks_per_keyframe == 0 { @keyframes.push(Frozen.of(day)) }
   }
@@ -137,7 +143,7 @@ fn Branch.run_to(edit self, tick: Size) {
 
 // A branch with the same past as this one, which ends at `changed`.
 fn Branch.ending_at(self, changed: Frozen<World>, fork: Fork?) -> Branch {
-  proved require changed.tick <= @end() and changed.herd == @film[changed.tick].herd
+  proved require changed.tick <= @end() and changed.differs_only_in_land(@film[changed.tick])
 
   claim result.shares_past_with(self, changed.tick)
   claim result.latest == changed and result.fork == fork
@@ -260,7 +266,7 @@ pub fn History.take_back(edit self, tile: Tile) {
 }
 
 fn History.record(edit self, changed: Frozen<World>) {
-  proved require changed.tick == @now.tick and changed.herd == @now.herd
+  proved require changed.differs_only_in_land(@now)
 
   claim @keeps_every_try(old self) and @now == changed
 

@@ -39,8 +39,8 @@ fn Model.seek(edit self, target: Size) {
   edit film = @films[@position]
   var last = film.worlds[film.worlds.size - 1]
   while last.tick < target and last.outcome() is none {
-    entries = last.step()
-    film.beats.push(Beat { entries, swimming: last.tally().swimming })
+    Events { entries, sweeps } = last.step()
+    film.beats.push(Beat { entries, sweeps, swimming: last.tally().swimming })
     film.worlds.push(last)
   }
 

@@ -2,7 +2,7 @@
 // land is changed, and the replay depends on that.
 import random
 import ./animal { Animal, Mood }
-import ./entry { Entry, Sightings }
+import ./entry { AnimalId, Entry, Sightings }
 import ./land { Land, Tile, Tool }
 import ./river { River }
 import ./site { Site }
@@ -13,6 +13,12 @@ import ./walking { Crowds }
 pub data Tally { waiting: Int, hesitating: Int, swimming: Int, swept: Int, across: Int }
 
 pub type Outcome = carried | fizzled | crush
+
+// An animal was swept out of a jam. `tick` and `tile` are those of its last moment there.
+pub data Sweep { id: AnimalId, tick: Size, tile: Tile }
+
+// What happened in one step.
+pub data Events { entries: List<Entry>, sweeps: List<Sweep> }
 
 // `crushed` counts the times that an animal has been swept out of a jam.
 pub type World {
@@ -201,6 +207,15 @@ spec fn is_crushed(id: Int, before: [Animal], after: [Animal]) -> Bool {
     and after.get(id)?.activity is some(:swept(_))
 }
 
+// There's one true sweep for each animal that was swept out of a jam, and no others.
+pub spec fn are_sweeps_of(sweeps: [Sweep], before: World, after: [Animal]) -> Bool {
+  sweeps.map(sweep => sweep.id)
+      == range_list(0, after.size).filter(id => is_crushed(id, before.herd, after))
+    and every sweep in sweeps {
+      sweep.tick == before.tick and before.herd.get(sweep.id)?.tile() == sweep.tile
+    }
+}
+
 // Beyond what the current takes, a swimmer tires a little in open water, and much more in a jam.
 spec fn tires_fairly(before: Animal, after: Animal, day: World) -> Bool {
   :swimming(strain) = before.activity else return true
@@ -213,31 +228,32 @@ spec fn tires_fairly(before: Animal, after: Animal, day: World) -> Bool {
   }
 }
 
-// Moves on by one tick, and returns an entry for each animal that went into the water.
-pub fn World.step(edit self) -> List<Entry> {
+// Moves on by one tick, and returns who went into the water, and who was swept out of a jam.
+pub fn World.step(edit self) -> Events {
   claim @herd.size == (old @herd).size and @tick == old @tick + 1
   claim identical(@site, old @site) and identical(@river, old @river)
-  claim every entered in result {
+  claim every entered in result.entries {
     entry.is_justified(entered, old @herd, old @site.land, old @tick)
   }
 
-  claim entry.none_holds_back(result, old @herd, old @site.land, old @tick)
-  claim entry.take_turns(result)
+  claim entry.none_holds_back(result.entries, old @herd, old @site.land, old @tick)
+  claim entry.take_turns(result.entries)
   claim every id in 0..@herd.size {
-    can_become((old @herd)[id], @herd[id], result.any(entered => entered.id == id))
+    can_become((old @herd)[id], @herd[id], result.entries.any(entered => entered.id == id))
   }
 
   // Only a real jam wears a swimmer out, or counts toward a crush.
   claim every id in 0..@herd.size { tires_fairly((old @herd)[id], @herd[id], old self) }
-  claim @crushed
-    == old @crushed + range_list(0, @herd.size).count(id => is_crushed(id, old @herd, @herd))
+  claim are_sweeps_of(result.sweeps, old self, @herd)
+  claim @crushed == old @crushed + result.sweeps.size
 
   entries = entry.decide(@herd, @site.land, @tick, @sightings)
   jams = Jams.new(@herd)
   var rng = random.stream(@river.seed, @tick), crowds = Crowds.new(@herd), climbs = Climbs()
+  var sweeps = List<Sweep>()
   for id in 0..@herd.size {
-    invariant @crushed
-      == old @crushed + range_list(0, id).count(other => is_crushed(other, old @herd, @herd))
+    invariant sweeps.map(sweep => sweep.id)
+      == range_list(0, id).filter(other => is_crushed(other, old @herd, @herd))
 
     var member = @herd[id]
     match member.activity {
@@ -247,7 +263,8 @@ pub fn World.step(edit self) -> List<Entry> {
         walking.wander(edit member, feeling, @site, edit crowds, edit rng)
       }
       :swimming(strain) => {
-        is_jammed = jams.has(member.tile())
+        tile = member.tile()
+        is_jammed = jams.has(tile)
         swimming.swim(
           edit member,
           strain,
@@ -258,7 +275,9 @@ pub fn World.step(edit self) -> List<Entry> {
           edit climbs,
           edit rng,
         )
-        if is_jammed and member.activity is :swept(_) { @crushed += 1 }
+        if is_jammed and member.activity is :swept(_) {
+          sweeps.push(Sweep { id, tick: @tick, tile })
+        }
       }
       :swept(ticks_left) => swimming.drift(edit member, ticks_left, @site, edit rng)
       :across => swimming.walk_on(edit member, @site, edit rng)
@@ -268,6 +287,7 @@ pub fn World.step(edit self) -> List<Entry> {
   }
 
   @tick += 1
+  @crushed += sweeps.size
   @sightings = Sightings.new(@herd, @site.land)
-  entries
+  Events { entries, sweeps }
 }

@@ -15,7 +15,7 @@ fn adjusted_threshold(world: World, member: Animal) -> Int {
 // Takes a step, checks it against the rules, and returns how many went in.
 fn checked_step(edit world: World) -> Int {
   before = copy world
-  entries = world.step()
+  entries = world.step().entries
   var newcomers = List<(Int, List<Int>)>()
   for id, member in before.herd {
     if member.activity is not :swimming(_) and world.herd[id].activity is :swimming(_) {
@@ -111,8 +111,9 @@ test "only an animal that's swept out of a jam counts toward a crush, and it cou
   (crowd, counted) = each((14, 0), (15, 15))
   spent = List.filled(crowd, animal_at(10, 5, activity: :swimming(600)))
   var world = World { ..with_herd(spent), crushed: 15 }
-  _ = world.step()
+  sweeps = world.step().sweeps
   expect world.tally().swept == crowd and world.crushed == 15 + counted
+  expect sweeps == List.filled_by(counted, id => Sweep { id, tick: 0, tile: spent[id].tile() })
 }
 
 test "a jam counts for nothing until it sweeps someone away" {
