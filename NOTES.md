@@ -3,8 +3,6 @@
 ## Open questions about the spec
 - Should a crossing's size count animals? It counts entries, so a swept animal that tries again counts
   twice, and The Chute's herd of 3,000 shows "6,834 went in". So do a lull's count and the tree's `+12`.
-- Should the replay explain a crush? The verdict says "Press w for why", but the replay only says why
-  animals went in and why they stopped. It could also say where and when the jams were.
 - Should the flood take the blame for more? It ends a crossing only if the last animal went in at
   89.9 s. One whose last went in at 89.8 s "left them behind" or "ran out of courage".
 
@@ -16,6 +14,8 @@
 4. Rewinding shows what really happened, and trying something else never changes an earlier try.
 5. I can't spend more work than the river allows, and a key that's refused costs me nothing.
 6. Every river can be won, and none is won by just watching.
+7. Every sweep that counts toward a crush is told in exactly one crossing, so a branch's crossings add
+   up to its crush count.
 
 ## Other rules
 - The "branching replay" is both a tree of who encouraged whom, and a day that can be rewound and
@@ -46,6 +46,12 @@
 - A crossing is all the entries that are joined by who saw whom, or that were made at the same tick
   within nine tiles. It carried the herd if it got nine in ten across by itself. Otherwise, why it
   ended is judged just after its last animal went in.
+- A crossing's sweeps are the times that one of its entries ended by being swept out of a jam. The
+  replay tells of them whatever the verdict. A sweep's time and tile are those of the animal's last
+  moment in the jam.
+- `c` pauses at the crossing's first sweep from the tile that had the most of them. On a tie, that's the
+  tile whose first sweep was earliest, then the leftmost, then the topmost. Without sweeps it does
+  nothing.
 - The replay has the whole branch, even after a rewind. It opens at the largest crossing, or in a lull
   at the largest of those that have just stopped.
 - A river's herd is the same in every game. Its branches last until the player quits, and nothing is

@@ -1,5 +1,4 @@
 // The state of the game, and what the player can do to it. This module knows nothing about keys.
-import ./entry { Entry }
 import ./history { DayIsOver, History, Wave }
 import ./land { Tile, Tool }
 import ./replay { Replay }
@@ -63,10 +62,10 @@ pub fn App.switch_branch(edit self, position: Size) {
   @open(:bank)
 }
 
-// Goes back to the bank, at the time and place of an entry.
-pub fn App.visit(edit self, entered: Entry) {
-  @day().seek(entered.tick)
-  @cursor = entered.spot.tile()
+// Goes back to the bank, paused at this time and place.
+pub fn App.visit(edit self, tick: Size, tile: Tile) {
+  @day().seek(tick)
+  @cursor = tile
   @open(:bank)
 }
 

@@ -53,6 +53,7 @@ fn other_keys() {
   key("[ ] , .", "Go back or on by two seconds, or by a tenth of one.")
   key("r n", "Go to dawn, or to the end. Work in the past starts a new branch.")
   key("w", "Replay each crossing, to see who encouraged whom and why it ended.")
+  key("c", "In the replay, go to the tile where jams swept the most away.")
   key("b", "Compare the branches, or go back to one.")
   key("m", "Choose another river.")
 }

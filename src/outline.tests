@@ -20,7 +20,12 @@ fn drawn(tippers: [Size?]) -> List<Text> {
       .filter(other => tippers[other] == id),
   })
 
-  crossing = Crossing { members: List.filled_by(tippers.size, id => id), ending: :unseen }
+  crossing = Crossing {
+    members: List.filled_by(tippers.size, id => id),
+    sweeps: [],
+    ending: :unseen,
+  }
+
   rows(links, crossing).map(row => "{row.lines}{row.link} +{row.reach}")
 }
 

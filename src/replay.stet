@@ -2,12 +2,14 @@
 import ./history { Branch, Wave }
 import ./outline { Row }
 import ./story { Crossing, Link, LinkId, Story }
+import ./toll { Toll }
 
 // `row` is the selected animal, and `witness` is the selected one of those that it saw.
 pub type Replay {
   pub readonly story: Frozen<Story>,
   pub readonly position: Size,
   pub readonly rows: Frozen<List<Row>>,
+  pub readonly toll: Toll?,
   pub readonly row: Size = 0,
   pub witness: Size = 0,
 }
@@ -24,6 +26,7 @@ fn at_crossing(told: Frozen<Story>, position: Size) -> Replay {
     story: told,
     position,
     rows: Frozen.of(outline.rows(told.links, told.crossings[position])),
+    toll: toll.of(told.crossings[position].sweeps),
   }
 }
 

@@ -23,6 +23,10 @@ pub fn show(edit state: App, take place: Replay, zoom: Zoom) {
   var shown = place
   ui.label(words.crossing_title(shown.story, shown.position), style: palette.strong)
   ui.column(height: :fixed(2), () => ui.text(words.ending(shown.crossing().ending)))
+  if shown.toll is some(toll) {
+    ui.text(words.jams(toll), style: Style { color: palette.swept })
+  }
+
   ui.row(height: :fixed(scene_rows * zoom), gap: 1, () => {
     scene(shown, state.day().branch(), zoom)
     tree(edit shown)
@@ -48,8 +52,13 @@ fn handle_keys(edit state: App, take place: Replay) {
   if ui.is_pressed(:right) { shown.select_link(shown.link().followers.first()) }
   if ui.is_pressed(:char('[')) { shown.turn(-1) }
   if ui.is_pressed(:char(']')) { shown.turn(1) }
+  if ui.is_pressed(:char('c')) and shown.toll is some(toll) {
+    return state.visit(toll.worst.tick, toll.worst.tile)
+  }
+
   if ui.is_pressed(:enter) {
-    if not ui.has_focus("saw") { return state.visit(shown.link().entry) }
+    entered = shown.link().entry
+    if not ui.has_focus("saw") { return state.visit(entered.tick, entered.spot.tile()) }
     shown.select_link(shown.link().seen.get(shown.witness))
     ui.focus("tree")
   }

@@ -12,9 +12,14 @@ fn place(player: Player) -> Replay {
   shown
 }
 
+// The row of the screen where the tree starts. A line about jams moves it down.
+fn tree_top(player: Player) -> Size {
+  if player.sees("Jams: ") { 4 } else { 3 }
+}
+
 // The names in the list at the foot of the screen.
 fn listed(player: Player) -> List<Text> {
-  player.screen.lines()[17..23]
+  player.screen.lines()[tree_top(player) + 14..23]
     .flat_map(line => line.words().map(word => copy word))
     .filter(word => word.starts_with("#"))
 }
@@ -61,7 +66,7 @@ test "a list that's too long for the screen scrolls to show every name" {
   var player = Player.new([rivers.all[2]])
   player.press("\r]]]]w\x1b[F\t")
   wanted = in_sight(player)
-  expect listed(player).size < wanted.size
+  expect listed(player).size < wanted.size and player.sees("Jams: ")
   var shown = Set<Text>()
   for _ in 0..wanted.size / 13 + 1 {
     shown.extend(listed(player))
@@ -169,9 +174,9 @@ fn colored_names(player: Player, from: Size, to: Size) -> List<(Text, Color)> {
 
 // The tree shows how bold each animal is, and the list below picks out the tipper.
 fn expect_true_colors(player: Player, account: Account, position: Size, zoom: Zoom) {
-  (dive, below) = (account.dives[position], 3 + 12 * zoom)
+  (dive, below) = (account.dives[position], tree_top(player) + 12 * zoom)
   color = palette.of_temperament(animal.temperament(dive.member.threshold))
-  expect colored_names(player, 3, below).has((name_in(account, position), color))
+  expect colored_names(player, tree_top(player), below).has((name_in(account, position), color))
 
   tipper = dive.tipper.map(other => name_in(account, other))
   for (name, shown) in colored_names(player, below + 2, player.frame.rows) {
@@ -180,9 +185,10 @@ fn expect_true_colors(player: Player, account: Account, position: Size, zoom: Zo
 }
 
 fn expect_true_screen(player: Player, account: Account, dive: Size, zoom: Zoom) {
-  (lines, below) = (player.screen.lines(), 3 + 12 * zoom)
+  (lines, top) = (player.screen.lines(), tree_top(player))
+  below = top + 12 * zoom
   expect lines[below..below + 2].map(line => copy line.trim()) == sentences(account, dive)
-  expect lines[3..below].any(
+  expect lines[top..below].any(
     line => line.words().list().join(" ").contains(tree_line(account, dive))
   )
 
@@ -190,12 +196,12 @@ fn expect_true_screen(player: Player, account: Account, dive: Size, zoom: Zoom) 
   seen = account.dives[dive].seen.sorted_by(other => account.dives[other].id)
 
   // The rest of a longer list has to be scrolled to, which another test does.
-  room = 6 * zoom * (80 * zoom / 6)
+  room = (6 * zoom + 3 - top) * (80 * zoom / 6)
   expect names.map(name => copy name)
     == seen.first_items(room).map(other => name_in(account, other))
 
   expect_true_colors(player, account, dive, zoom)
-  shown = cells(player.frame)[3..below]
+  shown = cells(player.frame)[top..below]
   for row, filmed in cells(filmed_scene(account, dive, zoom)) {
     expect shown[row][..42 * zoom] == filmed
   }

@@ -3,7 +3,7 @@ import ./animal { Animal }
 import ./entry { AnimalId, Entry }
 import ./history { Branch, Wave }
 import ./river
-import ./world { World }
+import ./world { Sweep, World }
 
 // A position in `Story.links`.
 pub type LinkId = Size
@@ -26,8 +26,9 @@ pub type Ending =
   | too_few(Holdout)   // This one came the nearest to following.
   | too_late(Holdout)  // This one saw enough, but didn't get to a way down while it did.
 
-// Entries that are joined by who saw whom, in the order that they happened.
-pub data Crossing { members: List<LinkId>, ending: Ending }
+// Entries that are joined by who saw whom, in the order that they happened. `sweeps` has one for
+// each of them that ended by being swept out of a jam, also in order.
+pub data Crossing { members: List<LinkId>, sweeps: List<Sweep>, ending: Ending }
 
 pub data Summary { size: Size, ending: Ending }
 
@@ -74,10 +75,21 @@ proof fn is_nth_smallest(ids: [LinkId], at: Int) {
 pub fn Story.new(branch: Branch) -> Story {
   claim tells(result.links, branch.beats.flat_map(beat => beat.entries))
 
+  // Every sweep is told in exactly one crossing, so they add up to the crush count.
+  claim every sweep: Sweep {
+    result.crossings.sum(crossing => crossing.sweeps.count_of(sweep))
+      == branch.beats.flat_map(beat => beat.sweeps).count_of(sweep)
+  }
+
+  claim result.crossings.sum(crossing => crossing.sweeps.size) == branch.latest.crushed
+
   links = link_entries(branch.beats.flat_map(beat => beat.entries))
   latest = latest_links(links)
   herd = branch.latest.herd
-  crossings = group(links).map(members => {
+  groups = group(links)
+  sweeps = share_out(branch.beats.flat_map(beat => beat.sweeps), links, groups)
+  crossings = List.filled_by(groups.size, position => {
+    members = groups[position]
     entries = members.map(id => links[id].entry)
     fates = members.filter(id => latest.has(id)).map(id => herd[links[id].entry.id].activity)
     across = fates.count(fate => fate is :across)
@@ -89,7 +101,7 @@ pub fn Story.new(branch: Branch) -> Story {
       ending(branch, entries)
     }
 
-    Crossing { members, ending: reason }
+    Crossing { members, sweeps: sweeps[position], ending: reason }
   })
 
   Story { links, crossings }
@@ -172,6 +184,28 @@ fn root(edit roots: [LinkId], id: LinkId) -> LinkId {
   }
 
   at
+}
+
+// Returns each group's sweeps. A sweep belongs to the group in which its animal last went in.
+fn share_out(sweeps: [Sweep], links: [Link], groups: [List<LinkId>]) -> List<List<Sweep>> {
+  var group_of_link: List<Size> = List.filled(links.size, 0)
+  for position, members in groups {
+    for id in members { group_of_link[id] = position }
+  }
+
+  var shares = List.filled(groups.size, List<Sweep>())
+  var group_of_animal = Map<AnimalId, Size>(), next = 0
+  for sweep in sweeps {
+    while next < links.size and links[next].entry.tick < sweep.tick {
+      group_of_animal[links[next].entry.id] = group_of_link[next]
+      next += 1
+    }
+
+    position = group_of_animal.get(sweep.id) else panic("a swimmer must have entered")
+    shares[position].push(sweep)
+  }
+
+  shares
 }
 
 // The last link of each animal. One that was swept back has older links too.

@@ -184,8 +184,12 @@ fn checked_story(tick: Size, source: River) -> Story {
     expect link.followers == account.followers(id)
   }
 
-  expect story.crossings == account.crossings()
-    .map(members => Crossing { members, ending: ending_seen(account, members) })
+  expect story.crossings.map(crossing => crossing.members) == account.crossings()
+  for crossing in story.crossings {
+    expect crossing.ending == ending_seen(account, crossing.members)
+    expect crossing.sweeps.map(sweep => (sweep.tick, sweep.tile.index())).sorted()
+      == account.sweeps(crossing.members).map(((at, tile)) => (at, tile.index())).sorted()
+  }
 
   story
 }

@@ -43,6 +43,7 @@ test "the help fits the screen, and closes" {
   var player = at_sample_bank()
   player.press("?")
   expect player.sees("Open a path") and player.sees("esc back") and not player.sees("…")
+  expect player.sees("c        In the replay, go to") and player.sees("Choose another river.")
   player.press(escape)
   expect player.state.screen == :bank
 }

@@ -5,6 +5,7 @@ import ./history { Branch }
 import ./land { Tile }
 import ./river
 import ./story { Ending, Holdout, Link, Story, Summary }
+import ./toll { Toll }
 import ./world { Outcome, World }
 import ./animal
 
@@ -94,6 +95,11 @@ pub fn ending(reason: Ending) -> Text {
 
 fn persuasion(hardest: Holdout) -> Text {
   "The hardest to persuade was {name(hardest.id)}, which needed to see {hardest.needed} and saw {hardest.saw}."
+}
+
+pub fn jams(toll: Toll) -> Text {
+  span = "{clock(toll.first)} to {clock(toll.last)}"
+  "Jams: {toll.sweeps.with_noun("sweep")} from {span}, {toll.at_worst.with_commas()} at one tile. Press c to go there."
 }
 
 // The sum that an animal did before it went in.
