@@ -44,8 +44,9 @@
 - The animal that tipped another is the one that made up the number it needed, counting those that
   it saw in the order that they went in. An animal that needed to see nobody is a leader.
 - A crossing is all the entries that are joined by who saw whom, or that were made at the same tick
-  within nine tiles. It carried the herd if it got nine in ten across by itself. Otherwise, why it
-  ended is judged just after its last animal went in.
+  within nine tiles. Once none of it is in the water, it carried the herd if it got nine in ten across
+  by itself, but on a branch that's past the crush limit it says just that the day is a crush. With
+  fewer across, why it ended is judged just after its last animal went in.
 - A crossing's sweeps are the times that one of its entries ended by being swept out of a jam. The
   replay tells of them whatever the verdict. A sweep's time and tile are those of the animal's last
   moment in the jam.

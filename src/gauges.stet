@@ -53,7 +53,7 @@ pub fn tally(now: World) {
       colored("{counts.across}/{world.goal(size)} across  ", palette.across),
       colored(
         "crush {now.crushed}/{limit}",
-        if now.crushed > limit { palette.swept } else { palette.page.color },
+        if now.is_past_crush_limit() { palette.swept } else { palette.page.color },
       ),
     ],
     wraps: false,

@@ -14,12 +14,13 @@ pub data Link { entry: Entry, seen: List<LinkId>, tipped_by: LinkId?, followers:
 
 pub data Holdout { id: AnimalId, saw: Size, needed: Size }
 
-// A crossing has carried the herd if it got nine in ten across. Otherwise its ending says why
-// nobody followed its last animal, judged just after that one went in. `hardest` needed to see the
-// most, of those who went.
+// A crossing that got nine in ten across has carried the herd, unless its branch is past the crush
+// limit. Any other ending says why nobody followed its last animal, judged just after that one went
+// in. `hardest` needed to see the most, of those who went.
 pub type Ending =
   | still_going
   | carried(across: Size, hardest: Holdout)
+  | crush(across: Size)
   | nobody_left(hardest: Holdout)
   | flood
   | unseen             // Nobody who was waiting could see it.
@@ -95,10 +96,12 @@ pub fn Story.new(branch: Branch) -> Story {
     across = fates.count(fate => fate is :across)
     reason: Ending = if fates.any(fate => fate is :swimming(_)) {
       :still_going
-    } else if across >= world.goal(herd.size) {
-      :carried(across, hardest_to_persuade(entries))
-    } else {
+    } else if across < world.goal(herd.size) {
       ending(branch, entries)
+    } else if branch.latest.is_past_crush_limit() {
+      :crush(across)
+    } else {
+      :carried(across, hardest_to_persuade(entries))
     }
 
     Crossing { members, sweeps: sweeps[position], ending: reason }

@@ -134,8 +134,8 @@ fn ending_seen(account: Account, members: [Size]) -> Ending {
 
   if is_in_water { return :still_going }
   across = dives.count(dive => account.got_across(dive))
-  if 10 * across >= 9 * account.film[0].herd.size { return :carried(across, hardest_of(dives)) }
-  ending_after(account, dives)
+  if 10 * across < 9 * account.film[0].herd.size { return ending_after(account, dives) }
+  if account.is_past_crush_limit() { :crush(across) } else { :carried(across, hardest_of(dives)) }
 }
 
 fn hardest_of(dives: [Dive]) -> Holdout {
@@ -249,7 +249,7 @@ type Fearless = Int where 1 <= it <= 90
 type Stragglers = Int where 0 <= it <= 10
 type FarBank = eased | steep | sheer
 
-test "a crossing is said to have carried the herd just if it got nine in ten across" (
+test "a crossing is said to have carried the herd just if it got nine in ten across with no crush" (
   fearless: Fearless,
   stragglers: Stragglers,
   far_bank: FarBank,
@@ -267,7 +267,7 @@ test "a crossing is said to have carried the herd just if it got nine in ten acr
   for position, members in account.crossings() {
     across = members.count(dive => account.got_across(account.dives[dive]))
     expect words.ending(story.crossings[position].ending).contains("carried")
-      == (10 * across >= 9 * (fearless + stragglers))
+      == (10 * across >= 9 * (fearless + stragglers) and not account.is_past_crush_limit())
   }
 }
 

@@ -85,6 +85,7 @@ pub fn ending(reason: Ending) -> Text {
   match reason {
     :still_going => "Some of them are still in the water."
     :carried(across, hardest) => "It carried {across.with_commas()} across. {persuasion(hardest)}"
+    :crush(across) => "It got {across.with_commas()} across, but the day is a crush."
     :nobody_left(hardest) => "Everyone who was waiting went in. {persuasion(hardest)}"
     :flood => "It was still going when the flood came."
     :unseen => "It stopped out of sight: nobody who was waiting could see the last one go in."

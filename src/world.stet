@@ -146,6 +146,8 @@ pub fn World.outcome(self) -> Outcome? {
   judge(@herd.count(member => member.activity is :across), @crushed, @herd.size)
 }
 
+pub fn World.is_past_crush_limit(self) -> Bool { @crushed > crush_limit(@herd.size) }
+
 // How many have to get across.
 pub fn goal(herd_size: Size) -> Size { (9 * herd_size).ceil_div(10) }
 
