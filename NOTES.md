@@ -54,7 +54,8 @@
   tile whose first sweep was earliest, then the leftmost, then the topmost. Without sweeps it does
   nothing.
 - The replay has the whole branch, even after a rewind. It opens at the largest crossing, or in a lull
-  at the largest of those that have just stopped.
+  at the largest of those that have just stopped. At a crush's verdict, which `w` among the branches
+  may go to, it opens at the one with the most sweeps. A tie goes to the earliest.
 - A river's herd is the same in every game. Its branches last until the player quits, and nothing is
   saved.
 - The menu shows the river that's selected behind it, and Esc goes to that river just as Enter does.

@@ -45,7 +45,7 @@ pub fn App.day(self) -> edit History { @days[@river] }
 pub fn App.open(edit self, screen: Screen) { (@screen, @is_running) = (screen, false) }
 
 pub fn App.open_replay(edit self, wave: Wave? = none) {
-  if Replay.new(@day().branch(), wave) is some(found) {
+  if Replay.new(@day(), wave) is some(found) {
     @open(:replay(found))
   } else {
     @notice = :nothing_to_replay

@@ -1,5 +1,5 @@
 // The player's place in the story of a branch.
-import ./history { Branch, Wave }
+import ./history { History, Wave }
 import ./outline { Row }
 import ./story { Crossing, Link, LinkId, Story }
 import ./toll { Toll }
@@ -14,11 +14,12 @@ pub type Replay {
   pub witness: Size = 0,
 }
 
-// Starts at the largest crossing of the wave, or else of the branch. Returns none if nobody has
-// gone in.
-pub fn Replay.new(branch: Branch, wave: Wave?) -> Replay? {
-  told = Frozen.of(Story.new(branch))
-  at_crossing(told, try told.largest(wave))
+// At a crush's verdict, starts at the crossing with the most sweeps. Otherwise it starts at the
+// largest of the wave, or else of the branch. Returns none if nobody has gone in.
+pub fn Replay.new(day: History, wave: Wave?) -> Replay? {
+  told = Frozen.of(Story.new(day.branch()))
+  position = if day.now.outcome() == :crush { told.most_swept() } else { told.largest(wave) }
+  at_crossing(told, try position)
 }
 
 fn at_crossing(told: Frozen<Story>, position: Size) -> Replay {

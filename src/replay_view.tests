@@ -214,10 +214,11 @@ test "every screen of the replay tells what an onlooker saw" {
   crossings = account.crossings()
   var player = Player.new([rough_river(seed)], (80 * zoom, 6 + 18 * zoom))
   player.press("\rnw")
-  largest = crossings.find_min_by(members => -members.size) else panic("someone went in")
-  expect crossings.size >= 3
+  first =
+    crossings.find_min_by(members => -account.sweeps(members).size) else panic("someone went in")
+  expect crossings.size >= 3 and account.is_past_crush_limit()
   for turn in 0..crossings.size {
-    position = (largest + turn) % crossings.size
+    position = (first + turn) % crossings.size
     members = crossings[position]
     span = "{time_of(account, members[0])} to {time_of(account, members[members.size - 1])}"
     expect player.sees(
@@ -237,7 +238,7 @@ test "every screen of the replay tells what an onlooker saw" {
   }
 
   player.press("[")
-  expect place(player).position == (largest + crossings.size - 1) % crossings.size
+  expect place(player).position == (first + crossings.size - 1) % crossings.size
 }
 
 test "the replay is as true of the steady and the timid as of the bold" {

@@ -119,6 +119,9 @@ pub fn Story.largest(self, wave: Wave? = none) -> Size? {
   })
 }
 
+// Returns the earliest of the crossings with the most sweeps.
+pub fn Story.most_swept(self) -> Size? { @crossings.find_min_by(crossing => -crossing.sweeps.size) }
+
 pub fn Story.summary_of_largest(self) -> Summary? {
   crossing = @crossings[try @largest()]
   Summary { size: crossing.members.size, ending: crossing.ending }

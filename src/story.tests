@@ -276,3 +276,20 @@ test "eighteen of twenty carry the herd, and seventeen don't" {
   story = checked_story(1000, with_bands([(fearless, 0), (20 - fearless, 999)]))
   expect (story.crossings[0].ending is :carried(_, _)) == is_carried
 }
+
+// A story of crossings with so many animals and sweeps each.
+fn story_with(crossings: [(Size, Size)]) -> Story {
+  sweep = Sweep { id: 0, tick: 1, tile: Tile { column: 0, row: 0 } }
+  Story {
+    links: link_entries([entry_of(0, 0, 2, needs: 0, saw: [])]),
+    crossings: crossings.map(((size, sweeps)) => Crossing {
+      members: List.filled(size, 0),
+      sweeps: List.filled(sweeps, sweep),
+      ending: :unseen,
+    }),
+  }
+}
+
+test "a tie for the most sweeps goes to the earliest crossing" {
+  expect story_with([(9, 1), (3, 2), (4, 2)]).most_swept() == 1
+}
