@@ -1,6 +1,6 @@
 import ./land { Tile, all_tiles }
 import ./onlooker { Account, needed_by, seen_by }
-import ./playing { Player, at_sample_bank, cells, up }
+import ./playing { Player, after_keys, at_sample_bank, cells, up }
 import ./rivers
 import ./samples { rough_river }
 import ./world { World }
@@ -211,4 +211,13 @@ test "a notice gives way whenever the day has something new to say" (
       expect message_line(player.state) == earlier
     }
   }
+}
+
+test "a lull counts animals, and a crush counts sweeps" {
+  set_time_limit(120s)
+  lull = after_keys(rivers.all[2], "KkkkHlelelelelellele" + "]".repeat(22))
+  expect lull.tick() == 440
+  expect lull.sees("The water is empty after 3,000 went in. Press w for why, or r to try again.")
+  expect after_keys(rivers.all[2], "n")
+    .sees("A crush: 5,173 sweeps out of jams. Press w for why, or r to try again.")
 }

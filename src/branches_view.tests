@@ -1,4 +1,4 @@
-import ./playing { Player, at_sample_bank, escape, up }
+import ./playing { Player, after_keys, at_sample_bank, escape, up }
 import ./rivers
 import ./samples { rough_river }
 
@@ -46,5 +46,11 @@ test "each branch names the one that it came from, with its own totals" {
   expect text.contains("0 patches A crush")
   expect text.contains(
     "{first.tally().across} across and {first.crushed} swept out of jams by 90.0s"
+  )
+}
+
+test "a branch counts its crossing in animals, and its crush in sweeps" {
+  expect after_keys(rivers.all[2], "Kkkkehelllelenb").reads(
+    "2,981 across and 1,092 sweeps out of jams by 90.0s. The largest crossing took 3,000. It got 2,981 across, but the day is a crush."
   )
 }

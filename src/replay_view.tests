@@ -438,3 +438,16 @@ test "at a crush's verdict, w opens the crossing that was crushed, and not a lar
   expect after_keys(source, each("nw", "nbw")).sees(": 80 went in")
   expect after_keys(source, "n,w").sees(": 120 went in")
 }
+
+test "an animal that went in twice is counted once" {
+  set_time_limit(120s)
+  (river, keys, title, text) = each(
+    (2, "nw", "Crossing 1 of 1: 3,000 went in, from 2.8s to 89.9s", "#2701 +2015"),
+    (2, "Kkkkehelllelenw", "Crossing 1 of 1: 3,000 went in, from 2.8s to 74.1s", "#2701 +1777"),
+    (2, "KkkkHlelelelelellelenw", "Crossing 1 of 3: 3,000 went in, from 2.8s to 41.3s", "#2701"),
+    (3, "nw", "Crossing 1 of 1: 400 went in, from 8.8s to 29.5s", "It stopped out of sight"),
+  )
+
+  player = after_keys(rivers.all[river], keys)
+  expect player.sees(title) and player.reads(text)
+}
