@@ -1,8 +1,9 @@
 import ./land { Tile, all_tiles }
 import ./onlooker { Account, needed_by, seen_by }
 import ./playing { Player, after_keys, at_sample_bank, cells, up }
+import ./river { River }
 import ./rivers
-import ./samples { rough_river }
+import ./samples { dead_end, rough_river }
 import ./world { World }
 
 test "the day waits for Space, runs at ten ticks a second, and pauses again" {
@@ -121,7 +122,7 @@ test "the counts on the screen are the herd's, and add up to it all day" {
     expect is_red == (now.crushed > 5)
   }
 
-  expect player.sees("A crush: {player.state.day().now.crushed} swept out of jams")
+  expect player.sees("A crush: {player.state.day().now.crushed} sweeps out of jams")
   player.press("m")
   expect not player.sees("Carried")
 }
@@ -144,20 +145,30 @@ test "the cursor's line gives the true figures for every tile where animals wait
   }
 }
 
-test "each lull counts only those who went in since the last" {
-  account = Account.new(World.new(rough_river()), 1000)
-  var player = at_rough_bank(), wave = 0, lulls = 0
+// Returns how many lulls the day has, after checking the count in each.
+fn checked_lulls(source: River) -> Size {
+  account = Account.new(World.new(source), 1000)
+  var player = after_keys(source, ""), wave = List<Size>(), lulls = 0
   for day in account.film[1..] {
-    wave += account.dives.count(dive => dive.tick == day.tick - 1)
-    if wave > 0 and day.tally().swimming == 0 {
+    wave += account.positions().filter(dive => account.dives[dive].tick == day.tick - 1)
+    if not wave.is_empty() and day.tally().swimming == 0 and not day.is_over() {
       player.state.day().seek(day.tick)
       player.look()
-      expect player.sees("The water is empty after {wave} went in")
-      (wave, lulls) = (0, lulls + 1)
+      expect player.sees("The water is empty after {account.animals(wave)} went in")
+      (wave, lulls) = ([], lulls + 1)
     }
   }
 
-  expect lulls >= 2
+  lulls
+}
+
+test "each lull counts only those who went in since the last" {
+  expect checked_lulls(rough_river()) >= 2
+}
+
+test "a lull counts each animal once, however often it went in" (seed: u8) {
+  set_time_limit(120s)
+  expect checked_lulls(dead_end(70, 60, seed)) >= 1
 }
 
 test "v lights up just what can be seen from the cursor" {

@@ -45,7 +45,7 @@ test "each branch names the one that it came from, with its own totals" {
   expect text.contains("Branch 2, from 1 at 2.0s") and text.contains("Branch 3, from 1 at 4.0s")
   expect text.contains("0 patches A crush")
   expect text.contains(
-    "{first.tally().across} across and {first.crushed} swept out of jams by 90.0s"
+    "{first.tally().across} across and {first.crushed} sweeps out of jams by 90.0s"
   )
 }
 

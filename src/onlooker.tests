@@ -67,9 +67,16 @@ pub fn Account.followers(self, dive: Size) -> List<Size> {
   @positions().filter(other => @dives[other].tipper == dive)
 }
 
-// How many followed from this dive, directly or not.
+// How many different animals made these dives.
+pub fn Account.animals(self, dives: [Size]) -> Int { dives.group_by(dive => @dives[dive].id).size }
+
+// How many other animals followed from this dive, directly or not.
 pub fn Account.reach(self, dive: Size) -> Int {
-  @followers(dive).sum(follower => 1 + @reach(follower))
+  @animals(@behind(dive).filter(other => @dives[other].id != @dives[dive].id))
+}
+
+fn Account.behind(self, dive: Size) -> List<Size> {
+  @followers(dive).flat_map(follower => [follower] + @behind(follower))
 }
 
 // True if the swim that began with this dive ended on the far side.

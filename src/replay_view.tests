@@ -4,7 +4,7 @@ import ./onlooker { Account }
 import ./playing { Player, after_keys, at_sample_bank, cells, down, escape, left, right }
 import ./river { Band, River }
 import ./rivers
-import ./samples { rough_river, sample_river, two_fords }
+import ./samples { dead_end, rough_river, sample_river, two_fords }
 import ./world { World }
 
 fn place(player: Player) -> Replay {
@@ -119,7 +119,7 @@ fn sentences(account: Account, position: Size) -> List<Text> {
   sum = "threshold {threshold} + current {dive.current} - hunger {hunger}"
   cause =
     dive.tipper.map(tipper => "{name_in(account, tipper)} tipped it over") else "It led the way"
-  followers = account.followers(position).size
+  followers = account.animals(account.followers(position))
   effect = if followers > 0 { ", and it tipped {followers} more" } else { "" }
   seen = if dive.seen.is_empty() { "nobody crossing." } else { "{dive.seen.size} crossing:" }
   [
@@ -222,7 +222,7 @@ test "every screen of the replay tells what an onlooker saw" {
     members = crossings[position]
     span = "{time_of(account, members[0])} to {time_of(account, members[members.size - 1])}"
     expect player.sees(
-      "Crossing {position + 1} of {crossings.size}: {members.size} went in, from {span}"
+      "Crossing {position + 1} of {crossings.size}: {account.animals(members)} went in, from {span}"
     )
 
     reason = words.ending(place(player).story.crossings[position].ending)
@@ -305,7 +305,7 @@ test "in every lull, w opens the largest of the crossings that have just stopped
     if day.tally().swimming > 0 or day.is_over() { continue }
     stopped = crossings.filter(members => last_empty <= account.dives[members[0]].tick < day.tick)
     last_empty = day.tick
-    largest = stopped.min_by(members => -members.size) else continue
+    largest = stopped.min_by(members => -account.animals(members)) else continue
     player.state.day().seek(day.tick)
     player.press("w")
     expect place(player).crossing().members == largest
@@ -450,4 +450,35 @@ test "an animal that went in twice is counted once" {
 
   player = after_keys(rivers.all[river], keys)
   expect player.sees(title) and player.reads(text)
+}
+
+type BandSize = Int where 50 <= it <= 80
+
+test "the replay and the branches count each animal once, however often it went in" (
+  at_narrow: BandSize,
+  at_wide: BandSize,
+  seed: u8,
+) {
+  set_time_limit(120s)
+  source = dead_end(at_narrow, at_wide, seed)
+  account = Account.new(World.new(source), 1100)
+  crossings = account.crossings()
+  largest = crossings.min_by(members => -account.animals(members)) else panic("someone went in")
+  var player = after_keys(source, "n,b")
+  expect player.reads("The largest crossing took {account.animals(largest)}.")
+  player.press("bw")
+  expect place(player).crossing().members == largest
+  for _ in crossings {
+    shown = place(player)
+    members = crossings[shown.position]
+    expect player.sees(": {account.animals(members)} went in")
+    expect shown.rows.map(row => row.link).sorted() == members
+    for row in shown.rows {
+      expect row.reach == account.reach(row.link)
+      expect words.encouragement(shown.story, shown.story.links[row.link])
+        == sentences(account, row.link)[1]
+    }
+
+    player.press("]")
+  }
 }

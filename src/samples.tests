@@ -88,3 +88,13 @@ pub fn two_fords(at_narrow: Size, at_wide: Size, seed: Int = 1) -> River {
     ],
   }
 }
+
+// The wide ford has no way out, so its band goes in again and again, often within one crossing.
+pub fn dead_end(at_narrow: Size, at_wide: Size, seed: Int = 1) -> River {
+  fords = two_fords(at_narrow, at_wide, seed)
+  River {
+    ..fords,
+    plan: fords.plan.replace("_^_", "___").replace("_", "O"),
+    bands: [fords.bands[0], Band { ..fords.bands[1], most_timid: 8 }],
+  }
+}

@@ -293,3 +293,13 @@ fn story_with(crossings: [(Size, Size)]) -> Story {
 test "a tie for the most sweeps goes to the earliest crossing" {
   expect story_with([(9, 1), (3, 2), (4, 2)]).most_swept() == 1
 }
+
+test "an animal that was tipped twice by the same one is one more, and not two" {
+  links = link_entries([
+    entry_of(0, 0, 5, needs: 0, saw: []),
+    entry_of(1, 1, 5, needs: 1, saw: [0]),
+    entry_of(1, 200, 5, needs: 1, saw: [0]),
+  ])
+
+  expect words.encouragement(Story { links, crossings: [] }, links[0]).contains("it tipped 1 more")
+}
