@@ -1,21 +1,21 @@
 # Notes
 
 ## Open questions about the spec
-- Should a crossing's size count animals? It counts entries, so a swept animal that tries again counts
-  twice, and The Chute's herd of 3,000 shows "6,834 went in". So do a lull's count and the tree's `+12`.
 - Should the flood take the blame for more? It ends a crossing only if the last animal went in at
   89.9 s. One whose last went in at 89.8 s "left them behind" or "ran out of courage".
 
 ## What must always hold
 1. No animal enters the water unless the number that it can see crossing meets its own threshold,
    adjusted for hunger and current.
-2. The replay lists exactly the animals that it saw: none missing, none added and none twice.
+2. The replay has every entry, and lists exactly the animals that each one saw: none missing, none
+   added and none twice.
 3. The herd's total never changes. Every animal that's swept downstream rejoins.
 4. Rewinding shows what really happened, and trying something else never changes an earlier try.
 5. I can't spend more work than the river allows, and a key that's refused costs me nothing.
 6. Every river can be won, and none is won by just watching.
 7. Every sweep that counts toward a crush is told in exactly one crossing, so a branch's crossings add
    up to its crush count.
+8. No count of animals is ever larger than the herd.
 
 ## Other rules
 - The "branching replay" is both a tree of who encouraged whom, and a day that can be rewound and
@@ -47,6 +47,9 @@
   within nine tiles. Once none of it is in the water, it carried the herd if it got nine in ten across
   by itself, but on a branch that's past the crush limit it says just that the day is a crush. With
   fewer across, why it ended is judged just after its last animal went in.
+- Wherever the game says how many went in, were taken, followed or were tipped, it counts each animal
+  once, and no animal follows itself. The largest crossing is the one with the most animals. The tree
+  has a row for each entry, and the follower with the most rows behind it carries straight on.
 - A crossing's sweeps are the times that one of its entries ended by being swept out of a jam. The
   replay tells of them whatever the verdict. A sweep's time and tile are those of the animal's last
   moment in the jam.

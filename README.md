@@ -26,8 +26,9 @@ It needs a terminal of 80 by 24 with Braille characters, and draws twice as larg
 | `m` `?` `q` | Choose one of the four rivers, help, quit |
 
 In the replay, ◆ marks a leader, ● an animal that tipped others into going, and ○ one that didn't.
-`+12` counts all who followed from it. Below the tree are the animals that the selected one saw.
-If jams swept any of the crossing away, a line above the tree counts those sweeps, and says when they were.
+`+12` counts the other animals that followed from it, each once. Below the tree are the animals that
+the selected one saw. If jams swept any of the crossing away, a line above the tree counts those
+sweeps, and says when they were.
 
 For a first game, press Enter and Space, and watch six go. Press `w` to see why nobody followed, and
 Esc. Then type `rplpkkhhe`, which rewinds, opens two paths and eases a bank, and press Space again.

@@ -19,6 +19,10 @@ pub data Entry {
   saw: List<AnimalId>,
 }
 
+// How many animals these are. One that's swept away and tries again has several entries, so a count
+// of entries isn't a count of animals.
+pub fn head_count(ids: [AnimalId]) -> Size { Set.of(ids).size }
+
 pub fn Entry.needed(self) -> Size { animal.needed(@threshold, @hunger, @current) }
 
 pub fn needs(member: Animal, ground: Land, tick: Size) -> Size {

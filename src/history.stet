@@ -13,7 +13,7 @@ const ticks_per_keyframe = 25
 // water.
 pub data Beat { entries: List<Entry>, sweeps: List<Sweep>, swimming: Size }
 
-// All who went in between two ticks at which nobody was swimming.
+// All who went in between two ticks at which nobody was swimming. `size` counts each animal once.
 pub data Wave { start: Size, end: Size, size: Size }
 
 pub data Fork { parent: Size, tick: Size }
@@ -106,7 +106,8 @@ fn Branch.last_wave(self, tick: Size) -> Wave? {
   last = try past.find_last_where(beat => beat.swimming > 0)
   if last == tick - 1 { return none }
   first = past[..last].find_last_where(beat => beat.swimming == 0) else 0
-  Wave { start: first, end: tick, size: past[first..].sum(beat => beat.entries.size) }
+  ids = past[first..].flat_map(beat => beat.entries.map(entered => entered.id))
+  Wave { start: first, end: tick, size: entry.head_count(ids) }
 }
 
 // All of `earlier` is still here, though the day may have run on.

@@ -1,29 +1,53 @@
-// Lays out a crossing as a tree, with one animal on each line.
+// Lays out a crossing as a tree, with one entry on each line.
 //
-// A chain of encouragement can be hundreds long, so the follower with the most behind it carries on
-// straight below, and only the others branch off. That keeps the tree a few columns wide.
+// A chain of encouragement can be hundreds long, so the follower with the most rows behind it
+// carries on straight below, and only the others branch off. That keeps the tree a few columns
+// wide.
+import ./entry { AnimalId }
 import ./story { Crossing, Link, LinkId }
 
-// `lines` is what's drawn to the left of the animal. `reach` counts all who followed from it.
+// `lines` is what's drawn to the left of the animal. `reach` counts the other animals that
+// followed from it, each once.
 pub data Row { link: LinkId, lines: Text, reach: Size }
 
 pub fn rows(links: [Link], crossing: Crossing) -> List<Row> {
-  var reaches: List<Size> = List.filled(links.size, 0)
+  var rows_behind: List<Size> = List.filled(links.size, 0)
   for id in reverse crossing.members {
-    if links[id].tipped_by is some(tipper) { reaches[tipper] += reaches[id] + 1 }
+    if links[id].tipped_by is some(tipper) { rows_behind[tipper] += rows_behind[id] + 1 }
   }
 
+  reaches = count_reaches(links, crossing)
   var outline = List<Row>()
   for id in crossing.members {
-    if links[id].tipped_by is none { add_chain(edit outline, links, reaches, id, "", "") }
+    if links[id].tipped_by is none {
+      add_chain(edit outline, links, rows_behind, reaches, id, "", "")
+    }
   }
 
   outline
 }
 
+// Each link hands the animals behind it to its tipper. The smaller set is always added to the
+// larger, so a long chain doesn't copy the herd at every link.
+fn count_reaches(links: [Link], crossing: Crossing) -> List<Size> {
+  var reaches: List<Size> = List.filled(links.size, 0)
+  var behind = List.filled(links.size, Set<AnimalId>())
+  for id in reverse crossing.members {
+    var animals = replace(edit behind[id], Set())
+    animals.add(links[id].entry.id)
+    reaches[id] = animals.size - 1
+    tipper = links[id].tipped_by else continue
+    if animals.size > behind[tipper].size { swap(edit animals, edit behind[tipper]) }
+    behind[tipper].add_all(animals)
+  }
+
+  reaches
+}
+
 fn add_chain(
   edit outline: List<Row>,
   links: [Link],
+  rows_behind: [Size],
   reaches: [Size],
   first: LinkId,
   first_lines: Str,
@@ -37,10 +61,10 @@ fn add_chain(
       reach: reaches[id],
     })
 
-    heir = links[id].followers.max_by(follower => reaches[follower]) else return
+    heir = links[id].followers.max_by(follower => rows_behind[follower]) else return
     for follower in links[id].followers {
       if follower != heir {
-        add_chain(edit outline, links, reaches, follower, "{indent}├─", "{indent}│ ")
+        add_chain(edit outline, links, rows_behind, reaches, follower, "{indent}├─", "{indent}│ ")
       }
     }
 

@@ -464,7 +464,7 @@ test "the replay and the branches count each animal once, however often it went 
   account = Account.new(World.new(source), 1100)
   crossings = account.crossings()
   largest = crossings.min_by(members => -account.animals(members)) else panic("someone went in")
-  var player = after_keys(source, "n,b")
+  var player = after_keys(source, "nrb")
   expect player.reads("The largest crossing took {account.animals(largest)}.")
   player.press("bw")
   expect place(player).crossing().members == largest

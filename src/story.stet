@@ -28,8 +28,9 @@ pub type Ending =
   | too_late(Holdout)  // This one saw enough, but didn't get to a way down while it did.
 
 // Entries that are joined by who saw whom, in the order that they happened. `sweeps` has one for
-// each of them that ended by being swept out of a jam, also in order.
-pub data Crossing { members: List<LinkId>, sweeps: List<Sweep>, ending: Ending }
+// each of them that ended by being swept out of a jam, also in order. `size` counts each animal
+// once.
+pub data Crossing { members: List<LinkId>, size: Size, sweeps: List<Sweep>, ending: Ending }
 
 pub data Summary { size: Size, ending: Ending }
 
@@ -104,18 +105,19 @@ pub fn Story.new(branch: Branch) -> Story {
       :carried(across, hardest_to_persuade(entries))
     }
 
-    Crossing { members, sweeps: sweeps[position], ending: reason }
+    size = entry.head_count(entries.map(entered => entered.id))
+    Crossing { members, size, sweeps: sweeps[position], ending: reason }
   })
 
   Story { links, crossings }
 }
 
-// Returns the earliest of the crossings with the most entries, in the wave if one is given.
+// Returns the earliest of the crossings with the most animals, in the wave if one is given.
 pub fn Story.largest(self, wave: Wave? = none) -> Size? {
   @crossings.find_min_by(crossing => {
     began = @links[crossing.members[0]].entry.tick
     is_outside = wave is some(span) and not (span.start <= began < span.end)
-    (is_outside, -crossing.members.size)
+    (is_outside, -crossing.size)
   })
 }
 
@@ -124,7 +126,7 @@ pub fn Story.most_swept(self) -> Size? { @crossings.find_min_by(crossing => -cro
 
 pub fn Story.summary_of_largest(self) -> Summary? {
   crossing = @crossings[try @largest()]
-  Summary { size: crossing.members.size, ending: crossing.ending }
+  Summary { size: crossing.size, ending: crossing.ending }
 }
 
 fn link_entries(entries: [Entry]) -> List<Link> {

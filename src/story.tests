@@ -283,14 +283,16 @@ fn story_with(crossings: [(Size, Size)]) -> Story {
   Story {
     links: link_entries([entry_of(0, 0, 2, needs: 0, saw: [])]),
     crossings: crossings.map(((size, sweeps)) => Crossing {
-      members: List.filled(size, 0),
+      members: [0],
+      size,
       sweeps: List.filled(sweeps, sweep),
       ending: :unseen,
     }),
   }
 }
 
-test "a tie for the most sweeps goes to the earliest crossing" {
+test "a tie for the most animals or the most sweeps goes to the earliest crossing" {
+  expect story_with([(3, 2), (9, 0), (9, 1)]).largest() == 1
   expect story_with([(9, 1), (3, 2), (4, 2)]).most_swept() == 1
 }
 

@@ -4,7 +4,7 @@ import ./entry { AnimalId, Entry }
 import ./history { Branch }
 import ./land { Tile }
 import ./river
-import ./story { Ending, Holdout, Link, Story, Summary }
+import ./story { Crossing, Ending, Holdout, Link, Story, Summary }
 import ./toll { Toll }
 import ./world { Outcome, World }
 import ./animal
@@ -28,7 +28,7 @@ pub fn verdict(day: World, outcome: Outcome) -> Text {
     :carried => "Carried! {across} of {size} are across. Press w for how, or m for another river."
     :fizzled => "Fizzled: {across} of {size} got across. Press w for why, or r to try again."
     :crush =>
-      "A crush: {day.crushed.with_commas()} swept out of jams. Press w for why, or r to try again."
+      "A crush: {day.crushed.with_noun("sweep")} out of jams. Press w for why, or r to try again."
   }
 }
 
@@ -75,10 +75,10 @@ pub fn tile_report(day: World, tile: Tile) -> Text {
 pub fn name(id: AnimalId) -> Text { "#{id + 1}" }
 
 pub fn crossing_title(told: Story, position: Size) -> Text {
-  members = told.crossings[position].members
+  Crossing { members, size, .. } = told.crossings[position]
   (first, last) = (told.links[members[0]].entry, told.links[members[members.size - 1]].entry)
   span = "{clock(first.tick)} to {clock(last.tick)}"
-  "Crossing {position + 1} of {told.crossings.size}: {members.size.with_commas()} went in, from {span}"
+  "Crossing {position + 1} of {told.crossings.size}: {size.with_commas()} went in, from {span}"
 }
 
 pub fn ending(reason: Ending) -> Text {
@@ -122,7 +122,9 @@ pub fn encouragement(told: Story, link: Link) -> Text {
     "{link.entry.saw.size} crossing:"
   }
 
-  effect = if link.followers.is_empty() { "" } else { ", and it tipped {link.followers.size} more" }
+  // Its followers went in while it was swimming, so it's never one of them.
+  tipped = entry.head_count(link.followers.map(id => told.links[id].entry.id))
+  effect = if tipped == 0 { "" } else { ", and it tipped {tipped} more" }
   "{cause}{effect}. It saw {seen}"
 }
 
@@ -143,7 +145,7 @@ pub fn branch_title(position: Size, branch: Branch) -> Text {
 pub fn branch_summary(branch: Branch, largest: Summary?) -> Text {
   crossing = largest else return "Nobody has gone in by {clock(branch.end())}."
   (across, crushed) =
-    (branch.latest.tally().across.with_commas(), branch.latest.crushed.with_commas())
-  totals = "{across} across and {crushed} swept out of jams by {clock(branch.end())}."
+    (branch.latest.tally().across.with_commas(), branch.latest.crushed.with_noun("sweep"))
+  totals = "{across} across and {crushed} out of jams by {clock(branch.end())}."
   "{totals} The largest crossing took {crossing.size.with_commas()}. {ending(crossing.ending)}"
 }

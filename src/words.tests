@@ -1,3 +1,6 @@
+import ./history { History }
+import ./samples { two_fords }
+
 test "an ending names the holdout, with what it needed and saw" {
   expect ending(:too_few(Holdout { id: 11, saw: 6, needed: 8 }))
     .ends_with("#12 came nearest to following, but it needed to see 8 and saw 6.")
@@ -13,4 +16,11 @@ test "an ending with no holdout still says what happened" {
   expect ending(:still_going).contains("still in the water")
   expect ending(:flood).contains("when the flood came")
   expect ending(:unseen).contains("out of sight")
+}
+
+test "one sweep is singular among the branches" {
+  var day = History.new(two_fords(0, 50, seed: 3))
+  day.seek(1000)
+  expect branch_summary(day.branch(), Story.new(day.branch()).summary_of_largest())
+    .starts_with("50 across and 1 sweep out of jams by")
 }
