@@ -482,3 +482,18 @@ test "the replay and the branches count each animal once, however often it went 
     player.press("]")
   }
 }
+
+test "the flood is blamed if animals were going in until just before it" {
+  set_time_limit(120s)
+  (keys, title, reason) = each(
+    ("llplpnw", "1,631 went in, from 6.9s to 89.7s", "It was still going when the flood came."),
+    (
+      "lphhhpnw",
+      "1,602 went in, from 6.4s to 88.2s",
+      "It left them behind. #1688 needed to see 18 and saw 26, but didn't get to a way down in time.",
+    ),
+  )
+
+  player = after_keys(rivers.all[0], keys)
+  expect player.sees("Crossing 1 of 1: {title}") and player.reads(reason)
+}
