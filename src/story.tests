@@ -151,7 +151,7 @@ fn ending_after(account: Account, dives: [Dive]) -> Ending {
     return :nobody_left(hardest_of(dives))
   }
 
-  if after.tick >= 900 { return :flood }
+  if last.tick >= 890 { return :flood }
   var watchers = List<Holdout>()
   for id, member in after.herd {
     if member.activity is :waiting
@@ -235,14 +235,45 @@ test "an ending is judged just after the last animal went in, and seeing just en
   expect reasons.any(reason => reason is :too_few(holdout) and holdout.saw + 1 == holdout.needed)
 }
 
-test "only a crossing whose last animal went in at the last tick is ended by the flood" {
+test "the flood ends just those crossings whose last animal went in at 89.0s or later" {
   set_time_limit(120s)
 
   // In slack water with no way out, the swept keep coming back to try again.
   plan = sample_river().plan.replace("2", "0").replace("^", "O").replace("_", "O")
   endings = checked_endings(River { ..with_bands([(250, 0)]), plan })
-  expect endings.any(((tick, _)) => tick == 899) and endings.any(((tick, _)) => tick == 898)
-  expect endings.all(((tick, reason)) => (reason is :flood) == (tick == 899))
+  expect [889, 890, 898, 899].all(wanted => endings.any(((tick, _)) => tick == wanted))
+  expect endings.all(((tick, reason)) => (reason is :flood) == (tick >= 890))
+}
+
+// A fearless band waits behind a steep bank until it's eased at this tick, and the day runs out.
+fn late_start(tick: Size, size: Size, stragglers: Size) -> Story {
+  source = with_bands([(size, 0), (stragglers, 999)])
+  var day = History.new(River { ..source, plan: source.plan.replace("2", "0").replace("//", "==") })
+  day.seek(tick)
+  day.shape(:ease_bank, Tile { column: 25, row: 7 })
+  day.seek(1000)
+  Story.new(day.branch())
+}
+
+type Late = Int where 870 <= it < 900
+type Few = Int where 1 <= it <= 20
+
+test "however late a crossing starts, the flood is blamed just if it was going in the last second" (
+  tick: Late,
+  size: Few,
+) {
+  set_time_limit(120s)
+  story = late_start(tick, size, stragglers: size)
+  for crossing in story.crossings {
+    last = story.links[crossing.members[crossing.members.size - 1]].entry
+    expect (crossing.ending is :flood) == (last.tick >= 890)
+  }
+}
+
+test "leaving nobody waiting comes before the flood" {
+  (everyone, most) = (late_start(888, 2, stragglers: 0), late_start(888, 2, stragglers: 1))
+  expect everyone.links[1].entry.tick >= 890 and everyone.crossings[0].ending is :nobody_left(_)
+  expect most.crossings[0].ending == :flood
 }
 
 type Fearless = Int where 1 <= it <= 90
