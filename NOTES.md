@@ -1,8 +1,7 @@
 # Notes
 
 ## Open questions about the spec
-- Should the flood take the blame for more? It ends a crossing only if the last animal went in at
-  89.9 s. One whose last went in at 89.8 s "left them behind" or "ran out of courage".
+None.
 
 ## What must always hold
 1. No animal enters the water unless the number that it can see crossing meets its own threshold,

@@ -30,6 +30,9 @@ In the replay, ◆ marks a leader, ● an animal that tipped others into going, 
 the selected one saw. If jams swept any of the crossing away, a line above the tree counts those
 sweeps, and says when they were.
 
+The replay says that the flood ended a crossing if its last animal went in at 89.0s or later, unless
+some are still in the water, it got nine in ten across or it left nobody waiting.
+
 For a first game, press Enter and Space, and watch six go. Press `w` to see why nobody followed, and
 Esc. Then type `rplpkkhhe`, which rewinds, opens two paths and eases a bank, and press Space again.
 When the herd is over, `b` shows both tries.

@@ -5,6 +5,9 @@ import ./history { Branch, Wave }
 import ./river
 import ./world { Sweep, World }
 
+// The flood ends a crossing whose last animal went in within this many ticks of it.
+const flood_margin = 10
+
 // A position in `Story.links`.
 pub type LinkId = Size
 
@@ -235,7 +238,7 @@ fn ending(branch: Branch, entries: [Entry]) -> Ending {
     return :nobody_left(hardest_to_persuade(entries))
   }
 
-  if after.tick >= river.flood_tick { return :flood }
+  if last.tick >= river.flood_tick - flood_margin { return :flood }
 
   holdout = nearest_to_following(after, after.herd[last.id]) else return :unseen
   if holdout.saw < holdout.needed { :too_few(holdout) } else { :too_late(holdout) }

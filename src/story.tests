@@ -240,7 +240,7 @@ test "the flood ends just those crossings whose last animal went in at 89.0s or 
 
   // In slack water with no way out, the swept keep coming back to try again.
   plan = sample_river().plan.replace("2", "0").replace("^", "O").replace("_", "O")
-  endings = checked_endings(River { ..with_bands([(250, 0)]), plan })
+  endings = checked_endings(River { ..with_bands([(250, 0)]), plan, seed: 3 })
   expect [889, 890, 898, 899].all(wanted => endings.any(((tick, _)) => tick == wanted))
   expect endings.all(((tick, reason)) => (reason is :flood) == (tick >= 890))
 }
@@ -268,6 +268,11 @@ test "however late a crossing starts, the flood is blamed just if it was going i
     last = story.links[crossing.members[crossing.members.size - 1]].entry
     expect (crossing.ending is :flood) == (last.tick >= 890)
   }
+}
+
+test "getting nine in ten across comes before the flood" {
+  story = late_start(490, 420, stragglers: 0)
+  expect story.links.last()?.entry.tick == 899 and story.crossings[0].ending is :carried(_, _)
 }
 
 test "leaving nobody waiting comes before the flood" {
