@@ -1,7 +1,7 @@
 // Reads a branch's entries as crossings, and works out who encouraged whom and why each one ended.
 import ./animal { Animal }
 import ./entry { AnimalId, Entry }
-import ./history { Branch, Wave }
+import ./history { Beat, Branch, Wave }
 import ./river
 import ./world { Sweep, World }
 
@@ -77,6 +77,12 @@ proof fn is_nth_smallest(ids: [LinkId], at: Int) {
   prove ordered[..at + 1].count(other => other <= nth) == at + 1
 }
 
+proof fn sweeps_add_up(beats: [Frozen<Beat>]) {
+  claim beats.flat_map(beat => beat.sweeps).size == beats.sum(beat => beat.sweeps.size)
+
+  if not beats.is_empty() { sweeps_add_up(beats[..beats.size - 1]) }
+}
+
 pub fn Story.new(branch: Branch) -> Story {
   claim tells(result.links, branch.beats.flat_map(beat => beat.entries))
 
@@ -112,6 +118,11 @@ pub fn Story.new(branch: Branch) -> Story {
     Crossing { members, size, sweeps: sweeps[position], ending: reason }
   })
 
+  prove branch.beats[..branch.end()] == branch.beats
+  prove branch.latest.crushed == branch.beats.sum(beat => beat.sweeps.size)
+  proof sweeps_add_up(branch.beats)
+  prove crossings.map(crossing => crossing.sweeps) == sweeps
+  prove crossings.sum(crossing => crossing.sweeps.size) == sweeps.sum(share => share.size)
   Story { links, crossings }
 }
 
@@ -199,6 +210,11 @@ fn root(edit roots: [LinkId], id: LinkId) -> LinkId {
 
 // Returns each group's sweeps. A sweep belongs to the group in which its animal last went in.
 fn share_out(sweeps: [Sweep], links: [Link], groups: [List<LinkId>]) -> List<List<Sweep>> {
+  claim result.size == groups.size and result.sum(share => share.size) == sweeps.size
+  claim every sweep: Sweep {
+    result.sum(share => share.count_of(sweep)) == sweeps.count_of(sweep)
+  }
+
   var group_of_link: List<Size> = List.filled(links.size, 0)
   for position, members in groups {
     for id in members { group_of_link[id] = position }
@@ -206,7 +222,12 @@ fn share_out(sweeps: [Sweep], links: [Link], groups: [List<LinkId>]) -> List<Lis
 
   var shares = List.filled(groups.size, List<Sweep>())
   var group_of_animal = Map<AnimalId, Size>(), next = 0
-  for sweep in sweeps {
+  for at, sweep in sweeps {
+    invariant shares.size == groups.size and shares.sum(share => share.size) == at
+    invariant every told: Sweep {
+      shares.sum(share => share.count_of(told)) == sweeps[..at].count_of(told)
+    }
+
     while next < links.size and links[next].entry.tick < sweep.tick {
       group_of_animal[links[next].entry.id] = group_of_link[next]
       next += 1

@@ -209,13 +209,18 @@ spec fn is_crushed(id: Int, before: [Animal], after: [Animal]) -> Bool {
     and after.get(id)?.activity is some(:swept(_))
 }
 
-// There's one true sweep for each animal that was swept out of a jam, and no others.
+// The sweep is true to the animal's last moment in a jam.
+spec fn is_true_sweep(sweep: Sweep, before: World, after: [Animal]) -> Bool {
+  is_crushed(sweep.id, before.herd, after)
+    and sweep.tick == before.tick
+    and before.herd.get(sweep.id)?.tile() == sweep.tile
+}
+
+// Each sweep is true, none is there twice, and there are as many as were swept out of jams.
 pub spec fn are_sweeps_of(sweeps: [Sweep], before: World, after: [Animal]) -> Bool {
-  sweeps.map(sweep => sweep.id)
-      == range_list(0, after.size).filter(id => is_crushed(id, before.herd, after))
-    and every sweep in sweeps {
-      sweep.tick == before.tick and before.herd.get(sweep.id)?.tile() == sweep.tile
-    }
+  (every sweep in sweeps { is_true_sweep(sweep, before, after) })
+    and (every at in 1..sweeps.size { sweeps[at - 1].id < sweeps[at].id })
+    and sweeps.size == range_list(0, after.size).count(id => is_crushed(id, before.herd, after))
 }
 
 // Beyond what the current takes, a swimmer tires a little in open water, and much more in a jam.
@@ -254,8 +259,9 @@ pub fn World.step(edit self) -> Events {
   var rng = random.stream(@river.seed, @tick), crowds = Crowds.new(@herd), climbs = Climbs()
   var sweeps = List<Sweep>()
   for id in 0..@herd.size {
-    invariant sweeps.map(sweep => sweep.id)
-      == range_list(0, id).filter(other => is_crushed(other, old @herd, @herd))
+    invariant every sweep in sweeps { sweep.id < id and is_true_sweep(sweep, old self, @herd) }
+    invariant every at in 1..sweeps.size { sweeps[at - 1].id < sweeps[at].id }
+    invariant sweeps.size == range_list(0, id).count(other => is_crushed(other, old @herd, @herd))
 
     var member = @herd[id]
     match member.activity {
