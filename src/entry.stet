@@ -21,7 +21,28 @@ pub data Entry {
 
 // How many animals these are. One that's swept away and tries again has several entries, so a count
 // of entries isn't a count of animals.
-pub fn head_count(ids: [AnimalId]) -> Size { Set.of(ids).size }
+pub fn head_count(ids: [AnimalId]) -> Size {
+  claim every herd_size: Size {
+    if ids.all(id => id < herd_size) { result <= herd_size }
+  }
+
+  animals = Set.of(ids)
+  prove every herd_size: Size {
+    if ids.all(id => id < herd_size) { animals.size <= herd_size }
+  } by {
+    fit_the_herd(animals, herd_size)
+  }
+
+  animals.size
+}
+
+pub proof fn fit_the_herd(animals: Set<AnimalId>, herd_size: Size) {
+  claim if every id in animals { id < herd_size } { animals.size <= herd_size }
+
+  if every id in animals { id < herd_size } {
+    pigeonhole_in_range(animals.keys(), id => id, 0, herd_size)
+  }
+}
 
 pub fn Entry.needed(self) -> Size { animal.needed(@threshold, @hunger, @current) }
 

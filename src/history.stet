@@ -31,9 +31,12 @@ pub type Branch {
 }
   claim @beats.size == @latest.tick and @film.size == @latest.tick + 1
   claim @film[@latest.tick] == @latest.value
-  claim every tick, day in @film { day.tick == tick }
+  claim every tick, day in @film { day.tick == tick and day.herd.size == @latest.herd.size }
   claim are_keyframes_of(@keyframes, @film)
   claim every tick, beat in @beats { is_record_of(beat, @film[tick], @film[tick + 1].herd) }
+  claim every beat in @beats {
+    every entered in beat.entries { entered.id < @latest.herd.size }
+  }
 
   // The crush count is the number of sweeps on record, at every tick.
   claim every tick, day in @film { day.crushed == @beats[..tick].sum(beat => beat.sweeps.size) }
@@ -102,11 +105,18 @@ pub fn Branch.world_at(self, tick: Size) -> Frozen<World> {
 fn Branch.last_wave(self, tick: Size) -> Wave? {
   require tick <= @beats.size
 
+  claim if result is some(wave) { wave.size <= @latest.herd.size }
+
   past = @beats[..tick]
   last = try past.find_last_where(beat => beat.swimming > 0)
   if last == tick - 1 { return none }
   first = past[..last].find_last_where(beat => beat.swimming == 0) else 0
   ids = past[first..].flat_map(beat => beat.entries.map(entered => entered.id))
+  prove every beat in past[first..] {
+    every entered in beat.entries { entered.id < @latest.herd.size }
+  }
+
+  prove ids.all(id => id < @latest.herd.size)
   Wave { start: first, end: tick, size: entry.head_count(ids) }
 }
 

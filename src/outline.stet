@@ -30,11 +30,31 @@ pub fn rows(links: [Link], crossing: Crossing) -> List<Row> {
 // Each link hands the animals behind it to its tipper. The smaller set is always added to the
 // larger, so a long chain doesn't copy the herd at every link.
 fn count_reaches(links: [Link], crossing: Crossing) -> List<Size> {
+  claim every herd_size: Size {
+    if every link in links { link.entry.id < herd_size } {
+      every reach in result { reach < herd_size }
+    }
+  }
+
   var reaches: List<Size> = List.filled(links.size, 0)
   var behind = List.filled(links.size, Set<AnimalId>())
   for id in reverse crossing.members {
+    invariant every herd_size: Size {
+      if every link in links { link.entry.id < herd_size } {
+        (every reach in reaches { reach < herd_size }) and every animals in behind {
+          every other in animals { other < herd_size }
+        }
+      }
+    }
+
     var animals = replace(edit behind[id], Set())
     animals.add(links[id].entry.id)
+    prove every herd_size: Size {
+      if every link in links { link.entry.id < herd_size } { animals.size <= herd_size }
+    } by {
+      entry.fit_the_herd(animals, herd_size)
+    }
+
     reaches[id] = animals.size - 1
     tipper = links[id].tipped_by else continue
     if animals.size > behind[tipper].size { swap(edit animals, edit behind[tipper]) }

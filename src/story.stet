@@ -94,9 +94,14 @@ pub fn Story.new(branch: Branch) -> Story {
 
   claim result.crossings.sum(crossing => crossing.sweeps.size) == branch.latest.crushed
 
+  // However often its animals went in, no crossing is larger than the herd.
+  claim every crossing in result.crossings { crossing.size <= branch.latest.herd.size }
+
   links = link_entries(branch.beats.flat_map(beat => beat.entries))
   latest = latest_links(links)
   herd = branch.latest.herd
+  prove every entered in branch.beats.flat_map(beat => beat.entries) { entered.id < herd.size }
+  prove every link in links { link.entry.id < herd.size }
   groups = group(links)
   sweeps = share_out(branch.beats.flat_map(beat => beat.sweeps), links, groups)
   crossings = List.filled_by(groups.size, position => {
@@ -115,6 +120,8 @@ pub fn Story.new(branch: Branch) -> Story {
     }
 
     size = entry.head_count(entries.map(entered => entered.id))
+    prove entries.map(entered => entered.id).all(id => id < herd.size)
+    prove size <= herd.size
     Crossing { members, size, sweeps: sweeps[position], ending: reason }
   })
 
