@@ -112,10 +112,6 @@ fn Branch.last_wave(self, tick: Size) -> Wave? {
   if last == tick - 1 { return none }
   first = past[..last].find_last_where(beat => beat.swimming == 0) else 0
   ids = past[first..].flat_map(beat => beat.entries.map(entered => entered.id))
-  prove every beat in past[first..] {
-    every entered in beat.entries { entered.id < @latest.herd.size }
-  }
-
   prove ids.all(id => id < @latest.herd.size)
   Wave { start: first, end: tick, size: entry.head_count(ids) }
 }

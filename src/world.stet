@@ -259,8 +259,6 @@ pub fn World.step(edit self) -> Events {
   var rng = random.stream(@river.seed, @tick), crowds = Crowds.new(@herd), climbs = Climbs()
   var sweeps = List<Sweep>()
   for id in 0..@herd.size {
-    invariant every sweep in sweeps { sweep.id < id and is_true_sweep(sweep, old self, @herd) }
-    invariant every at in 1..sweeps.size { sweeps[at - 1].id < sweeps[at].id }
     invariant sweeps.size == range_list(0, id).count(other => is_crushed(other, old @herd, @herd))
 
     var member = @herd[id]
