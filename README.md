@@ -50,6 +50,11 @@ When the herd is over, `b` shows both tries.
   none added, none missing and none twice.
 - **The story.** The story behind the replay has every record, unchanged. It names as tipper the one
   that made up the animal's number, and as leaders just those who needed to see nobody.
+- **Sweeps.** A branch has one record for each sweep out of a jam, with the animal's last tick and tile
+  there. The story gives each to exactly one crossing, so its crossings add up to the crush count.
+  That it's the right crossing is only tested.
+- **Counts.** A crossing's size and a lull's count are never larger than the herd. That they're exact
+  is only tested, as are the numbers followed and tipped that the replay shows.
 - **The total.** The herd is always as large as the river's bands, and the counts of waiting,
   swimming, swept and across add up to it. A swimmer tires at every tick, up to a limit. One that's
   swept away is back at the bottom right 61 ticks later.
@@ -70,9 +75,9 @@ The proofs stop at the simulation, its history and the story's records. None cov
 They take the land as it was read from a river's plan, and don't show that the game can't panic.
 
 ## What's only tested
-- The replay's words, tree, list and scene, which animals make up a crossing, who followed whom, and
-  whether a crossing carried the herd or why it ended. These are compared with an onlooker who only
-  watches the herd move.
+- The replay's words, tree, list and scene, which animals make up a crossing, who followed whom,
+  whether a crossing carried the herd or why it ended, its line about jams, where `c` goes, and which
+  crossing `w` opens. These are compared with an onlooker who only watches the herd move.
 - That the keys call the right things, and that the figures on the other screens are the herd's.
 - Walking, how fast hunger rises, swimming and climbing out, with the numbers in NOTES.md.
 - That every animal stays on its own ground and the day ends, whatever work is done on each river.
@@ -82,5 +87,5 @@ They take the land as it was read from a river's plan, and don't show that the g
 ## What's checked as it runs
 Indexes and arithmetic that the compiler couldn't prove safe, and a few things that the code takes for
 granted, such as that a plan is well formed, that no animal is cut off from its band, and that every
-swimmer in a record has a record of its own. If one fails during play, that key or frame is undone,
-and the last row says so. A bad plan stops the game as it starts.
+swimmer in a record or a sweep has a record of its own entry. If one fails during play, that key or
+frame is undone, and the last row says so. A bad plan stops the game as it starts.

@@ -37,6 +37,9 @@ fn main() {
   wait_for(terminal, edit screen, "A crush:")
   terminal.add("w".bytes)
   wait_for(terminal, edit screen, "when the flood came")
+  wait_for(terminal, edit screen, "Jams: 5,173 sweeps")
+  terminal.add("c".bytes)
+  wait_for(terminal, edit screen, "6.5s paused")
   terminal.add("q".bytes)
 
   // Read to the end, since it can't end while the terminal's buffer is full.
