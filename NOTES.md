@@ -15,6 +15,9 @@ None.
 7. Every sweep that counts toward a crush is told in exactly one crossing, so a branch's crossings add
    up to its crush count.
 8. No count of animals is ever larger than the herd.
+9. What I come back to is exactly what I left: every branch, at every moment, down to who saw whom.
+10. A save is never half written, and the game never writes over a file that it couldn't read.
+11. No file, however it was made, gives me more work than the river allows.
 
 ## Other rules
 - The "branching replay" is both a tree of who encouraged whom, and a day that can be rewound and
@@ -58,6 +61,21 @@ None.
 - The replay has the whole branch, even after a rewind. It opens at the largest crossing, or in a lull
   at the largest of those that have just stopped. At a crush's verdict, which `w` among the branches
   may go to, it opens at the one with the most sweeps. A tie goes to the earliest.
-- A river's herd is the same in every game. Its branches last until the player quits, and nothing is
-  saved.
+- A river's herd is the same in every game.
 - The menu shows the river that's selected behind it, and Esc goes to that river just as Enter does.
+  A saved river's header is there at once, and the rest follows in a moment.
+- The menu's "Carried with 4 work" is the least spent by any carried branch of that river. Work that
+  was taken back isn't spent.
+- A save has every branch, as far as it was run, each river's branch and moment, the selected river
+  and the cursor. The game starts at the menu, paused, at normal speed, with sight off and no notice.
+- The game saves when work is done or taken back and when a branch first reaches its verdict, before
+  the screen shows either. It also saves on leaving by `q`, Ctrl-C, SIGTERM or a closed terminal.
+- The game refuses to start, with one line and exit 1, if the file can't be read, has no folder, is
+  damaged, isn't a saved game, is from a version whose days could differ, or is in use by another
+  game. A folder that can't be written doesn't stop it, though each save then fails.
+- A save that fails leaves the last good one, and its "Not saved:" notice replaces any other from that
+  key. If it fails on leaving, standard error says so and `q` exits 1. Ctrl-C and signals end as usual.
+- A save also fails if something else has changed the file since the game started.
+- Going back to a saved river runs its days again, once, behind "Opening…". Keys that are typed
+  meanwhile, even `q` and Ctrl-C, wait their turn. If the days don't come out as the file says, which
+  takes a forged file, the game leaves with exit 1 and doesn't save.
