@@ -272,6 +272,15 @@ pub fn History.take_back(edit self, tile: Tile) {
   @record(Frozen.of(changed))
 }
 
+// Starts a branch at the moment that's being looked at, with no change to the land.
+pub fn History.branch_off(edit self) {
+  require @is_rewound()
+
+  claim @keeps_every_try(old self) and @now == old @now
+
+  @record(@now)
+}
+
 fn History.record(edit self, changed: Frozen<World>) {
   proved require changed.differs_only_in_land(@now)
 

@@ -1,3 +1,4 @@
+import ./diary { Diary }
 import ./samples { rough_river, sample_river }
 
 const bank = Tile { column: 26, row: 7 }
@@ -126,6 +127,11 @@ fn checked_history(source: River, moves: [Move], stride: Size) -> History {
     expect day.is_rewound() == (model.tick < model.films[model.position].beats.size)
   }
 
+  check_branches(day, model, stride)
+  day
+}
+
+fn check_branches(day: History, model: Model, stride: Size) {
   expect day.branches.size == model.films.size
   for at, film in model.films {
     branch = day.branches[at]
@@ -135,8 +141,6 @@ fn checked_history(source: River, moves: [Move], stride: Size) -> History {
       expect branch.world_at(shown).value == film.worlds[shown]
     }
   }
-
-  day
 }
 
 test "a history agrees with a film of every branch" (is_rough: Bool, moves: Moves) {
@@ -177,4 +181,42 @@ test "a history agrees with its film on a day that ends early, with everyone acr
   moves: List<Move> = [:seek(1000), :shape(0), :skip(-1), :shape(0), :seek(1000)]
   day = checked_history(few, moves, stride: 1)
   expect day.branches.size == 2 and day.now.outcome() == :carried and day.now.tick < 900
+}
+
+// After each of these lists of moves, the history is thrown away and run again from its diary. The
+// model never stops.
+fn check_sittings(source: River, sittings: [List<Move>], stride: Size) {
+  var day = History.new(source)
+  var model = Model { films: [Film { fork: none, worlds: [World.new(source)] }] }
+  for moves in sittings {
+    for move in moves { make_move(edit day, edit model, move) }
+    day = Diary.new(day).relive(source)
+    expect day.position == model.position and day.now.value == model.now()
+    check_branches(day, model, stride)
+  }
+}
+
+test "a day that's run again from its diary agrees with the film, and carries on as it would have" (
+  is_rough: Bool,
+  first: Moves,
+  second: Moves,
+) {
+  set_time_limit(120s)
+  check_sittings(if is_rough { rough_river() } else { sample_river() }, [first, second], stride: 7)
+}
+
+test "a diary keeps branches that take back, reorder or add to their parent's work" {
+  set_time_limit(120s)
+  tick = each(0, 49, 50)
+  parent: List<Move> = [:seek(tick), :shape(0), :shape(1), :seek(80), :shape(4), :seek(110)]
+  reordered: List<Move> = [:seek(tick), :take_back(0), :shape(0), :seek(90)]
+  unchanged: List<Move> = [:switch(0), :seek(95), :shape(2), :take_back(2)]
+  before_its_fork: List<Move> = [:seek(80), :take_back(4), :seek(100), :shape(9), :seek(85)]
+  check_sittings(rough_river(), [parent, reordered, unchanged, before_its_fork], stride: 1)
+}
+
+test "a diary keeps work that was done in the flood" {
+  set_time_limit(120s)
+  caught: List<Move> = [:seek(880), :shape(8), :seek(1000), :seek(930), :shape(1), :seek(1000)]
+  check_sittings(closed_river(), [caught], stride: 7)
 }
