@@ -31,6 +31,13 @@ pub fn Diary.new(day: History) -> Diary {
   }
 }
 
+fn cost(works: [Work]) -> Int { works.sum(work => work.tool.cost) }
+
+// The least work spent by any try that was carried.
+pub fn Diary.best(self) -> Int? {
+  @tries.filter(attempt => attempt.outcome == :carried).map(attempt => cost(attempt.works)).min()
+}
+
 // Runs every try again. Each shares its past with its parent, so this takes no more time or memory
 // than playing them did.
 pub fn Diary.relive(self, source: River) -> History {

@@ -4,6 +4,7 @@ import extra/tui { Style }
 import ./app { App }
 import ./bank_view
 import ./branches_view
+import ./diary { Diary }
 import ./gauges
 import ./help_view
 import ./history
@@ -78,8 +79,8 @@ fn river_line(day: history.History) {
   ui.row(gap: 2, () => {
     ui.label(day.now.river.name, width: :fixed(16))
     ui.label("{day.now.herd.size.with_commas()} head")
-    if day.branches.any(branch => branch.latest.outcome() == :carried) {
-      ui.label(words.outcome_title(:carried), style: Style {
+    if Diary.new(day).best() is some(spent) {
+      ui.label("{words.outcome_title(:carried)} with {spent} work", style: Style {
         color: gauges.outcome_color(:carried),
       })
     }

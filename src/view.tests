@@ -1,5 +1,5 @@
 import ./land
-import ./playing { Player, at_sample_bank, down, escape }
+import ./playing { Player, after_keys, at_sample_bank, down, escape }
 import ./rivers
 
 test "the menu lists the rivers, and Enter goes to the chosen one" {
@@ -17,9 +17,25 @@ test "each river keeps its day, and the menu says which were carried" {
   }
 
   player.press("nm")
-  expect player.screen.lines().any(line => line.contains("2,200 head  Carried"))
+  expect player.screen.lines().any(line => line.contains("2,200 head  Carried with 6 work"))
   player.press(down + "\r")
   expect player.tick() == 0
+}
+
+test "the menu's best is the least that a carried branch spent, less what it took back" {
+  set_time_limit(120s)
+  var player = after_keys(rivers.all[0], "nm")
+  expect not player.sees("Carried")
+  player.press("\rrplpkkhhehenm")
+  expect player.sees("Carried with 6 work")
+
+  // A cheaper try counts once it has its verdict, and a dearer one after it changes nothing.
+  player.press("\rrxm")
+  expect player.sees("Carried with 6 work")
+  player.press("\rnm")
+  expect player.sees("Carried with 4 work")
+  player.press("\rrenm")
+  expect player.sees("Carried with 4 work")
 }
 
 test "a small terminal is asked to grow, and a large one gets a larger map" {
