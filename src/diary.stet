@@ -1,7 +1,7 @@
 // What has to be saved of a day at one river. A world always has the same future unless the land is
 // changed, so each branch's work is enough to run it again.
 import ./history { Branch, Fork, History }
-import ./land { Work }
+import ./land { Land, Work }
 import ./river { River }
 import ./world { Outcome }
 
@@ -38,9 +38,41 @@ pub fn Diary.best(self) -> Int? {
   @tries.filter(attempt => attempt.outcome == :carried).map(attempt => cost(attempt.works)).min()
 }
 
+// Checks all that can be checked without running a day.
+pub fn Diary.keeps_the_rules(self, source: River) -> Bool {
+  dawn = source.land()
+  @tries.get(@position) is some(shown)
+    and @tick <= shown.end
+    and @tries.all(attempt => attempt.could_be_worked(dawn))
+    and every at, attempt in @tries { attempt.could_follow(@tries[..at]) }
+}
+
+// The work is in order, and each piece suits the ground and can be paid for.
+fn Try.could_be_worked(self, dawn: Land) -> Bool {
+  var ground = dawn
+  for work in @works {
+    ground.shape(work.tool, work.tile, work.tick) catch _ { return false }
+  }
+
+  ground.works == @works and (@works.map(work => work.tick) + [@end]).is_sorted()
+}
+
+// Each try but the first leaves an earlier one before its end, and has the same work until then.
+fn Try.could_follow(self, earlier: [Try]) -> Bool {
+  fork = @fork else return earlier.is_empty()
+  earlier.get(fork.parent) is some(parent)
+    and fork.tick < parent.end
+    and fork.tick <= @end
+    and @works_before(fork.tick) == parent.works_before(fork.tick)
+}
+
+fn Try.works_before(self, tick: Int) -> List<Work> { @works.filter(work => work.tick < tick) }
+
 // Runs every try again. Each shares its past with its parent, so this takes no more time or memory
 // than playing them did.
 pub fn Diary.relive(self, source: River) -> History {
+  require @keeps_the_rules(source)
+
   var day = History.new(source)
   for attempt in @tries {
     if attempt.fork is some(fork) { start_branch(edit day, fork) }

@@ -1,3 +1,4 @@
+import crc
 import ./animal { Animal }
 import ./land { Terrain, Tool, all_tiles }
 import ./routes { Route }
@@ -74,6 +75,19 @@ test "every river can be won" {
   position = each(0..all.size)
   (_, works) = known_play(all[position].name)
   expect play_out(position, works).outcome() == :carried
+}
+
+// A saved day is run again from its work, so it depends on every rule of the simulation.
+test "if this fails, days have changed: raise saved_game's rules_edition, and then these numbers" {
+  set_time_limit(120s)
+  (position, expected) = each((0, 2643757173), (1, 2561085782), (2, 2423636397), (3, 3172446027))
+  (_, works) = known_play(all[position].name)
+  sum = [play_out(position, []), play_out(position, works)].map(day => {
+    places = day.herd.map(member => "{member.spot.x} {member.spot.y} {member.hunger}")
+    "{day.tick} {day.crushed} {day.site.land.work_left()} {places.join(" ")}"
+  })
+
+  expect crc.crc32(0, sum.join("\n")) == expected
 }
 
 fn is_on_its_own_ground(day: World, member: Animal) -> Bool {
