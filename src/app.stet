@@ -3,6 +3,8 @@ import ./history { DayIsOver, History, Wave }
 import ./land { Tile, Tool }
 import ./replay { Replay }
 import ./river { River }
+import ./saved_game { SavedGame }
+import ./shelf { Day }
 import ./story { Story, Summary }
 
 pub const ticks_per_second = 10
@@ -16,7 +18,8 @@ pub table Speed | ticks_per_frame: Size | period: Duration | title: Str {
 // `largest` has the largest crossing of each branch, or none if nobody went in.
 pub data Comparison { largest: List<Summary?>, selected: Size }
 
-pub type Screen = choosing_river | bank | help | replay(Replay) | branches(Comparison)
+// While it's `opening`, whoever runs the view has to open the selected day, and call `resume`.
+pub type Screen = choosing_river | opening | bank | help | replay(Replay) | branches(Comparison)
 
 // What came of the player's last key, if that needs saying. It gives way to news of the day: a
 // crossing that starts or stops, or the verdict.
@@ -24,7 +27,7 @@ pub type Notice = refused(land.Refusal) | day_is_over | branched | nothing_to_re
 
 // Each river keeps its own day, so that the player can come back to it. `river` is the one shown.
 pub data App {
-  days: List<History>,
+  days: List<Day>,
   river: Size = 0,
   screen: Screen = :choosing_river,
   is_running: Bool = false,
@@ -37,12 +40,40 @@ pub data App {
 pub fn App.new(rivers: [River]) -> App {
   require not rivers.is_empty()
 
-  App { days: rivers.map(source => History.new(source)) }
+  App { days: rivers.map(source => Day.open(History.new(source))) }
 }
 
-pub fn App.day(self) -> edit History { @days[@river] }
+pub fn App.restore(rivers: [River], game: SavedGame) -> App {
+  require game.river < game.days.size == rivers.size
+
+  days = List.filled_by(rivers.size, at => Day.saved(rivers[at], game.days[at]))
+  App { days, river: game.river, cursor: game.cursor }
+}
+
+pub fn App.saved(self) -> SavedGame {
+  SavedGame { days: @days.map(day => day.diary()), river: @river, cursor: @cursor }
+}
+
+pub fn App.selected(self) -> read Day { @days[@river] }
+
+pub fn App.day(self) -> edit History {
+  match edit @days[@river] {
+    :open(day) => day
+    :shelved(_) => panic("a day is opened before it's played")
+  }
+}
 
 pub fn App.open(edit self, screen: Screen) { (@screen, @is_running) = (screen, false) }
+
+pub fn App.leave_menu(edit self) {
+  @open(if @selected() is :open(_) { :bank } else { :opening })
+}
+
+// Goes to the bank, with the selected day as it was opened.
+pub fn App.resume(edit self, take day: History) {
+  @days[@river] = :open(day)
+  @open(:bank)
+}
 
 pub fn App.open_replay(edit self, wave: Wave? = none) {
   if Replay.new(@day(), wave) is some(found) {

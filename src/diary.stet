@@ -11,6 +11,13 @@ pub data Try { fork: Fork?, works: List<Work>, end: Size, outcome: Outcome? }
 // The player was looking at `tick` of the try at `position`.
 pub data Diary { tries: List<Try>, position: Size, tick: Size }
 
+// The diary of a day that hasn't begun.
+pub const blank = Diary {
+  tries: [Try { fork: none, works: [], end: 0, outcome: none }],
+  position: 0,
+  tick: 0,
+}
+
 // A day that was run again didn't come out as its diary says.
 pub data CameOutDifferently {}
 
@@ -32,6 +39,9 @@ pub fn Diary.new(day: History) -> Diary {
 }
 
 fn cost(works: [Work]) -> Int { works.sum(work => work.tool.cost) }
+
+// The work that had been spent by the moment that the player was looking at.
+pub fn Diary.spent(self) -> Int { cost(@tries[@position].works_before(@tick + 1)) }
 
 // The least work spent by any try that was carried.
 pub fn Diary.best(self) -> Int? {

@@ -5,6 +5,7 @@ import ./app { App }
 import ./history { Branch }
 import ./palette
 import ./river
+import ./shelf { Place }
 import ./words
 import ./world { Outcome, World }
 
@@ -22,21 +23,21 @@ pub table outcome_color(outcome: Outcome) -> Color {
 }
 
 pub fn header(state: App) {
-  now = state.day().now
+  Place { tick, branch_number, work_left } = state.selected().place()
   pace = if state.is_running { "▶" } else { "paused" }
-  water = if now.tick >= river.flood_tick {
+  water = if tick >= river.flood_tick {
     "in flood"
   } else {
-    "water +{now.tick / river.ticks_per_rise}, flood {river.flood_tick / app.ticks_per_second}s"
+    "water +{tick / river.ticks_per_rise}, flood {river.flood_tick / app.ticks_per_second}s"
   }
 
   ui.row(gap: 2, () => {
-    ui.label(now.river.name, style: palette.strong)
-    ui.label("{words.clock(now.tick)} {pace} {state.speed.title}")
+    ui.label(state.selected().source().name, style: palette.strong)
+    ui.label("{words.clock(tick)} {pace} {state.speed.title}")
     ui.label(water, style: Style { color: palette.swimming })
     ui.spacer()
-    if state.day().branches.size > 1 { ui.label("branch {state.day().position + 1}") }
-    ui.label("work left {now.site.land.work_left()}", style: Style { color: palette.accent })
+    if branch_number is some(number) { ui.label("branch {number}") }
+    ui.label("work left {work_left}", style: Style { color: palette.accent })
   })
 }
 

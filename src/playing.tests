@@ -4,6 +4,7 @@ import extra/tui { Frame, Style }
 import ./app { App }
 import ./river { River }
 import ./samples { sample_river }
+import ./saved_game
 import ./view
 
 pub const up = "\x1b[A"
@@ -15,11 +16,11 @@ pub const escape = "\x1b"
 pub data Player { state: App, session: ui.Session, frame: Frame, screen: Text = "" }
 
 pub fn Player.new(rivers: [River], size: (Int, Int) = (80, 24)) -> Player {
-  var player = Player {
-    state: App.new(rivers),
-    session: ui.Session.new(size),
-    frame: Frame.new(size),
-  }
+  Player.starting(App.new(rivers), size)
+}
+
+fn Player.starting(take state: App, size: (Int, Int)) -> Player {
+  var player = Player { state, session: ui.Session.new(size), frame: Frame.new(size) }
 
   player.look()
   player
@@ -41,9 +42,23 @@ pub fn after_keys(source: River, keys: Str) -> Player {
 
 pub fn Player.look(edit self) {
   edit state = @state
-  @frame =
-    @session.render((edit provider) => with ui.View = edit provider { view.show(edit state) })
+  @frame = @session.render((edit provider) => with ui.View = edit provider {
+    if state.screen is :opening {
+      state.resume(state.selected().opened() catch _ { panic("a saved day didn't open") })
+    }
+
+    view.show(edit state)
+  })
+
   @screen = @frame.text()
+}
+
+// Quits, and starts a new game from the bytes that this one would have saved.
+pub fn Player.restart(edit self) {
+  rivers = @state.days.map(day => copy day.source())
+  version = saved_game.fingerprint(rivers)
+  game = saved_game.decode(@state.saved().encode(version), rivers, version)
+  self = Player.starting(App.restore(rivers, game), (@frame.columns, @frame.rows))
 }
 
 pub fn Player.press(edit self, keys: Str) {

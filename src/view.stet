@@ -4,13 +4,12 @@ import extra/tui { Style }
 import ./app { App }
 import ./bank_view
 import ./branches_view
-import ./diary { Diary }
 import ./gauges
 import ./help_view
-import ./history
 import ./map { Zoom }
 import ./palette
 import ./replay_view
+import ./shelf { Day }
 import ./words
 
 // This runs again after every key or timer, so change the state only inside a handler, such as
@@ -52,10 +51,15 @@ fn screen(edit state: App, zoom: Zoom) {
     :branches(comparison) => branches_view.show(edit state, comparison)
     :help => help_view.show(edit state)
     :choosing_river => {
-      bank_view.show(state, zoom)
+      backdrop(state, zoom)
       river_menu(edit state)
     }
+    :opening => {}
   }
+}
+
+fn backdrop(state: App, zoom: Zoom) {
+  if state.selected() is :open(_) { bank_view.show(state, zoom) } else { gauges.header(state) }
 }
 
 fn river_menu(edit state: App) {
@@ -70,16 +74,16 @@ fn river_menu(edit state: App) {
     })
 
     gauges.keys([("↑↓", "choose"), ("enter", "play"), ("q", "quit")])
-    if ui.is_pressed(:enter) or ui.is_pressed(:escape) { state.open(:bank) }
+    if ui.is_pressed(:enter) or ui.is_pressed(:escape) { state.leave_menu() }
     handle_quit()
   })
 }
 
-fn river_line(day: history.History) {
+fn river_line(day: Day) {
   ui.row(gap: 2, () => {
-    ui.label(day.now.river.name, width: :fixed(16))
-    ui.label("{day.now.herd.size.with_commas()} head")
-    if Diary.new(day).best() is some(spent) {
+    ui.label(day.source().name, width: :fixed(16))
+    ui.label("{day.source().herd_size().with_commas()} head")
+    if day.diary().best() is some(spent) {
       ui.label("{words.outcome_title(:carried)} with {spent} work", style: Style {
         color: gauges.outcome_color(:carried),
       })
