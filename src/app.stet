@@ -1,4 +1,5 @@
 // The state of the game, and what the player can do to it. This module knows nothing about keys.
+import ./glimpse { Glimpse }
 import ./history { DayIsOver, History, Wave }
 import ./land { Tile, Tool }
 import ./replay { Replay }
@@ -25,10 +26,12 @@ pub type Screen = choosing_river | opening | bank | help | replay(Replay) | bran
 // crossing that starts or stops, or the verdict.
 pub type Notice = refused(land.Refusal) | day_is_over | branched | nothing_to_replay
 
-// Each river keeps its own day, so that the player can come back to it. `river` is the one shown.
+// Each river keeps its own day, so that the player can come back to it. `river` is the one shown,
+// and `glimpse` is of that river, while its day is on the shelf.
 pub data App {
   days: List<Day>,
   river: Size = 0,
+  glimpse: Glimpse = :not_begun,
   screen: Screen = :choosing_river,
   is_running: Bool = false,
   speed: Speed = :normal,
@@ -65,6 +68,16 @@ pub fn App.day(self) -> edit History {
 
 pub fn App.open(edit self, screen: Screen) { (@screen, @is_running) = (screen, false) }
 
+pub fn App.select_river(edit self, position: Size) {
+  require position < @days.size
+
+  if position != @river { (@river, @glimpse) = (position, :not_begun) }
+}
+
+pub fn App.step_glimpse(edit self) {
+  if @days[@river] is :shelved(kept) { @glimpse.step(kept) }
+}
+
 pub fn App.leave_menu(edit self) {
   @open(if @selected() is :open(_) { :bank } else { :opening })
 }
@@ -72,6 +85,7 @@ pub fn App.leave_menu(edit self) {
 // Goes to the bank, with the selected day as it was opened.
 pub fn App.resume(edit self, take day: History) {
   @days[@river] = :open(day)
+  @glimpse = :not_begun
   @open(:bank)
 }
 

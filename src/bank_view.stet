@@ -3,6 +3,7 @@ import extra/term_ui as ui
 import extra/tui { Key, Style }
 import ./app { App, ticks_per_second }
 import ./gauges
+import ./history { History }
 import ./map { Viewport, Zoom }
 import ./palette
 import ./words
@@ -22,8 +23,9 @@ const directions = [
   Direction { arrow: :right, letter: 'l', capital: 'L', right: 1, down: 0 },
 ]
 
-pub fn show(state: App, zoom: Zoom) {
-  now = state.day().now
+// `day` is the selected river's, or a glimpse of it.
+pub fn show(state: App, day: History, zoom: Zoom) {
+  now = day.now
   gauges.header(state)
   ui.canvas(height: :fixed(map.height(zoom)), (edit frame) => {
     map.draw(
@@ -36,10 +38,10 @@ pub fn show(state: App, zoom: Zoom) {
     map.draw_cursor(edit frame, state.cursor, Viewport { zoom })
   })
 
-  gauges.timeline(state.day().branch(), now.tick)
+  gauges.timeline(day.branch(), now.tick)
   gauges.tally(now)
   ui.label(words.tile_report(now, state.cursor))
-  message(state)
+  message(state, day)
   gauges.keys([
     ("p", "path"),
     ("e", "ease"),
@@ -53,8 +55,8 @@ pub fn show(state: App, zoom: Zoom) {
   ])
 }
 
-fn message(state: App) {
-  now = state.day().now
+fn message(state: App, day: History) {
+  now = day.now
   if state.notice is some(news) {
     ui.label(words.notice(news), style: Style { color: palette.accent })
   } else if now.outcome() is some(outcome) {
@@ -62,7 +64,7 @@ fn message(state: App) {
       color: gauges.outcome_color(outcome),
       bold: true,
     })
-  } else if state.day().stopped_wave() is some(wave) {
+  } else if day.stopped_wave() is some(wave) {
     ui.label(words.lull(wave.size), style: Style { color: palette.accent })
   } else {
     ui.label(now.river.advice)

@@ -195,7 +195,9 @@ test "the verdict is shown after work that was done while the day ran" {
 
 fn message_line(state: App) -> Text {
   var session = ui.Session.new((80, 1))
-  session.render((edit provider) => with ui.View = edit provider { message(state) }).text()
+  session
+    .render((edit provider) => with ui.View = edit provider { message(state, state.day()) })
+    .text()
 }
 
 // Each of these keys leaves a notice, though w does so only until someone has gone in.

@@ -40,8 +40,11 @@ pub fn Diary.new(day: History) -> Diary {
 
 fn cost(works: [Work]) -> Int { works.sum(work => work.tool.cost) }
 
+// The try that the player was looking at.
+pub fn Diary.shown(self) -> read Try { @tries[@position] }
+
 // The work that had been spent by the moment that the player was looking at.
-pub fn Diary.spent(self) -> Int { cost(@tries[@position].works_before(@tick + 1)) }
+pub fn Diary.spent(self) -> Int { cost(@shown().works_before(@tick + 1)) }
 
 // The least work spent by any try that was carried.
 pub fn Diary.best(self) -> Int? {
@@ -107,7 +110,7 @@ fn start_branch(edit day: History, fork: Fork) {
 }
 
 // Runs `day` on to this tick, and does the work that falls due on the way.
-fn Try.play_to(self, edit day: History, tick: Size) {
+pub fn Try.play_to(self, edit day: History, tick: Size) {
   done = day.now.site.land.works.size
   for work in @works[done..].filter(later => later.tick <= tick) {
     day.seek(work.tick)
@@ -115,4 +118,5 @@ fn Try.play_to(self, edit day: History, tick: Size) {
   }
 
   day.seek(tick)
+  if day.now.tick != tick { fail CameOutDifferently {} }
 }

@@ -44,22 +44,24 @@ fn largest_zoom(columns: Size, rows: Size) -> Zoom? {
 fn screen(edit state: App, zoom: Zoom) {
   match state.screen {
     :bank => {
-      bank_view.show(state, zoom)
+      bank_view.show(state, state.day(), zoom)
       bank_view.handle_keys(edit state)
     }
     :replay(place) => replay_view.show(edit state, place, zoom)
     :branches(comparison) => branches_view.show(edit state, comparison)
     :help => help_view.show(edit state)
     :choosing_river => {
-      backdrop(state, zoom)
+      backdrop(edit state, zoom)
       river_menu(edit state)
     }
     :opening => {}
   }
 }
 
-fn backdrop(state: App, zoom: Zoom) {
-  if state.selected() is :open(_) { bank_view.show(state, zoom) } else { gauges.header(state) }
+fn backdrop(edit state: App, zoom: Zoom) {
+  if state.selected() is :open(day) { return bank_view.show(state, day, zoom) }
+  if state.glimpse is :ready(day) { bank_view.show(state, day, zoom) } else { gauges.header(state) }
+  if state.glimpse.is_pending() and ui.every("glimpse", 1ms) { state.step_glimpse() }
 }
 
 fn river_menu(edit state: App) {
@@ -69,10 +71,11 @@ fn river_menu(edit state: App) {
     )
 
     count = state.days.size
-    state.river = ui.list("rivers", count, state.river, height: :fixed(count), position => {
+    selected = ui.list("rivers", count, state.river, height: :fixed(count), position => {
       river_line(state.days[position])
     })
 
+    state.select_river(selected)
     gauges.keys([("↑↓", "choose"), ("enter", "play"), ("q", "quit")])
     if ui.is_pressed(:enter) or ui.is_pressed(:escape) { state.leave_menu() }
     handle_quit()
