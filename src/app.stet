@@ -20,7 +20,15 @@ pub table Speed | ticks_per_frame: Size | period: Duration | title: Str {
 pub data Comparison { largest: List<Summary?>, selected: Size }
 
 // While it's `opening`, whoever runs the view has to open the selected day, and call `resume`.
-pub type Screen = choosing_river | opening | bank | help | replay(Replay) | branches(Comparison)
+// If the saved game turns out to be forged, it's `cannot_open`, which ends the game.
+pub type Screen =
+  | choosing_river
+  | opening
+  | cannot_open
+  | bank
+  | help
+  | replay(Replay)
+  | branches(Comparison)
 
 // What came of the player's last key, if that needs saying. It gives way to news of the day: a
 // crossing that starts or stops, or the verdict.

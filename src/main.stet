@@ -1,31 +1,66 @@
 // who-crosses-first
 //
-// Plays the game on the terminal until the player quits.
+// Plays the game on the terminal until the player quits, and saves it for the next time.
 import cli
 import io
 import screen_io { ScreenIo }
+import settings
+import system { unquoted_line }
 import terminal
 import extra/term_ui as ui
 import ./app { App }
+import ./opening
 import ./palette
 import ./rivers
+import ./save_file { SaveFile, Tenancy, Tenant, Trouble }
 import ./view
 
 // Shape a riverbank so that a herd of wildebeest dares to cross. Press ? in the game for its keys.
-data Options is cli.Cli {}
+// The game saves by itself, to .who-crosses-first in your home folder.
+data Options {
+  save: cli.File?,  // keep the game in this file instead
+  no_save: Bool,    // start a new game, and read and write no file
+} where save is none or not no_save, "--save and --no-save can't both be given"
+
+Options is cli.Cli { save as "--save FILE" }
 
 // How long the program has to finish after a signal such as SIGTERM.
 const time_to_stop = 5s
 
 // Without `uses_alt: false`, Esc and a quick second key would be read as one key.
-const options = ui.Options { theme: palette.theme, uses_mouse: false, uses_alt: false }
+const ui_options = ui.Options { theme: palette.theme, uses_mouse: false, uses_alt: false }
 
-// Takes over the terminal, runs the view until it ends, and then puts the terminal back.
-fn run_on_screen(edit app: App) -> ui.Ending {
+fn complain(file: SaveFile, what: Str, reason: Str) -> u8 {
+  io.report(1, "who-crosses-first: {unquoted_line("{what} {file.path.display()}: {reason}")}")
+}
+
+// Returns why it couldn't. It works even after a signal.
+fn save(app: App, file: SaveFile?) -> Trouble? {
+  kept = try file
+  as_cleanup(() => kept.save(app.saved())) catch trouble { return trouble }
+  none
+}
+
+// Does what the last key has left to do, before anything more is drawn.
+fn catch_up(edit app: App) {
+  if app.screen is :opening { opening.open_selected(edit app) }
+}
+
+// Takes over the terminal, runs the view until it ends, saves, and puts the terminal back.
+fn run_on_screen(edit app: App, file: SaveFile?, edit unsaved: Trouble?) -> ui.Ending {
   (ending, received) = terminal.full_screen(time_to_stop, screen => with ScreenIo = screen.io() {
-    ui.run(edit app, options, (edit draft, edit provider) => with ui.View = edit provider {
-      view.show(edit draft)
-    })
+    reason = ui.run(
+      edit app,
+      ui_options,
+      (edit draft, edit provider) => with ui.View = edit provider {
+        catch_up(edit draft)
+        view.show(edit draft)
+      },
+    )
+
+    // Signals are still caught here, so a second one can't cut this short.
+    if app.screen is not :cannot_open { unsaved = save(app, file) }
+    reason
   })
 
   // If a signal stopped the program, it exits by that signal once main has returned.
@@ -33,15 +68,47 @@ fn run_on_screen(edit app: App) -> ui.Ending {
   ending
 }
 
-fn main() -> u8 {
-  _ = cli.read<Options>("who-crosses-first") catch e { return cli.report(e) }
-  var app = App.new(rivers.all)
-  ending = run_on_screen(edit app) catch e {
-    return io.report(1, "who-crosses-first: can't use the terminal: {e}")
+// Returns the exit code.
+fn play(take start: App, file: SaveFile?) -> u8 {
+  var app = start, unsaved: Trouble? = none
+  code = match run_on_screen(edit app, file, edit unsaved) {
+    :quit => u8(0)
+    :interrupted => 130  // as a shell reports Ctrl-C
+  } catch e {
+    io.report(1, "who-crosses-first: can't use the terminal: {e}")
   }
 
-  match ending {
-    :quit => 0
-    :interrupted => 130  // as a shell reports Ctrl-C
+  kept = file else return code
+  if app.screen is :cannot_open {
+    return complain(kept, "can't use", "its days don't come out as it says they did")
+  }
+
+  trouble = unsaved else return code
+  max(code, complain(kept, "not saved to", trouble.reason()))
+}
+
+fn load_and_play(file: SaveFile) -> u8 {
+  saved = file.load(rivers.all) catch trouble {
+    return complain(file, "can't use", trouble.reason())
+  }
+
+  play(if saved is some(game) { App.restore(rivers.all, game) } else { App.new(rivers.all) }, file)
+}
+
+fn main() -> u8 {
+  options = cli.read<Options>("who-crosses-first") catch e { return cli.report(e) }
+  with Tenancy = Tenant.new() {
+    if options.no_save { return play(App.new(rivers.all), none) }
+    path = options.save?.path()
+      else (settings.path("HOME/.who-crosses-first") catch _ { none })
+      else return io.report(
+        1,
+        "who-crosses-first: there's no home folder for .who-crosses-first, so name a file with --save",
+      )
+
+    file = SaveFile.new(path, rivers.all)
+    code = load_and_play(file)
+    file.leave()
+    code
   }
 }

@@ -55,6 +55,7 @@ fn screen(edit state: App, zoom: Zoom) {
       river_menu(edit state)
     }
     :opening => {}
+    :cannot_open => ui.quit()
   }
 }
 
