@@ -32,7 +32,12 @@ pub type Screen =
 
 // What came of the player's last key, if that needs saying. It gives way to news of the day: a
 // crossing that starts or stops, or the verdict.
-pub type Notice = refused(land.Refusal) | day_is_over | branched | nothing_to_replay
+pub type Notice =
+  | refused(land.Refusal)
+  | day_is_over
+  | branched
+  | nothing_to_replay
+  | not_saved(reason: Text)
 
 // Each river keeps its own day, so that the player can come back to it. `river` is the one shown,
 // and `glimpse` is of that river, while its day is on the shelf.
@@ -46,6 +51,7 @@ pub data App {
   cursor: Tile = Tile { column: 19, row: 10 },
   shows_sight: Bool = false,
   notice: Notice? = none,
+  is_save_due: Bool = false,
 } where river < days.size
 
 pub fn App.new(rivers: [River]) -> App {
@@ -117,9 +123,16 @@ pub fn App.switch_branch(edit self, position: Size) {
 
 // Goes back to the bank, paused at this time and place.
 pub fn App.visit(edit self, tick: Size, tile: Tile) {
-  @day().seek(tick)
+  @seek(tick)
   @cursor = tile
   @open(:bank)
+}
+
+// A branch's verdict is saved when it's first reached.
+fn App.seek(edit self, tick: Size) {
+  had_verdict = @day().branch().latest.is_over()
+  @day().seek(tick)
+  if not had_verdict and @day().now.is_over() { @is_save_due = true }
 }
 
 pub fn App.toggle_running(edit self) { @is_running = not @is_running and not @day().now.is_over() }
@@ -128,7 +141,7 @@ pub fn App.change_speed(edit self) { @speed = Speed.all[(Int(@speed) + 1) % Spee
 
 pub fn App.play_frame(edit self) {
   was_empty = @day().now.swimmer_count() == 0
-  @day().seek(@day().now.tick + @speed.ticks_per_frame)
+  @seek(@day().now.tick + @speed.ticks_per_frame)
   (is_empty, is_over) = (@day().now.swimmer_count() == 0, @day().now.is_over())
   if is_over { @is_running = false }
   if is_over or is_empty != was_empty { @notice = none }
@@ -137,7 +150,7 @@ pub fn App.play_frame(edit self) {
 // Pauses, and moves through the day. It stops at dawn, and at the day's end.
 pub fn App.skip(edit self, ticks: Int) {
   @is_running = false
-  @day().seek(max(@day().now.tick + ticks, 0))
+  @seek(max(@day().now.tick + ticks, 0))
 }
 
 pub fn App.skip_to_dawn(edit self) { @skip(-@day().now.tick) }
@@ -156,25 +169,25 @@ pub fn App.move_cursor(edit self, right: Int, down: Int) {
 
 pub fn App.shape(edit self, tool: Tool) {
   cursor = @cursor
-  @notice = change_land(edit @day(), (edit day) => day.shape(tool, cursor))
+  @change_land((edit day) => day.shape(tool, cursor))
 }
 
 pub fn App.take_back(edit self) {
   cursor = @cursor
-  @notice = change_land(edit @day(), (edit day) => day.take_back(cursor))
+  @change_land((edit day) => day.take_back(cursor))
 }
 
-fn change_land(
-  edit day: History,
-  change: fn(edit History) fails land.Refusal | DayIsOver,
-) -> Notice? {
-  was_rewound = day.is_rewound()
-  change(edit day) catch e {
-    return match e {
+fn App.change_land(edit self, change: fn(edit History) fails land.Refusal | DayIsOver) {
+  was_rewound = @day().is_rewound()
+  change(edit @day()) catch e {
+    @notice = match e {
       land.Refusal(reason) => :refused(reason)
       DayIsOver(_) => :day_is_over
     }
+
+    return
   }
 
-  if was_rewound { :branched } else { none }
+  @notice = if was_rewound { :branched } else { none }
+  @is_save_due = true
 }

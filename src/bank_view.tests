@@ -234,3 +234,26 @@ test "a lull counts animals, and a crush counts sweeps" {
   expect after_keys(rivers.all[2], "n")
     .sees("A crush: 5,173 sweeps out of jams. Press w for why, or r to try again.")
 }
+
+test "a save is due just after work, taking back, and a branch's first verdict" {
+  (before, keys, is_due) = each(
+    ("", "g", true),
+    ("g", "x", true),
+    ("]r", "g", true),
+    ("", "n", true),
+    ("", "]".repeat(50)[..], true),
+    ("n[g", " f", true),
+    ("", "p", false),
+    ("g.", "x", false),
+    ("", "]]r.lvwwbb", false),
+    ("n", "rn", false),
+    ("n[", " f", false),
+  )
+
+  var player = at_sample_bank()
+  player.press(before)
+  player.state.is_save_due = false
+  player.press(keys)
+  player.wait(1s)
+  expect player.state.is_save_due == is_due
+}

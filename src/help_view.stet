@@ -55,7 +55,7 @@ fn other_keys() {
   key("w", "Replay each crossing, to see who encouraged whom and why it ended.")
   key("c", "In the replay, go to the tile where jams swept the most away.")
   key("b", "Compare the branches, or go back to one.")
-  key("m", "Choose another river.")
+  key("m", "Choose another river. The game saves by itself, so quit when you like.")
 }
 
 fn cost(tool: Tool) -> Text { "Costs {tool.cost}." }

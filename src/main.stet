@@ -41,9 +41,14 @@ fn save(app: App, file: SaveFile?) -> Trouble? {
   none
 }
 
-// Does what the last key has left to do, before anything more is drawn.
-fn catch_up(edit app: App) {
+// Does what the last key has left to do, before anything more is drawn. So the screen never shows
+// work or a verdict that a kill would lose, unless it also says that it's not saved.
+fn catch_up(edit app: App, file: SaveFile?) {
   if app.screen is :opening { opening.open_selected(edit app) }
+  if app.is_save_due {
+    app.is_save_due = false
+    if save(app, file) is some(trouble) { app.notice = :not_saved(trouble.reason()) }
+  }
 }
 
 // Takes over the terminal, runs the view until it ends, saves, and puts the terminal back.
@@ -53,7 +58,7 @@ fn run_on_screen(edit app: App, file: SaveFile?, edit unsaved: Trouble?) -> ui.E
       edit app,
       ui_options,
       (edit draft, edit provider) => with ui.View = edit provider {
-        catch_up(edit draft)
+        catch_up(edit draft, file)
         view.show(edit draft)
       },
     )

@@ -1,7 +1,9 @@
 // These tests run main as processes of a simulated machine, which share its disk.
+import io
 import extra/tui
 import server/scenarios {
   HostProcess, becomes_true, main_host, read_file_bytes, run_command, start_command, write_file,
+  set_disk_fault, wait,
 }
 import ./app { App }
 import ./diary { Try }
@@ -144,5 +146,101 @@ test "a forged win ends the game when it's opened, and the file is left alone" w
     game.type_text("\rlp")
     expect game.wait_for_exit(2s) == 1 and read_file_bytes(home_file) == contents
     expect game.terminal_output().contains("its days don't come out as it says they did")
+  })
+}
+
+test "a second game is refused, but a killed one has saved its work and doesn't hold the file"
+    with scenarios {
+  at_home(() => {
+    first = start()
+    press(first, "\rplp", "work left 8")
+    expect_refusal("", "can't use {home_file}: it's in use by another game")
+    first.signal(:kill)
+    press(start(), "\r", "work left 8")
+  })
+}
+
+test "a killed game has saved the verdict that it showed" with scenarios {
+  set_time_limit(120s)
+  at_home(() => {
+    first = start()
+    press(first, "\rplpkkhhen", "Carried!")
+    first.signal(:kill)
+    press(start(), "", "Carried with 4 work")
+  })
+}
+
+// How much work the screen says has been spent at The First Six.
+fn spent(game: HostProcess) -> Int {
+  (_, some(rest)) = screen(game).cut_text("work left ") else panic("it has a header")
+  10 - (rest.words().first()?.to_int() else panic("it's a number"))
+}
+
+test "wherever a kill or a power cut falls in a save, the file has all the work that was shown"
+    with scenarios {
+  (pause, is_power_cut) = (each(0..12), each(false, true))
+  at_home(() => {
+    first = start()
+    press(first, "\rp", "work left 9")
+    set_disk_fault(:slow(10ms))
+    first.type_text("lp")
+    wait(5ms + 10ms * pause)
+    shown = spent(first)
+    if is_power_cut { scenarios.power_loss() } else { first.signal(:kill) }
+    set_disk_fault(:ok)
+    expect shown <= spent(start()) <= 2
+  })
+}
+
+fn message_row(game: HostProcess) -> Text { screen(game).lines()[22].trim() }
+
+fn make_folder() { main_host().run_function(() => io.make_folders("d")) }
+
+fn remove_folder() { main_host().run_function(() => io.remove_tree("d")) }
+
+// A game that has done one piece of work with its folder there, and one with it gone.
+fn start_and_lose_folder() -> HostProcess {
+  make_folder()
+  game = start("--save d/game")
+  press(game, "\rp", "work left 9")
+  remove_folder()
+  press(game, "lp", "work left 8")
+  expect message_row(game) == "Not saved: its folder is missing."
+  game
+}
+
+test "a save that fails says so, and the next that works has everything" with scenarios {
+  at_home(() => {
+    game = start_and_lose_folder()
+    make_folder()
+    press(game, "kkhhe", "work left 6")
+    expect not screen(game).contains("Not saved")
+    expect_refusal("--save d/game", "can't use d/game: it's in use by another game")
+    if each(true, false) { quit(game) } else { game.signal(:kill) }
+    press(start("--save d/game"), "\r", "work left 6")
+  })
+}
+
+test "a failed save comes before a new branch or a verdict, until the next key" with scenarios {
+  set_time_limit(120s)
+  at_home(() => {
+    game = start_and_lose_folder()
+    press(game, "]rx", "branch 2")
+    expect message_row(game).starts_with("Not saved:")
+    press(game, "n", "in flood")
+    expect message_row(game).starts_with("Not saved:")
+    press(game, "l", "Fizzled:")
+  })
+}
+
+test "if the save on leaving fails, it says so once the screen is put back" with scenarios {
+  (key, code) = each(("q", 1), ("\x03", 130))
+  at_home(() => {
+    game = start_and_lose_folder()
+    game.type_text(key)
+    expect game.wait_for_exit(2s) == code
+    (_, some(after)) =
+      game.terminal_output().cut_text("\x1b[?1049l") else panic("it left the screen")
+    expect after.contains("who-crosses-first: not saved to d/game: its folder is missing")
   })
 }

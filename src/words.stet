@@ -49,6 +49,7 @@ pub fn notice(news: Notice) -> Text {
       "That work was done at {clock(tick)}. Rewind to then to take it back."
     :day_is_over => "The day is over. Press r or [ to rewind it."
     :nothing_to_replay => "Nobody has gone in yet. Press space to let the day run."
+    :not_saved(reason) => "Not saved: {reason}."
     :branched => "This starts a new branch. Press b to compare it with the old one."
   }
 }
