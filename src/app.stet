@@ -93,13 +93,13 @@ pub fn App.step_glimpse(edit self) {
 }
 
 pub fn App.leave_menu(edit self) {
+  @glimpse = :not_begun
   @open(if @selected() is :open(_) { :bank } else { :opening })
 }
 
 // Goes to the bank, with the selected day as it was opened.
 pub fn App.resume(edit self, take day: History) {
   @days[@river] = :open(day)
-  @glimpse = :not_begun
   @open(:bank)
 }
 
