@@ -2,20 +2,15 @@
 //
 // Whole screens are tested with a ui.Session, beside each view.
 import exec
-import net
+import io
 import settings
 import tasks
 import extra/tui
 
-// Plays the program's output on `screen`, which is a terminal emulator, until that shows `text`.
-fn wait_for(terminal: net.Conn, edit screen: tui.Pane, text: Str) {
-  while not screen.frame(0).text().contains(text) {
-    output = tasks.limit_waits(10s, () => terminal.next()) catch _ { none }
-    _ = screen.push(output else panic("it didn't show {text}, but {screen.frame(0).text()}"))
-  }
-}
+// `screen` is a terminal emulator, which plays the program's output.
+type Game { child: exec.Child, screen: tui.Pane }
 
-fn main() {
+fn Game.start() -> Game {
   program = settings.program("PROGRAM") else panic("PROGRAM isn't set")
   options = exec.Start {
     input: :terminal,
@@ -23,27 +18,88 @@ fn main() {
     rows: 24,
     columns: 80,
     input_permit: exec.any_input(),
-    settings: [exec.EnvVar { name: "HOME", value: "." }],  // It saves in the script's empty folder.
+    // It saves in the script's empty folder.
+    settings: [exec.EnvVar { name: "HOME", value: "." }],
   }
 
   :started(child) = exec.start(program, options) else panic("it didn't start")
-  terminal = Exec.stream(child, :input) else panic("it has no terminal")
-  var screen = tui.Pane.new(80, 24, 0)
-  wait_for(terminal, edit screen, "Who Crosses First")
-  terminal.add("\r f".bytes)
-  wait_for(terminal, edit screen, "6/1800 across")
+  var game = Game { child, screen: tui.Pane.new(80, 24, 0) }
+  game.wait_for("Who Crosses First")
+  game
+}
 
-  // The Chute has the largest herd, and its crush makes the longest replay.
-  terminal.add("m\x1b[B\x1b[B\rn".bytes)
-  wait_for(terminal, edit screen, "A crush:")
-  terminal.add("w".bytes)
-  wait_for(terminal, edit screen, "when the flood came")
-  wait_for(terminal, edit screen, "Jams: 5,173 sweeps")
-  terminal.add("c".bytes)
-  wait_for(terminal, edit screen, "6.5s paused")
-  terminal.add("q".bytes)
+fn Game.send(self, keys: Str) {
+  terminal = Exec.stream(@child, :input) else panic("it has no terminal")
+  terminal.add(keys.bytes)
+}
+
+// Returns none once the program has ended, or if it's silent for this long.
+fn Game.output(self, patience: Duration = 10s) -> List<u8>? {
+  terminal = Exec.stream(@child, :input) else panic("it has no terminal")
+  tasks.limit_waits(patience, () => terminal.next()) catch _ { none }
+}
+
+fn Game.wait_for(edit self, text: Str, patience: Duration = 10s) {
+  while not @screen.frame(0).text().contains(text) {
+    output = @output(patience)
+    _ = @screen.push(output else panic("it didn't show {text}, but {@screen.frame(0).text()}"))
+  }
+}
+
+fn Game.press(edit self, keys: Str, text: Str) {
+  @send(keys)
+  @wait_for(text)
+}
+
+fn Game.quit(self) {
+  @send("q")
 
   // Read to the end, since it can't end while the terminal's buffer is full.
-  while tasks.limit_waits(10s, () => terminal.next()) is not none {}
-  if not exec.wait_for_end(child) is :exited(0) { panic("it didn't end cleanly") }
+  while @output() is not none {}
+  if not exec.wait_for_end(@child) is :exited(0) { panic("it didn't end cleanly") }
+}
+
+fn play_a_crush() {
+  var game = Game.start()
+  game.press("\r f", "6/1800 across")
+
+  // The Chute has the largest herd, and its crush makes the longest replay.
+  game.press("m\x1b[B\x1b[B\rn", "A crush:")
+  game.press("w", "when the flood came")
+  game.wait_for("Jams: 5,173 sweeps")
+  game.press("c", "6.5s paused")
+  game.quit()
+}
+
+fn play_thirty_days() {
+  var game = Game.start()
+  game.press("\x1b[B\x1b[B\rKkkk", "Steep far bank")
+  for round in 1..=15 {
+    game.press("renrxn", "branch {2 * round}")
+    game.wait_for("A crush: 5,173")
+  }
+
+  game.quit()
+  if io.read(".who-crosses-first").size >= 100_000 { panic("the file is too large") }
+}
+
+fn come_back_to_thirty_days() {
+  began = Clock.monotonic()
+  var game = Game.start()
+  if Clock.monotonic() - began > 1s { panic("the menu took over a second") }
+  game.press("\r", "Opening…")
+  game.wait_for("A crush: 5,173 sweeps out of jams.", patience: 120s)
+  game.wait_for("branch 30")
+  game.wait_for("97.1s paused")
+  game.send("b")
+  game.wait_for("Branch 29, from 28 at 0.0s: 0 paths, 1 eased bank, 0 patches", patience: 60s)
+  game.wait_for("2,047 across and 4,097 sweeps out of jams by 97.1s.")
+  game.quit()
+}
+
+fn main() {
+  play_a_crush()
+  io.remove(".who-crosses-first")
+  play_thirty_days()
+  come_back_to_thirty_days()
 }
