@@ -38,6 +38,8 @@ pub fn Diary.new(day: History) -> Diary {
   }
 }
 
+pub spec fn Try.spent(self) -> Int { @works.sum(work => work.tool.cost) }
+
 fn cost(works: [Work]) -> Int { works.sum(work => work.tool.cost) }
 
 // The try that the player was looking at.
@@ -48,11 +50,21 @@ pub fn Diary.spent(self) -> Int { cost(@shown().works_before(@tick + 1)) }
 
 // The least work spent by any try that was carried.
 pub fn Diary.best(self) -> Int? {
+  claim (result is none) == every attempt in @tries { attempt.outcome != :carried }
+  claim if result is some(least) {
+    (any attempt in @tries { attempt.outcome == :carried and attempt.spent() == least })
+      and every attempt in @tries { attempt.outcome != :carried or least <= attempt.spent() }
+  }
+
   @tries.filter(attempt => attempt.outcome == :carried).map(attempt => cost(attempt.works)).min()
 }
 
 // Checks all that can be checked without running a day.
 pub fn Diary.keeps_the_rules(self, source: River) -> Bool {
+  claim if result {
+    every attempt in @tries { attempt.spent() <= source.budget }
+  }
+
   dawn = source.land()
   @tries.get(@position) is some(shown)
     and @tick <= shown.end
@@ -62,6 +74,8 @@ pub fn Diary.keeps_the_rules(self, source: River) -> Bool {
 
 // The work is in order, and each piece suits the ground and can be paid for.
 fn Try.could_be_worked(self, dawn: Land) -> Bool {
+  claim if result { @spent() <= dawn.budget }
+
   var ground = dawn
   for work in @works {
     ground.shape(work.tool, work.tile, work.tick) catch _ { return false }
@@ -86,8 +100,18 @@ fn Try.works_before(self, tick: Int) -> List<Work> { @works.filter(work => work.
 pub fn Diary.relive(self, source: River) -> History {
   require @keeps_the_rules(source)
 
+  // Whatever the diary says, every moment is at this river, whose budget binds it.
+  claim if succeeds { result.now.river.value == source }
+  claim if succeeds {
+    every branch in result.branches {
+      branch.latest.site.land.works.sum(work => work.tool.cost) <= source.budget
+    }
+  }
+
   var day = History.new(source)
   for attempt in @tries {
+    invariant day.now.river.value == source
+
     if attempt.fork is some(fork) { start_branch(edit day, fork) }
     attempt.play_to(edit day, attempt.end)
     if Try.new(day.branch()) != attempt { fail CameOutDifferently {} }
@@ -101,6 +125,8 @@ pub fn Diary.relive(self, source: River) -> History {
 // The new branch starts without the work that its parent did at that tick, which it may not have
 // kept.
 fn start_branch(edit day: History, fork: Fork) {
+  claim day.now.river == (old day).now.river
+
   day.switch_to(fork.parent)
   day.seek(fork.tick)
   day.branch_off()
@@ -111,6 +137,8 @@ fn start_branch(edit day: History, fork: Fork) {
 
 // Runs `day` on to this tick, and does the work that falls due on the way.
 pub fn Try.play_to(self, edit day: History, tick: Size) {
+  claim day.now.river == (old day).now.river
+
   done = day.now.site.land.works.size
   for work in @works[done..].filter(later => later.tick <= tick) {
     day.seek(work.tick)

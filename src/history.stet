@@ -32,6 +32,7 @@ pub type Branch {
   claim @beats.size == @latest.tick and @film.size == @latest.tick + 1
   claim @film[@latest.tick] == @latest.value
   claim every tick, day in @film { day.tick == tick and day.herd.size == @latest.herd.size }
+  claim every day in @film { day.river == @latest.river }
   claim are_keyframes_of(@keyframes, @film)
   claim every tick, beat in @beats { is_record_of(beat, @film[tick], @film[tick + 1].herd) }
   claim every beat in @beats {
@@ -173,6 +174,7 @@ pub type History {
   pub readonly now: Frozen<World>,
 } where position < branches.size
   claim @branches[@position].film.get(@now.tick) == @now.value
+  claim every branch in @branches { branch.latest.river == @now.river }
 
 pub fn History.new(source: River) -> History {
   claim result.now.tick == 0 and result.now.river.value == source and result.branches.size == 1
@@ -222,6 +224,7 @@ spec fn History.keeps_every_try(self, before: History) -> Bool {
 
 // Goes to this tick, or to the end of the day if that comes first.
 pub fn History.seek(edit self, tick: Size) {
+  claim @now.river == (old @now).river
   claim @now.tick == tick or (@now.tick < tick and @now.is_over())
   claim @position == old @position and @has_same_branches_but(old self, @position)
   claim @branch().carries_on((old self).branch())

@@ -69,6 +69,13 @@ pub fn SaveFile.load(self, rivers: [River]) -> SavedGame? {
 
 // The file is replaced whole, or not at all.
 pub fn SaveFile.save(self, game: SavedGame) {
+  claim before io.save(_, _) {
+    SaveFile.lock returned _ and SaveFile.check_is_ours returned _
+  }
+
+  claim if succeeds { io.save returned _ }
+  claim never uses files except [files.read, io.save, SaveFile.lock]
+
   @lock()
   @check_is_ours()
   contents = game.encode(@version)

@@ -63,6 +63,13 @@ fn is_sealed(contents: [u8]) -> Bool {
 
 // `version` is the fingerprint of `rivers`. No day is run, so this is quick however many there are.
 pub fn decode(contents: [u8], rivers: [River], version: Fingerprint) -> SavedGame {
+  claim if succeeds { is_sealed(contents) }
+  claim if succeeds {
+    result.days.size == rivers.size and every at, day in result.days {
+      every attempt in day.tries { attempt.spent() <= rivers[at].budget }
+    }
+  }
+
   if contents.is_empty() { fail Flaw.empty }
   if not contents.starts_with(signature) { fail Flaw.not_a_game }
   (start, end) = (signature.size + fingerprint_size, contents.size - checksum_size)
@@ -73,6 +80,26 @@ pub fn decode(contents: [u8], rivers: [River], version: Fingerprint) -> SavedGam
   game = bytes.try_decode<SavedGame>(contents[start..end]) else fail Flaw.not_a_game
   if not game.keeps_the_rules(rivers) { fail Flaw.not_a_game }
   game
+}
+
+pub proof fn reads_back(game: SavedGame, rivers: [River], version: Fingerprint) {
+  require game.keeps_the_rules(rivers)
+
+  claim if game.encode(version) returns contents { try_decode(contents, rivers, version) == game }
+}
+
+pub proof fn any_changed_byte_is_refused(contents: [u8], at: Size, byte: u8) {
+  require is_sealed(contents), at < contents.size, byte != contents[at]
+
+  claim not is_sealed(contents.with_item_at(at, byte))
+
+  if at < contents.size - 4 {
+    crc.crc32_shows_change(0, contents[..contents.size - 4], at, byte)
+  }
+}
+
+fn try_decode(contents: [u8], rivers: [River], version: Fingerprint) -> SavedGame? {
+  decode(contents, rivers, version) catch _ { none }
 }
 
 fn SavedGame.keeps_the_rules(self, rivers: [River]) -> Bool {
