@@ -37,6 +37,25 @@ For a first game, press Enter and Space, and watch six go. Press `w` to see why 
 Esc. Then type `rplpkkhhe`, which rewinds, opens two paths and eases a bank, and press Space again.
 When the herd is over, `b` shows both tries.
 
+## Saving
+The game saves by itself, so you can stop at any moment. Every branch comes back, and the menu shows
+the least work that has carried each river.
+
+| Start it with | It keeps the game in |
+|-|-|
+| no option | `.who-crosses-first` in your home folder |
+| `--save FILE` | that file |
+| `--no-save` | no file. It starts a new game, and reads nothing |
+
+**To start afresh,** quit and remove the file, or name a new one with `--save`.
+
+It won't start on a file that's damaged, that's from a version with other rivers or herds, or that
+another game is using. It says why, and leaves the file alone. While it runs, it keeps an empty file
+beside that one, whose name ends in `.lock`. One that's left by a kill stops nobody.
+
+The file has just the work, so going back to a river runs its days again, once. That takes about a
+third of a second for each whole day at The Chute.
+
 ## What's proved
 - **Entering.** An animal enters the water only from a way down, before the flood, and when the
   swimmers that it can see number at least its threshold, plus the current, less its hunger. One that
@@ -70,9 +89,16 @@ When the herd is over, `b` shows both tries.
   just when it suits the ground and can be paid for. Work can be taken back, for its full cost, just
   at the tick when it was done. Doing or undoing it changes only its own tile, and leaves the herd and
   the crush count alone. A refusal changes nothing in any branch.
+- **The saved game.** One that passes the checks for loading reads back from its bytes just as it was.
+  With any one byte changed, it's refused. Whatever a file holds, no branch that's loaded or run again
+  from it has more work than its river allows. That a day which is run again is the one that was
+  played is only tested.
+- **Saving.** A save replaces the file in one step, and only after its checks that this game has the
+  lock and that nothing else has changed the file. What those two checks catch is only tested.
+- **Your best.** It's the least work of any branch that's noted as carried. Noting them is only tested.
 
-The proofs stop at the simulation, its history and the story's records. None covers a key or a screen.
-They take the land as it was read from a river's plan, and don't show that the game can't panic.
+The proofs stop at the simulation, its history, the story's records and saving. None covers a key or a
+screen. They take the land as it was read from a river's plan, and don't show that the game can't panic.
 
 ## What's only tested
 - The replay's words, tree, list and scene, which animals make up a crossing, who followed whom,
@@ -82,6 +108,10 @@ They take the land as it was read from a river's plan, and don't show that the g
 - Walking, how fast hunger rises, swimming and climbing out, with the numbers in NOTES.md.
 - That every animal stays on its own ground and the day ends, whatever work is done on each river.
 - That each river can be won, and that none is won by watching.
+- That after a restart every branch is the same at every moment, and every key does the same. That the
+  game's own saves always pass the checks for loading.
+- When the game saves, and what comes of a kill, a power cut, a failing disk or a second game. That a
+  file which is cut short or from another version is refused.
 - Reading the plans, finding routes, and drawing the map.
 
 ## What's checked as it runs
@@ -89,3 +119,6 @@ Indexes and arithmetic that the compiler couldn't prove safe, and a few things t
 granted, such as that a plan is well formed, that no animal is cut off from its band, and that every
 swimmer in a record or a sweep has a record of its own entry. If one fails during play, that key or
 frame is undone, and the last row says so. A bad plan stops the game as it starts.
+
+When a saved river is opened, each branch has to come out with the origin, work, length and verdict that
+the file gives it. If one doesn't, the game leaves without saving.
