@@ -6,6 +6,7 @@ import io
 import screen_io { ScreenIo }
 import settings
 import system { unquoted_line }
+import tasks
 import terminal
 import extra/term_ui as ui
 import ./app { App }
@@ -59,7 +60,9 @@ fn run_on_screen(edit app: App, file: SaveFile?, edit unsaved: Trouble?) -> ui.E
       ui_options,
       (edit draft, edit provider) => with ui.View = edit provider {
         catch_up(edit draft, file)
-        view.show(edit draft)
+
+        // After a signal, keys that were typed ahead mustn't use up the time that there is to save.
+        if tasks.yield_now() { view.show(edit draft) }
       },
     )
 

@@ -244,3 +244,17 @@ test "if the save on leaving fails, it says so once the screen is put back" with
     expect after.contains("who-crosses-first: not saved to d/game: its folder is missing")
   })
 }
+
+test "a signal doesn't wait behind keys that were typed ahead" with scenarios {
+  at_home(() => {
+    game = start()
+    press(game, "\r]]", "4.0s")
+    set_disk_fault(:slow(10ms))
+    game.type_text("px".repeat(200))
+    wait(1s)
+    game.signal(:term)
+    expect game.wait_for_exit(2s) is not none and read_file_bytes("{home_file}.lock") is none
+    set_disk_fault(:ok)
+    press(start(), "\r", "4.0s")
+  })
+}
