@@ -1,7 +1,11 @@
 # Notes
 
 ## Open questions about the spec
-None.
+- The ticket "Let me forget a branch" ends case 4 with `rp`, and expects "branch 2". But the cursor
+  stays put, on the steep bank at column 18, row 8, where a path is refused, and a refused key changes
+  nothing (rule 5). So `rp` starts no branch there, and `re` does. Was `re` meant?
+- That ticket doesn't say where a branch is "from" once its parent is forgotten. Is the rule below,
+  under "Other rules", the one that you want?
 
 ## What must always hold
 1. No animal enters the water unless the number that it can see crossing meets its own threshold,
@@ -18,6 +22,8 @@ None.
 9. What I come back to is exactly what I left: every branch, at every moment, down to who saw whom.
 10. A save is never half written, and the game never writes over a file that it couldn't read.
 11. No file, however it was made, gives me more work than the river allows.
+12. A branch is forgotten only by `d` and then `y`, and once that's saved it never comes back.
+13. A river always has at least one branch.
 
 ## Other rules
 - The "branching replay" is both a tree of who encouraged whom, and a day that can be rewound and
@@ -43,6 +49,15 @@ None.
 - A notice, such as a refusal, stays until the next key, or until a crossing starts or stops or the
   day ends.
 - A new branch keeps the work up to that moment, and not what the old branch did later.
+- Among the branches, `d` asks on the second row whether to forget the selected one. Any key but `y`,
+  or a paste, just withdraws the question, though `q` and Ctrl-C still leave. For an only branch, that
+  row refuses until the next key, which acts as usual.
+- Once a branch is forgotten, each later one's number goes down by one, and the one that took its
+  number is selected, or else the last. If I was on it, I'm at the end of the selected one. Otherwise I
+  keep my branch and my moment. The cursor stays put.
+- Branches that came from a forgotten one keep their whole day. They're now from its parent, at the
+  earlier of the two times, since that's when they left that parent. If it had none, they have none,
+  and show no "from".
 - The animal that tipped another is the one that made up the number it needed, counting those that
   it saw in the order that they went in. An animal that needed to see nobody is a leader.
 - A crossing is all the entries that are joined by who saw whom, or that were made at the same tick
@@ -65,16 +80,18 @@ None.
 - The menu shows the river that's selected behind it, and Esc goes to that river just as Enter does.
   A saved river's header is there at once, and the rest follows in a moment.
 - The menu's "Carried with 4 work" is the least spent by any carried branch of that river. Work that
-  was taken back isn't spent.
+  was taken back isn't spent, and a forgotten branch doesn't count.
 - A save has every branch, as far as it was run, each river's branch and moment, the selected river
   and the cursor. The game starts at the menu, paused, at normal speed, with sight off and no notice.
-- The game saves when work is done or taken back and when a branch first reaches its verdict, before
-  the screen shows either. It also saves on leaving by `q`, Ctrl-C, SIGTERM or a closed terminal.
+- The game saves when work is done or taken back, when a branch first reaches its verdict and when one
+  is forgotten, before the screen shows it. It also saves on leaving by `q`, Ctrl-C, SIGTERM or a closed
+  terminal.
 - The game refuses to start, with one line and exit 1, if the file can't be read, has no folder, is
   damaged, isn't a saved game, is from a version whose days could differ, or is in use by another
   game. A folder that can't be written doesn't stop it, though each save then fails.
 - A save that fails leaves the last good one, and its "Not saved:" notice replaces any other from that
   key. If it fails on leaving, standard error says so and `q` exits 1. Ctrl-C and signals end as usual.
+- A branch is forgotten even if the save fails. The notice is then on the branches' second row.
 - A save also fails if something else has changed the file since the game started.
 - Going back to a saved river runs its days again, once, behind "Opening…". Keys that are typed
   meanwhile, even `q` and Ctrl-C, wait their turn. If the days don't come out as the file says, which
