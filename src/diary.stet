@@ -84,9 +84,9 @@ fn Try.could_be_worked(self, dawn: Land) -> Bool {
   ground.works == @works and (@works.map(work => work.tick) + [@end]).is_sorted()
 }
 
-// Each try but the first leaves an earlier one before its end, and has the same work until then.
+// A try that has a parent leaves it before its end, and has the same work until then.
 fn Try.could_follow(self, earlier: [Try]) -> Bool {
-  fork = @fork else return earlier.is_empty()
+  fork = @fork else return true
   earlier.get(fork.parent) is some(parent)
     and fork.tick < parent.end
     and fork.tick <= @end
@@ -95,8 +95,15 @@ fn Try.could_follow(self, earlier: [Try]) -> Bool {
 
 fn Try.works_before(self, tick: Int) -> List<Work> { @works.filter(work => work.tick < tick) }
 
-// Runs every try again. Each shares its past with its parent, so this takes no more time or memory
-// than playing them did.
+// The first tick at which the two tries' work differs, or one of them ends.
+fn Try.parting_tick(self, other: Try) -> Size {
+  var alike = 0
+  while @works.get(alike) is some(work) and other.works.get(alike) == work { alike += 1 }
+  min(@works.get(alike)?.tick else @end, other.works.get(alike)?.tick else other.end)
+}
+
+// Runs every try again. Each starts from the earlier one that shares the most of its past, so this
+// takes no more time or memory than playing them did, even if their parent has been forgotten.
 pub fn Diary.relive(self, source: River) -> History {
   require @keeps_the_rules(source)
 
@@ -109,10 +116,15 @@ pub fn Diary.relive(self, source: River) -> History {
   }
 
   var day = History.new(source)
-  for attempt in @tries {
+  for at, attempt in @tries {
     invariant day.now.river.value == source
 
-    if attempt.fork is some(fork) { start_branch(edit day, fork) }
+    if @tries[..at].find_max_by(earlier => attempt.parting_tick(earlier)) is some(closest) {
+      day.switch_to(closest)
+      day.seek(attempt.parting_tick(@tries[closest]))
+      start_branch(edit day, attempt.fork)
+    }
+
     attempt.play_to(edit day, attempt.end)
     if Try.new(day.branch()) != attempt { fail CameOutDifferently {} }
   }
@@ -122,15 +134,12 @@ pub fn Diary.relive(self, source: River) -> History {
   day
 }
 
-// The new branch starts without the work that its parent did at that tick, which it may not have
-// kept.
-fn start_branch(edit day: History, fork: Fork) {
+// The new branch starts without the work that the old one did at this tick, which it may not share.
+fn start_branch(edit day: History, fork: Fork?) {
   claim day.now.river == (old day).now.river
 
-  day.switch_to(fork.parent)
-  day.seek(fork.tick)
-  day.branch_off()
-  for work in day.now.site.land.works.filter(done => done.tick == fork.tick) {
+  day.branch_off(fork)
+  for work in day.now.site.land.works.filter(done => done.tick == day.now.tick) {
     day.take_back(work.tile) catch _ { fail CameOutDifferently {} }
   }
 }

@@ -19,3 +19,30 @@ test "a diary that says what couldn't have happened isn't believed" {
     sample_river()
   ) fails CameOutDifferently {}
 }
+
+// A try that opens a path at each of these ticks, from left to right.
+fn paths_at(ticks: [Size], end: Size) -> Try {
+  works = List.filled_by(ticks.size, column => Work {
+    tool: :open_path,
+    tile: Tile { ..brush, column },
+    tick: ticks[column],
+    replaced: :brush,
+  })
+
+  Try { fork: none, works, end, outcome: none }
+}
+
+test "two tries part at the first work that just one of them did, or else at the earlier end" {
+  one = paths_at([5, 20], end: 50)
+  (other, tick) = each(
+    (paths_at([], end: 50), 5),
+    (paths_at([0, 20], end: 50), 0),
+    (paths_at([5, 30], end: 50), 20),
+    (paths_at([5], end: 10), 10),
+    (paths_at([5, 20, 40], end: 90), 40),
+    (paths_at([5, 20, 60], end: 90), 50),
+    (one, 50),
+  )
+
+  expect one.parting_tick(other) == tick and other.parting_tick(one) == tick
+}

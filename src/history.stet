@@ -275,13 +275,15 @@ pub fn History.take_back(edit self, tile: Tile) {
   @record(Frozen.of(changed))
 }
 
-// Starts a branch at the moment that's being looked at, with no change to the land.
-pub fn History.branch_off(edit self) {
-  require @is_rewound()
+// Starts a branch at the moment that's being looked at, with no change to the land. `fork` is where
+// it says that it came from.
+pub fn History.branch_off(edit self, fork: Fork?) {
+  claim identical(@branches, old @branches + [@branch()]) and @position == (old @branches).size
+  claim @branch().shares_past_with((old self).branch(), @now.tick) and @branch().end() == @now.tick
+  claim @branch().fork == fork and @now == old @now
 
-  claim @keeps_every_try(old self) and @now == old @now
-
-  @record(@now)
+  @branches.push(Frozen.of(@branch().ending_at(@now, fork)))
+  @position = @branches.size - 1
 }
 
 fn History.record(edit self, changed: Frozen<World>) {

@@ -80,11 +80,20 @@ test "a forged file is refused if its work or its branches break the rules" {
     Try { ..second, works: second.works + [path_at(3, 31)] },
     Try { ..second, works: second.works + [path_at(3, 20), path_at(4, 15)] },
     Try { ..second, works: second.works[1..] },
-    Try { ..second, fork: none },
     Try { ..second, fork: Fork { parent: 1, tick: 10 } },
     Try { ..game.days[0].tries[0], fork: Fork { parent: 0, tick: 30 } },
   )
 
+  expect decode_for(sample_river(), sample_bytes(game)) fails Flaw.not_a_game
+}
+
+test "any branch may be without a parent, and the first can't have one" {
+  var game = sample_game()
+  game.days[0].tries[1].fork = none
+  loaded = decode_for(sample_river(), sample_bytes(game))
+  expect Diary.new(loaded.days[0].relive(sample_river())) == game.days[0]
+
+  game.days[0].tries[0].fork = Fork { parent: each(0, 1), tick: 0 }
   expect decode_for(sample_river(), sample_bytes(game)) fails Flaw.not_a_game
 }
 
