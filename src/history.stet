@@ -60,6 +60,15 @@ spec fn is_record_of(beat: Beat, before: World, after: [Animal]) -> Bool {
     })
 }
 
+// This origin, once the branch at `forgotten` has gone. `its_fork` is that branch's own. A child of
+// it has the past of its grandparent until the earlier of the two forks.
+fn Fork.without(self, forgotten: Size, its_fork: Fork?) -> Fork? {
+  if @parent < forgotten { return self }
+  if @parent > forgotten { return Fork { parent: @parent - 1, tick: @tick } }
+  above = try its_fork
+  Fork { parent: above.parent, tick: min(@tick, above.tick) }
+}
+
 // The world one tick later. It's optional so that a claim needn't show that a step returns.
 fn stepped(day: World) -> World? {
   var next = day
@@ -242,6 +251,22 @@ pub fn History.switch_to(edit self, position: Size) {
   claim identical(@branches, old @branches) and @position == position
 
   (@position, @now) = (position, @branches[position].latest)
+}
+
+// Removes one branch. If it was being looked at, `now` goes to the end of the one that takes its
+// place, or else of the last.
+pub fn History.forget(edit self, forgotten: Size) {
+  require forgotten < @branches.size, @branches.size > 1
+
+  var kept = @branches
+  gone = kept.remove(forgotten)
+  for edit branch in kept[forgotten..] {
+    branch.edit_value(later => { later.fork = later.fork?.without(forgotten, gone.fork) })
+  }
+
+  position = if @position > forgotten { @position - 1 } else { min(@position, kept.size - 1) }
+  now = if @position == forgotten { kept[position].latest } else { @now }
+  self = History { branches: kept, position, now }
 }
 
 pub fn History.shape(edit self, tool: Tool, tile: Tile) {

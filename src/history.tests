@@ -65,6 +65,24 @@ fn Model.change(edit self, change: fn(edit World) fails land.Refusal) -> Bool {
   true
 }
 
+fn Model.forget(edit self, forgotten: Size) {
+  gone = @films.remove(forgotten)
+  for edit film in @films {
+    if film.fork is some(fork) and fork.parent == forgotten {
+      film.fork = gone.fork.map(above => Fork { ..above, tick: min(above.tick, fork.tick) })
+    } else if edit film.fork is some(fork) and fork.parent > forgotten {
+      fork.parent -= 1
+    }
+  }
+
+  if @position == forgotten {
+    if @position == @films.size { @position -= 1 }
+    @tick = @films[@position].beats.size
+  } else if @position > forgotten {
+    @position -= 1
+  }
+}
+
 // There are few enough of these that moves often name the same one. Together they cost more than
 // the budget, and two are on ground that's already a way down.
 const jobs: List<(Tool, Tile)> = [
@@ -77,7 +95,7 @@ const jobs: List<(Tool, Tile)> = [
 
 type Job = Int where 0 <= it < 11
 type Tick = Int where 0 <= it <= 1000
-type Move = seek(Tick) | skip(i8) | shape(Job) | take_back(Job) | switch(u8)
+type Move = seek(Tick) | skip(i8) | shape(Job) | take_back(Job) | switch(u8) | forget(u8)
 type Moves = List<Move> where it.size <= 12
 
 fn make_move(edit day: History, edit model: Model, move: Move) {
@@ -91,6 +109,10 @@ fn make_move(edit day: History, edit model: Model, move: Move) {
       model.position = choice % model.films.size
       model.tick = model.films[model.position].beats.size
       day.switch_to(model.position)
+    }
+    :forget(choice) => if model.films.size > 1 {
+      day.forget(choice % model.films.size)
+      model.forget(choice % model.films.size)
     }
     :shape(job) => {
       (tool, tile) = jobs[job]
@@ -219,4 +241,34 @@ test "a diary keeps work that was done in the flood" {
   set_time_limit(120s)
   caught: List<Move> = [:seek(880), :shape(8), :seek(1000), :seek(930), :shape(1), :seek(1000)]
   check_sittings(closed_river(), [caught], stride: 7)
+}
+
+// The first branch has two children, of which one has the same work and ends where it starts. The
+// other has a child from after its own start, and one from before.
+const family: List<Move> = [:seek(10), :shape(0), :seek(90)]
+  + [:seek(60), :shape(1), :take_back(1)]
+  + [:switch(0), :seek(60), :shape(2), :seek(100)]
+  + [:seek(80), :shape(3), :seek(90)]
+  + [:switch(2), :seek(10), :take_back(0), :seek(40)]
+
+test "the children of a forgotten branch are from its parent, or from none" {
+  (forgotten, origins) = each(
+    (u8(0), "none, none, 1 at 80, 1 at 10"),
+    (u8(1), "none, 0 at 60, 1 at 80, 1 at 10"),
+    (u8(2), "none, 0 at 60, 0 at 60, 0 at 10"),
+    (u8(3), "none, 0 at 60, 0 at 60, 2 at 10"),
+  )
+
+  day = checked_history(rough_river(), family + [:forget(forgotten)], stride: 1)
+  expect day.branches
+      .map(branch => branch.fork.map(fork => "{fork.parent} at {fork.tick}") else "none")
+      .join(", ")
+    == origins
+}
+
+test "whichever branches are forgotten, and from wherever, the rest come back from a diary" {
+  set_time_limit(120s)
+  (shown, first, second) = (u8(each(0, 2, 4)), u8(each(0..5)), u8(each(0..4)))
+  rewound: List<Move> = family + [:switch(shown), :seek(30), :forget(first)]
+  check_sittings(rough_river(), [rewound, [:forget(second), :shape(4)]], stride: 10)
 }
