@@ -23,6 +23,7 @@ It needs a terminal of 80 by 24 with Braille characters, and draws twice as larg
 | `w` | Replay the crossings |
 | `c` | In the replay, go to the tile where jams swept the most away |
 | `b` | Compare the branches |
+| `d` | Among the branches, forget the selected one for good. It asks first, and `y` says yes |
 | `m` `?` `q` | Choose one of the four rivers, help, quit |
 
 In the replay, ◆ marks a leader, ● an animal that tipped others into going, and ○ one that didn't.

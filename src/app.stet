@@ -16,8 +16,9 @@ pub table Speed | ticks_per_frame: Size | period: Duration | title: Str {
   slow          | 1                     | 400ms            | "¼×"
 }
 
-// `largest` has the largest crossing of each branch, or none if nobody went in.
-pub data Comparison { largest: List<Summary?>, selected: Size }
+// `largest` has the largest crossing of each branch, or none if nobody went in. While
+// `is_asking`, the next key says whether to forget the selected one.
+pub data Comparison { largest: List<Summary?>, selected: Size, is_asking: Bool = false }
 
 // While it's `opening`, whoever runs the view has to open the selected day, and call `resume`.
 // If the saved game turns out to be forged, it's `cannot_open`, which ends the game.
@@ -37,6 +38,7 @@ pub type Notice =
   | day_is_over
   | branched
   | nothing_to_replay
+  | only_branch
   | not_saved(reason: Text)
 
 // Each river keeps its own day, so that the player can come back to it. `river` is the one shown,
@@ -119,6 +121,28 @@ pub fn App.open_branches(edit self) {
 pub fn App.switch_branch(edit self, position: Size) {
   @day().switch_to(position)
   @open(:bank)
+}
+
+pub fn App.ask_to_forget(edit self) {
+  if @day().branches.size == 1 {
+    @notice = :only_branch
+  } else if edit @screen is :branches(comparison) {
+    comparison.is_asking = true
+  }
+}
+
+// Answers the question whether to forget the selected branch. Does nothing if it isn't being asked.
+pub fn App.answer(edit self, is_yes: Bool) {
+  :branches(asked) = @screen else return
+  var comparison = Comparison { ..asked, is_asking: false }
+  if asked.is_asking and is_yes {
+    @day().forget(asked.selected)
+    comparison.largest.remove(asked.selected)
+    comparison.selected = min(asked.selected, @day().branches.size - 1)
+    @is_save_due = true
+  }
+
+  @screen = :branches(comparison)
 }
 
 // Goes back to the bank, paused at this time and place.

@@ -55,6 +55,7 @@ fn other_keys() {
   key("w", "Replay each crossing, to see who encouraged whom and why it ended.")
   key("c", "In the replay, go to the tile where jams swept the most away.")
   key("b", "Compare the branches, or go back to one.")
+  key("d", "Among the branches, forget the selected one. It asks first.")
   key("m", "Choose another river. The game saves by itself, so quit when you like.")
 }
 

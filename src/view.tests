@@ -60,6 +60,7 @@ test "the help fits the screen, and closes" {
   player.press("?")
   expect player.sees("Open a path") and player.sees("esc back") and not player.sees("…")
   expect player.sees("c        In the replay, go to") and player.sees("Choose another river.")
+  expect player.sees("d        Among the branches, forget")
   expect player.sees("The game saves by itself, so quit when you like.")
   player.press(escape)
   expect player.state.screen == :bank

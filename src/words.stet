@@ -49,6 +49,7 @@ pub fn notice(news: Notice) -> Text {
       "That work was done at {clock(tick)}. Rewind to then to take it back."
     :day_is_over => "The day is over. Press r or [ to rewind it."
     :nothing_to_replay => "Nobody has gone in yet. Press space to let the day run."
+    :only_branch => "The only branch can't be forgotten."
     :not_saved(reason) => "Not saved: {reason}."
     :branched => "This starts a new branch. Press b to compare it with the old one."
   }
@@ -141,6 +142,10 @@ pub fn branch_title(position: Size, branch: Branch) -> Text {
   banks = works.count(work => work.tool is :ease_bank).with_noun("eased bank", "eased banks")
   patches = works.count(work => work.tool is :lay_grazing).with_noun("patch", "patches")
   "Branch {position + 1}{origin}: {paths}, {banks}, {patches}"
+}
+
+pub fn forget_question(position: Size) -> Text {
+  "Forget branch {position + 1}? Press y to forget it, or any other key to keep it."
 }
 
 pub fn branch_summary(branch: Branch, largest: Summary?) -> Text {
