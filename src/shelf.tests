@@ -33,6 +33,22 @@ test "every branch comes back, with its origin, its work and its verdict" {
   expect player.reads("by 76.2s.") and player.reads("by 59.5s.")
 }
 
+test "a branch comes back whole when the one that it came from has been forgotten" {
+  set_time_limit(120s)
+  (ups, first, best) = each(
+    (1, "Branch 1: 0 paths, 0 eased banks, 0 patches Fizzled", "Carried with 6 work"),
+    (2, "Branch 1: 2 paths, 1 eased bank, 0 patches Carried", "Carried with 4 work"),
+  )
+
+  var player = after_restart("nrplpkkhhenrhenb{up.repeat(ups)}dy")
+  expect player.sees(best)
+  player.press("\r")
+  expect player.sees("59.5s") and player.sees("branch 2")
+  player.press("b")
+  expect player.reads(first) and not player.sees("Branch 3")
+  expect player.reads("Branch 2, from 1 at 0.0s: 2 paths, 2 eased banks, 0 patches Carried")
+}
+
 test "work can still be taken back just at the moment when it was done" {
   var player = after_restart("]]]p")
   player.press("\r")
@@ -110,11 +126,14 @@ const strokes: List<Text> = [
   "b",
   "b{up}\r",
   "b{up}w",
+  "bdyb",
+  "b{up}dyb",
+  "b{up}{up}dy",
   "m{down}\r",
   "m{up}\r",
 ]
 
-type Stroke = Int where 0 <= it < 21
+type Stroke = Int where 0 <= it < 24
 type Strokes = List<Stroke> where it.size <= 10
 
 // Both games go to the menu, and one of them is restarted there.

@@ -97,9 +97,62 @@ fn come_back_to_thirty_days() {
   game.quit()
 }
 
+// The file that's left is the very one that two days make, so it opens just as fast.
+fn forget_all_but_two_days() {
+  var game = Game.start()
+  game.press("\rb", "Branch 30,")
+  game.send("dy".repeat(28))
+  game.quit()
+  left = io.read(".who-crosses-first")
+
+  game = Game.start()
+  game.press("\r", "A crush: 5,173 sweeps out of jams.")
+  game.wait_for("branch 2 ")
+  game.wait_for("97.1s paused")
+  game.quit()
+
+  io.remove(".who-crosses-first")
+  game = Game.start()
+  game.press("\x1b[B\x1b[B\rKkkkrenrxn", "A crush: 5,173")
+  game.quit()
+  if io.read(".who-crosses-first") != left { panic("the forgotten days left something behind") }
+}
+
+// Goes from the menu to the bank. The help shows only once the river is open.
+fn Game.time_opening(edit self) -> Duration {
+  began = Clock.monotonic()
+  @send("\r?")
+  @wait_for("Each dot is one animal", patience: 120s)
+  taken = Clock.monotonic() - began
+  @press("?", "work left")
+  taken
+}
+
+// Thirty branches leave the first at 88.0s. Without it, they mustn't each be run from dawn.
+fn forget_a_parent_of_thirty() {
+  var game = Game.start()
+  game.press("\rJJHHHHn", "Fizzled:")
+  for number in 2..=31 { game.press("b\x1b[H\r[gl", "branch {number}") }
+  game.quit()
+
+  game = Game.start()
+  with_parent = game.time_opening()
+  game.press("b\x1b[Hdy", "Branch 2: 0 paths, 0 eased banks, 1 patch")
+  game.quit()
+
+  game = Game.start()
+  if game.time_opening() > with_parent * 3 + 1s { panic("forgetting made it slower to open") }
+  game.wait_for("branch 30")
+  game.wait_for("88.0s paused")
+  game.quit()
+}
+
 fn main() {
   play_a_crush()
   io.remove(".who-crosses-first")
   play_thirty_days()
   come_back_to_thirty_days()
+  forget_all_but_two_days()
+  io.remove(".who-crosses-first")
+  forget_a_parent_of_thirty()
 }
