@@ -48,6 +48,9 @@ the least work that has carried each river.
 | `--save FILE` | that file |
 | `--no-save` | no file. It starts a new game, and reads nothing |
 
+**To forget one branch,** press `b`, select it, and press `d` and then `y`. Later branches are renumbered.
+Those that came from it stay as they were, and are now from its parent, if it had one.
+
 **To start afresh,** quit and remove the file, or name a new one with `--save`.
 
 It won't start on a file that's damaged, that's from a version with other rivers or herds, or that
@@ -55,7 +58,7 @@ another game is using. It says why, and leaves the file alone. While it runs, it
 beside that one, whose name ends in `.lock`. One that's left by a kill stops nobody.
 
 The file has just the work, so going back to a river runs its days again, once. That takes about a
-third of a second for each whole day at The Chute.
+third of a second for each whole day at The Chute, and what branches have in common is run only once.
 
 ## What's proved
 - **Entering.** An animal enters the water only from a way down, before the flood, and when the
@@ -86,6 +89,10 @@ third of a second for each whole day at The Chute.
 - **Rewinding.** Going back to a tick gives the very world that the day first ran through, with any
   work done at that tick. Work in the past adds a branch with the same past, and changes no other.
   Work at a branch's end changes only that moment. Running on changes nothing that has happened.
+- **Forgetting.** It removes just one branch, and the others keep their order and all of their days. You
+  keep your branch and moment, unless you were on that one. Then you're at the end of the next, or else
+  of the last. If each branch had the past of the one that it's from, it still does. That only `d` and
+  then `y` forgets one, that it's the selected one and that it never comes back are only tested.
 - **Work.** It never costs more than the river's budget. Until the day is over, a tool is accepted
   just when it suits the ground and can be paid for. Work can be taken back, for its full cost, just
   at the tick when it was done. Doing or undoing it changes only its own tile, and leaves the herd and
@@ -111,6 +118,7 @@ screen. They take the land as it was read from a river's plan, and don't show th
 - That each river can be won, and that none is won by watching.
 - That after a restart every branch is the same at every moment, and every key does the same. That the
   game's own saves always pass the checks for loading.
+- Which branch the children of a forgotten one are from, and that `d` refuses a river's only branch.
 - When the game saves, and what comes of a kill, a power cut, a failing disk or a second game. That a
   file which is cut short or from another version is refused.
 - Reading the plans, finding routes, and drawing the map.

@@ -133,6 +133,16 @@ pub fn App.ask_to_forget(edit self) {
 
 // Answers the question whether to forget the selected branch. Does nothing if it isn't being asked.
 pub fn App.answer(edit self, is_yes: Bool) {
+  // No day changes without a yes to the question, and then a save is due.
+  claim if is_yes and (old @screen) is :branches(before) and before.is_asking {
+    @is_save_due
+  } else {
+    identical(@days, old @days)
+  }
+
+  // One question is never answered twice.
+  claim if @screen is :branches(after) { not after.is_asking }
+
   :branches(asked) = @screen else return
   var comparison = Comparison { ..asked, is_asking: false }
   if asked.is_asking and is_yes {

@@ -137,6 +137,14 @@ spec fn Branch.shares_past_with(self, other: Branch, tick: Int) -> Bool {
     and @beats[..tick] == other.beats[..tick]
 }
 
+// The branch that this one names as its parent is among these, had the same past, and went on.
+spec fn Branch.has_true_origin(self, earlier: [Frozen<Branch>]) -> Bool {
+  fork = @fork else return true
+  earlier.get(fork.parent) is some(parent)
+    and fork.tick < parent.end()
+    and @shares_past_with(parent, fork.tick)
+}
+
 // Runs the day on to this tick, or until it's over.
 fn Branch.run_to(edit self, tick: Size) {
   claim @carries_on(old self)
@@ -253,10 +261,31 @@ pub fn History.switch_to(edit self, position: Size) {
   (@position, @now) = (position, @branches[position].latest)
 }
 
+spec fn History.has_true_origins(self) -> Bool {
+  every at, branch in @branches { branch.has_true_origin(@branches[..at]) }
+}
+
 // Removes one branch. If it was being looked at, `now` goes to the end of the one that takes its
 // place, or else of the last.
 pub fn History.forget(edit self, forgotten: Size) {
   require forgotten < @branches.size, @branches.size > 1
+
+  // Just that branch goes. The others keep their order, and every moment and record of their days.
+  claim @branches.size == (old @branches).size - 1
+  claim every at, branch in @branches {
+    was = (old @branches)[if at < forgotten { at } else { at + 1 }]
+    branch.film == was.film and branch.beats == was.beats
+  }
+
+  claim if old @position == forgotten {
+    @position == min(forgotten, @branches.size - 1) and @now == @branch().latest
+  } else {
+    @now == old @now
+      and old @position == if @position < forgotten { @position } else { @position + 1 }
+  }
+
+  // No branch is left saying that it's from one whose past it never had.
+  claim if (old self).has_true_origins() { @has_true_origins() }
 
   var kept = @branches
   gone = kept.remove(forgotten)
