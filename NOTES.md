@@ -51,7 +51,8 @@
 - A new branch keeps the work up to that moment, and not what the old branch did later.
 - Among the branches, `d` asks on the second row whether to forget the selected one. Any key but `y`,
   or a paste, just withdraws the question, though `q` and Ctrl-C still leave. For an only branch, that
-  row refuses until the next key, which acts as usual.
+  row refuses until the next key, which acts as usual. While the terminal is too small to show the
+  question, `y` withdraws it too.
 - Once a branch is forgotten, each later one's number goes down by one, and the one that took its
   number is selected, or else the last. If I was on it, I'm at the end of the selected one. Otherwise I
   keep my branch and my moment. The cursor stays put.

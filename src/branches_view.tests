@@ -101,6 +101,16 @@ test "q and Ctrl-C leave from the question, and keep the branch" {
   expect player.session.has_quit() and ends(player) == [1, 2]
 }
 
+test "any key withdraws the question while the terminal is too small to show it" {
+  var player = among_branches(2)
+  player.press("d")
+  player.session.resize((79, 24))
+  player.press(each("n", "y"))
+  player.session.resize((80, 24))
+  player.press("y")
+  expect second_row(player) == hint and ends(player) == [1, 2]
+}
+
 test "forgetting my own branch leaves me at the end of the selected one" {
   set_time_limit(120s)
   var player = after_keys(rivers.all[0], "nrplpkkhhenrhenbdy")

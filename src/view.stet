@@ -24,6 +24,12 @@ pub fn show(edit state: App) {
       })
     } else {
       ui.text("The river needs a terminal of 80 by 24. Make this one larger, or press q to quit.")
+
+      // Any key withdraws a question that can't be seen.
+      ui.intercept_keys(_ => {
+        state.answer(is_yes: false)
+        false
+      })
     }
   })
 
