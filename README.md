@@ -61,37 +61,39 @@ The file has just the work, so going back to a river runs its days again, once. 
 third of a second for each whole day at The Chute, and what branches have in common is run only once.
 
 ## What's proved
+A tick is a tenth of a second, and a sweep is one time that an animal is swept away.
+
 - **Entering.** An animal enters the water only from a way down, before the flood, and when the
-  swimmers that it can see number at least its threshold, plus the current, less its hunger. One that
-  meets all that does go in, unless another takes its way down at that tick. Each takes only one.
-  A threshold never changes, and hunger never falls, or rises by more than one in a tick.
-- **Sight and current.** An animal sees nine tiles in a straight line, unless brush or rock is on it.
-  The count that it acts on is never out of date. Until the flood, the current is its column's flow,
-  and one more for every ten seconds.
+  swimmers that it can see number at least its threshold, plus the current, less its hunger. A way
+  down takes one animal a tick, and an animal that's ready goes in unless another takes its turn.
+  A threshold never changes. Hunger never falls, and rises by at most one in a tick.
+- **Sight and current.** An animal sees nine tiles in a straight line, unless brush or rock is in the
+  way. The count that it acts on is never out of date. Until the flood, the current at each place
+  rises by one every ten seconds.
 - **The record.** A branch has one record for each time that an animal went in, and no others. It has
   the animal's true threshold, hunger and current, and lists exactly the swimmers that it could see:
   none added, none missing and none twice.
-- **The story.** The story behind the replay has every record, unchanged. It names as tipper the one
-  that made up the animal's number, and as leaders just those who needed to see nobody.
+- **Who tipped whom.** The replay is built from every record, unchanged. The animal that tipped another
+  is the one that made up the number it needed, and the leaders are just those who needed to see nobody.
 - **Sweeps.** A branch has one record for each sweep out of a jam, with the animal's last tick and tile
-  there. The story gives each to exactly one crossing, so its crossings add up to the crush count.
+  there. Each belongs to exactly one crossing, so the crossings add up to the crush count.
   That it's the right crossing is only tested.
-- **Counts.** A crossing's size and a lull's count are never larger than the herd. That they're exact
-  is only tested, as are the numbers followed and tipped that the replay shows.
-- **The total.** The herd is always as large as the river's bands, and the counts of waiting,
-  swimming, swept and across add up to it. A swimmer tires at every tick, up to a limit. One that's
-  swept away is back at the bottom right 61 ticks later.
+- **Counts.** The number that went in, for a crossing or when the water empties, is never larger than
+  the herd. That it's exact is only tested, as are the replay's numbers followed and tipped.
+- **The total.** The herd's size never changes, and the counts of waiting, swimming, swept and across
+  add up to it. A swimmer tires at every tick, so none swims for ever. One that's swept away is back
+  at the bottom right 61 ticks later.
 - **Jams.** A jam is 15 or more swimmers on a tile as a tick begins. Only those in one tire faster
   than a lone swimmer would, and just the sweeps out of one count toward a crush.
 - **The verdict.** It comes just when everyone is across, or the flood has come and nobody is
   swimming or swept. It's a crush past one counted sweep for every twenty animals, and otherwise
   carried if nine in ten are across.
-- **Rewinding.** Going back to a tick gives the very world that the day first ran through, with any
+- **Rewinding.** Going back to a tick gives the herd and the land just as they were, with any
   work done at that tick. Work in the past adds a branch with the same past, and changes no other.
   Work at a branch's end changes only that moment. Running on changes nothing that has happened.
 - **Forgetting.** It removes just one branch, and the others keep their order and all of their days. You
   keep your branch and moment, unless you were on that one. Then you're at the end of the next, or else
-  of the last. If each branch had the past of the one that it's from, it still does. That only `d` and
+  of the last. If every branch's "from" was true before, none is false after. That only `d` and
   then `y` forgets one, that it's the selected one and that it never comes back are only tested.
 - **Work.** It never costs more than the river's budget. Until the day is over, a tool is accepted
   just when it suits the ground and can be paid for. Work can be taken back, for its full cost, just
@@ -99,14 +101,16 @@ third of a second for each whole day at The Chute, and what branches have in com
   the crush count alone. A refusal changes nothing in any branch.
 - **The saved game.** One that passes the checks for loading reads back from its bytes just as it was.
   With any one byte changed, it's refused. Whatever a file holds, no branch that's loaded or run again
-  from it has more work than its river allows. That a day which is run again is the one that was
-  played is only tested.
-- **Saving.** A save replaces the file in one step, and only after its checks that this game has the
-  lock and that nothing else has changed the file. What those two checks catch is only tested.
-- **Your best.** It's the least work of any branch that's noted as carried. Noting them is only tested.
+  from it has more work than its river allows.
+- **Saving.** A save replaces the file in one step, and only after two checks: for another game that's
+  using it, and for a change by something else. What they catch is only tested, and the second misses
+  a copy of anything that this run has loaded or saved. **So quit before you put a backup back.**
+- **Your best.** It's the least work of any branch that's marked as carried. That the marks are right is
+  only tested, and the menu takes the file's word for them until that river is opened.
 
-The proofs stop at the simulation, its history, the story's records and saving. None covers a key or a
-screen. They take the land as it was read from a river's plan, and don't show that the game can't panic.
+The proofs don't reach across a restart. That the file is given the game you played, and that its days
+come back the same, are only tested. No proof covers a key or a screen, or reading a river's map, and
+none shows that the game can't panic.
 
 ## What's only tested
 - The replay's words, tree, list and scene, which animals make up a crossing, who followed whom,
@@ -129,5 +133,5 @@ granted, such as that a plan is well formed, that no animal is cut off from its 
 swimmer in a record or a sweep has a record of its own entry. If one fails during play, that key or
 frame is undone, and the last row says so. A bad plan stops the game as it starts.
 
-When a saved river is opened, each branch has to come out with the origin, work, length and verdict that
+When a saved river is opened, each branch has to come out with the work, length and verdict that
 the file gives it. If one doesn't, the game leaves without saving.
