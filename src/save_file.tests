@@ -93,6 +93,53 @@ test "a save never writes over what something else has put there" {
   expect io.read("game") == contents
 }
 
+// There are few games, so that a copy is often of one that was saved, or that failed to be.
+type FewGames = Int where 0 <= it < 3
+type DiskStep = Int where 0 <= it < 8
+type Happening = save(FewGames, failing: DiskStep?) | copy_in(FewGames) | remove
+
+fn bytes_of(game: FewGames) -> List<u8> {
+  game_at(game).encode(saved_game.fingerprint([sample_river()]))
+}
+
+fn on_disk() -> List<u8>? {
+  io.read("game") catch io.Error { reason: :missing, .. } { none }
+}
+
+fn try_to_save(game: FewGames) -> Trouble? {
+  file_at("game").save(game_at(game)) catch why { return why }
+  none
+}
+
+// What's ours is found by watching the disk, and not by asking the game.
+test "a save goes ahead just if the file is missing, or is what the game last loaded or put there" (
+  first: FewGames?,
+  happenings: List<Happening>,
+) {
+  if first is some(game) { io.save("game", bytes_of(game)) }
+  _ = load("game")
+  var ours = on_disk()
+  for happening in happenings {
+    before = on_disk()
+    match happening {
+      :copy_in(game) => io.save("game", bytes_of(game))
+      :remove => io.remove("game")
+      :save(game, failing) => {
+        if failing is some(step) { Fs.failing_changes = [step] }
+        why = try_to_save(game)
+        Fs.failing_changes = []
+        if before is not none and before != ours {
+          expect why == :replaced and on_disk() == before
+        } else {
+          expect why is none or (failing is not none and why != :replaced)
+          expect on_disk() == bytes_of(game) or (why is not none and on_disk() == before)
+          if on_disk() != before { ours = on_disk() }
+        }
+      }
+    }
+  }
+}
+
 test "whichever step of a save fails, the file is whole, and the next save works" {
   expect load("game") is none
   file_at("game").save(game_at(1))

@@ -357,3 +357,19 @@ test "an identical copy of the file is no change, and a missing one is made agai
     press(start("--save s"), "\r", "work left 7")
   })
 }
+
+test "wherever in a save a backup is put back, it's left alone" with scenarios {
+  pause = each(0..12)
+  at_home(() => {
+    game = start("--save s")
+    press(game, "\rp", "work left 9")
+    backup = saved_bytes()
+    press(game, "lp", "work left 8")
+    set_disk_fault(:slow(10ms))
+    game.type_text("lp")
+    wait(5ms + 10ms * pause)
+    write_file("s", backup)
+    game.type_text("q")
+    expect game.wait_for_exit(2s) == 1 and saved_bytes() == backup
+  })
+}
