@@ -24,6 +24,7 @@
 11. No file, however it was made, gives me more work than the river allows.
 12. A branch is forgotten only by `d` and then `y`, and once that's saved it never comes back.
 13. A river always has at least one branch.
+14. The game never writes over a file that something else has changed.
 
 ## Other rules
 - The "branching replay" is both a tree of who encouraged whom, and a day that can be rewound and
@@ -93,7 +94,9 @@
 - A save that fails leaves the last good one, and its "Not saved:" notice replaces any other from that
   key. If it fails on leaving, standard error says so and `q` exits 1. Ctrl-C and signals end as usual.
 - A branch is forgotten even if the save fails. The notice is then on the branches' second row.
-- A save also fails if something else has changed the file since the game started.
+- A save also fails, with "something else has changed it", if the file holds anything but what this game
+  last loaded or put there, even an earlier save of its own. Its own failed save is no such change, nor
+  is an identical copy. A missing file is made again.
 - Going back to a saved river runs its days again, once, behind "Opening…". Keys that are typed
   meanwhile, even `q` and Ctrl-C, wait their turn. If the days don't come out as the file says, which
   takes a forged file, the game leaves with exit 1 and doesn't save.

@@ -53,6 +53,10 @@ Those that came from it stay as they were, and are now from its parent, if it ha
 
 **To start afresh,** quit and remove the file, or name a new one with `--save`.
 
+**If you put a backup back during play,** or change the file in any other way, the game leaves it alone
+and its saves fail. Quit, and start again to play from the backup. It looks at the file just before it
+replaces it, so only a change in that very instant can be missed.
+
 It won't start on a file that's damaged, that's from a version with other rivers or herds, or that
 another game is using. It says why, and leaves the file alone. While it runs, it keeps an empty file
 beside that one, whose name ends in `.lock`. One that's left by a kill stops nobody.
@@ -103,8 +107,7 @@ A tick is a tenth of a second, and a sweep is one time that an animal is swept a
   With any one byte changed, it's refused. Whatever a file holds, no branch that's loaded or run again
   from it has more work than its river allows.
 - **Saving.** A save replaces the file in one step, and only after two checks: for another game that's
-  using it, and for a change by something else. What they catch is only tested, and the second misses
-  a copy of anything that this run has loaded or saved. **So quit before you put a backup back.**
+  using it, and for a change by something else. What they catch is only tested.
 - **Your best.** It's the least work of any branch that's marked as carried. That the marks are right is
   only tested, and the menu takes the file's word for them until that river is opened.
 

@@ -26,13 +26,15 @@ fn trouble(failure: io.Error) -> Trouble {
 }
 
 // What this game has of the file. It's kept out of the app's state, which a panic would roll back.
-pub shared port Tenancy = Tenant { keep_lock, has_lock, remember, knows }
+pub shared port Tenancy = Tenant { keep_lock, has_lock, remember, attempt, settle, is_ours }
 
 data Lock { file: io.File, identity: io.Stat }
 
-// `known` has a digest of all that this game has loaded or tried to save. A save that fails may
-// still have replaced the file.
-pub type Tenant { lock: Lock? = none, known: Set<[u8; 32]> = Set() }
+type Digest = [u8; 32]
+
+// `ours` is what this game last loaded or put there. A save that fails may still have replaced the
+// file, so its bytes are `attempted` until the file is next read.
+pub type Tenant { lock: Lock? = none, ours: Digest? = none, attempted: Digest? = none }
 
 pub fn Tenant.new() -> Tenant { Tenant {} }
 
@@ -44,9 +46,19 @@ pub fn Tenant.has_lock(self, identity: io.Stat) -> Bool {
   @lock is some(held) and held.identity.is_same_file(identity)
 }
 
-pub fn Tenant.remember(edit self, contents: [u8]) { @known.add(sha256.sha256(contents)) }
+pub fn Tenant.remember(edit self, contents: [u8]) {
+  (@ours, @attempted) = (sha256.sha256(contents), none)
+}
 
-pub fn Tenant.knows(self, contents: [u8]) -> Bool { @known.has(sha256.sha256(contents)) }
+pub fn Tenant.attempt(edit self, contents: [u8]) { @attempted = sha256.sha256(contents) }
+
+// Learns from what's in the file whether a failed save had replaced it.
+pub fn Tenant.settle(edit self, found: [u8]?) {
+  if found is some(contents) and @attempted == sha256.sha256(contents) { @ours = @attempted }
+  @attempted = none
+}
+
+pub fn Tenant.is_ours(self, contents: [u8]) -> Bool { @ours == sha256.sha256(contents) }
 
 pub type SaveFile { pub readonly path: Path, version: Fingerprint }
 
@@ -69,18 +81,33 @@ pub fn SaveFile.load(self, rivers: [River]) -> SavedGame? {
 
 // The file is replaced whole, or not at all.
 pub fn SaveFile.save(self, game: SavedGame) {
-  claim before io.save(_, _) {
-    SaveFile.lock returned _ and SaveFile.check_is_ours returned _
+  claim before io.update(_, _, _, _) {
+    SaveFile.lock returned _ and SaveFile.contents returned _ and check_is_ours returned _
   }
 
-  claim if succeeds { io.save returned _ }
-  claim never uses files except [files.read, io.save, SaveFile.lock]
+  claim if succeeds { io.update returned _ }
+  claim never uses files except [files.read, io.update, SaveFile.lock]
 
   @lock()
-  @check_is_ours()
+  found = @contents()
+  Tenancy.settle(found)
+  check_is_ours(found)
   contents = game.encode(@version)
+  Tenancy.attempt(contents)
+
+  // The disk may be slow, so the file is checked again if it changes before it's replaced.
+  io.update(@path, wait: 0s, latest => {
+    check_is_ours(latest)
+    contents
+  }) catch e {
+    Tenancy.settle(@contents()) catch _ {}
+    fail match e {
+      Trouble(why) => why
+      io.Error(failure) => trouble(failure)
+    }
+  }
+
   Tenancy.remember(contents)
-  io.save(@path, contents) catch e { fail trouble(e) }
 }
 
 // Removes the lock's file, as the game ends. One that's left behind stops nobody.
@@ -111,8 +138,8 @@ fn SaveFile.lock(self) {
   }
 }
 
-fn SaveFile.check_is_ours(self) {
-  if @contents() is some(found) and not Tenancy.knows(found) { fail Trouble.replaced }
+fn check_is_ours(found: [u8]?) {
+  if found is some(contents) and not Tenancy.is_ours(contents) { fail Trouble.replaced }
 }
 
 // Returns none if the file is missing. Some other file may be huge, so just its start is read.

@@ -56,6 +56,15 @@ test "a file is in use by any name, saved or not, and the one beside it isn't" {
   expect load_elsewhere("other") is none
 }
 
+test "a save through a link replaces the file that it leads to" {
+  file_details.make_symlink("game", "link")
+  expect load("link") is none
+  for game in 0..2 {
+    file_at("link").save(game_at(game))
+    expect on_disk() == bytes_of(game)
+  }
+}
+
 test "a game that's refused doesn't take the lock away as it leaves" {
   expect load("game") is none
   with Tenancy = Tenant.new() {
@@ -155,6 +164,15 @@ test "whichever step of a save fails, the file is whole, and the next save works
   expect load("game") == game_at(2) or (not is_saved and load("game") == game_at(1))
   file_at("game").save(game_at(3))
   expect load("game") == game_at(3)
+}
+
+test "a failed save is no change, even if the file couldn't be read just after it" {
+  expect load("game") is none
+  file_at("game").save(game_at(1))
+  Fs.failing_calls = [each(0..50), 0, 0, 0, 0, 0]
+  _ = try_to_save(2)
+  Fs.failing_calls = []
+  expect try_to_save(0) is none and on_disk() == bytes_of(0)
 }
 
 test "whenever the power fails during a save, the file is the old game or the new" {
