@@ -373,3 +373,31 @@ test "wherever in a save a backup is put back, it's left alone" with scenarios {
     expect game.wait_for_exit(2s) == 1 and saved_bytes() == backup
   })
 }
+
+test "NOT SAVED stays on every screen until a save works" with scenarios {
+  set_time_limit(120s)
+  at_home(() => {
+    make_folder()
+    game = start("--save d/game")
+    main_host().run_function(() => io.rename("d", "away"))
+    press(game, "\rp", "Not saved: its folder is missing.")
+    expect screen(game).contains("NOT SAVED")
+    game.type_text(" ")
+    wait(2s)
+    expect screen(game).contains("NOT SAVED") and not screen(game).contains("Not saved:")
+    for (keys, text) in [
+      ("nl", "Fizzled: 1,391 of 2,000 got across."),
+      ("w", "Crossing "),
+      ("wb", "Branches of the day"),
+      ("bm", "Who Crosses First"),
+    ] {
+      press(game, keys, text)
+      expect screen(game).contains("NOT SAVED")
+    }
+
+    main_host().run_function(() => io.rename("away", "d"))
+    press(game, "\rrp", "branch 2")
+    expect screen(game).contains("work left 8") and not screen(game).contains("NOT SAVED")
+    quit(game)
+  })
+}
