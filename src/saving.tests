@@ -401,3 +401,53 @@ test "NOT SAVED stays on every screen until a save works" with scenarios {
     quit(game)
   })
 }
+
+// Between them, these reach every screen, and none of them makes the game save.
+const idle_keys: List<Text> = ["\r", "\x1b", "\x1b[A", "?", "b", "d", "m", "w", "v", "[", "z"]
+type IdleKey = Int where 0 <= it < 11
+
+fn is_row_of_keys(line: Str) -> Bool {
+  ["p path  e ease", "esc back", "enter play"].any(hint => line.contains(hint))
+}
+
+// The twin is given the same keys, and has no save to fail.
+test "whatever is pressed, the screen says if the last save failed, and hides only keys for it" (
+  is_mended: Bool,
+  keys: List<IdleKey>,
+) with scenarios {
+  set_time_limit(120s)
+  at_home(() => {
+    (game, twin) = (start_and_lose_folder(), start("--no-save"))
+    press(twin, "\rplp", "work left 8")
+    if is_mended { make_folder() }
+    for player in [game, twin] { press(player, "lp]]]z", "6.0s") }
+    for key in keys.first_items(12) {
+      for player in [game, twin] { player.type_text(idle_keys[key]) }
+      wait(200ms)
+      (shown, usual) = (screen(game), screen(twin))
+      expect shown.contains("NOT SAVED") == not is_mended
+      for row, line in usual.lines() {
+        expect shown.lines()[row] == line or (not is_mended and is_row_of_keys(line))
+      }
+    }
+  })
+}
+
+test "a failed save is shown while a river opens, and on a terminal that's too small"
+    with scenarios {
+  at_home(() => {
+    make_folder()
+    first = start("--save d/game")
+    press(first, "\r]m\x1b[B\r", "2200 wait")
+    quit(first)
+    game = start("--save d/game")
+    remove_folder()
+    press(game, "\rjg", "Not saved:")
+    press(game, "m\x1b[A\r", "2.0s paused")
+    (_, some(after)) = game.terminal_output().cut_text("Opening…") else panic("it was shelved")
+    expect after.cut_text("The First Six").0.contains("NOT SAVED")
+    game.resize(60, 20)
+    press(game, "", "needs a terminal")
+    expect screen(game).contains("NOT SAVED")
+  })
+}
