@@ -25,6 +25,7 @@
 12. A branch is forgotten only by `d` and then `y`, and once that's saved it never comes back.
 13. A river always has at least one branch.
 14. The game never writes over a file that something else has changed.
+15. While the last save has failed, the game shows it.
 
 ## Other rules
 - The "branching replay" is both a tree of who encouraged whom, and a day that can be rewound and
@@ -93,6 +94,8 @@
   game. A folder that can't be written doesn't stop it, though each save then fails.
 - A save that fails leaves the last good one, and its "Not saved:" notice replaces any other from that
   key. If it fails on leaving, standard error says so and `q` exits 1. Ctrl-C and signals end as usual.
+- From a failed save until one works, every screen shows "NOT SAVED". It comes before the row of keys,
+  whose end may be cut to fit, and hides nothing else.
 - A branch is forgotten even if the save fails. The notice is then on the branches' second row.
 - A save also fails, with "something else has changed it", if the file holds anything but what this game
   last loaded or put there, even an earlier save of its own. Its own failed save is no such change, nor

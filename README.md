@@ -48,6 +48,9 @@ the least work that has carried each river.
 | `--save FILE` | that file |
 | `--no-save` | no file. It starts a new game, and reads nothing |
 
+**If a save fails,** the game says why, and every screen shows NOT SAVED until one works. It tries again
+at your next piece of work or new verdict, and when you quit.
+
 **To forget one branch,** press `b`, select it, and press `d` and then `y`. Later branches are renumbered.
 Those that came from it stay as they were, and are now from its parent, if it had one.
 
@@ -126,8 +129,8 @@ none shows that the game can't panic.
 - That after a restart every branch is the same at every moment, and every key does the same. That the
   game's own saves always pass the checks for loading.
 - Which branch the children of a forgotten one are from, and that `d` refuses a river's only branch.
-- When the game saves, and what comes of a kill, a power cut, a failing disk or a second game. That a
-  file which is cut short or from another version is refused.
+- When the game saves, that it shows a save that failed, and what comes of a kill, a power cut, a failing
+  disk or a second game. That a file which is cut short or from another version is refused.
 - Reading the plans, finding routes, and drawing the map.
 
 ## What's checked as it runs

@@ -54,6 +54,7 @@ pub data App {
   shows_sight: Bool = false,
   notice: Notice? = none,
   is_save_due: Bool = false,
+  has_last_save_failed: Bool = false,
 } where river < days.size
 
 pub fn App.new(rivers: [River]) -> App {

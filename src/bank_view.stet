@@ -42,7 +42,7 @@ pub fn show(state: App, day: History, zoom: Zoom) {
   gauges.tally(now)
   ui.label(words.tile_report(now, state.cursor))
   message(state, day)
-  gauges.keys([
+  gauges.keys(state, [
     ("p", "path"),
     ("e", "ease"),
     ("g", "graze"),

@@ -16,7 +16,7 @@ pub fn show(edit state: App, take comparison: Comparison) {
     card(position, branches[position], comparison.largest[position])
   })
 
-  gauges.keys([
+  gauges.keys(state, [
     ("↑↓", "choose"),
     ("enter", "go to its end"),
     ("w", "replay"),

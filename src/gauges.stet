@@ -61,13 +61,19 @@ pub fn tally(now: World) {
   )
 }
 
-// Each hint is a key and what it does.
-pub fn keys(hints: [(Str, Str)]) {
+// Every screen shows this. It's empty unless the last save failed.
+pub fn save_warning(state: App) -> List<Run> {
+  if not state.has_last_save_failed { return [] }
+  [Run { text: "NOT SAVED", style: palette.alarm }, Run { text: "  ", style: palette.page }]
+}
+
+// Each hint is a key and what it does. The warning comes first, so that it's never what's cut off.
+pub fn keys(state: App, hints: [(Str, Str)]) {
   runs = hints.flat_map(((key, action)) => [
     Run { text: key, style: palette.strong },
     Run { text: " {action}  ", style: palette.faint },
   ])
-  ui.styled_text(runs, wraps: false)
+  ui.styled_text(save_warning(state) + runs, wraps: false)
 }
 
 // How many were in the water through the day, with a mark at `tick`.

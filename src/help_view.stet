@@ -14,7 +14,7 @@ pub fn show(edit state: App) {
     ui.column(other_keys)
   })
 
-  gauges.keys([("esc", "back"), ("q", "quit")])
+  gauges.keys(state, [("esc", "back"), ("q", "quit")])
   if ui.is_pressed(:escape) or ui.is_pressed(:char('?')) { state.open(:bank) }
 }
 

@@ -48,7 +48,9 @@ fn catch_up(edit app: App, file: SaveFile?) {
   if app.screen is :opening { opening.open_selected(edit app) }
   if app.is_save_due {
     app.is_save_due = false
-    if save(app, file) is some(trouble) { app.notice = :not_saved(trouble.reason()) }
+    failure = save(app, file)
+    app.has_last_save_failed = failure is not none
+    if failure is some(trouble) { app.notice = :not_saved(trouble.reason()) }
   }
 }
 

@@ -4,6 +4,7 @@ import screen_io { ScreenIo }
 import extra/term_ui as ui
 import extra/tui { Run }
 import ./app { App }
+import ./gauges
 import ./palette
 
 const message = "Opening…"
@@ -12,14 +13,14 @@ const message = "Opening…"
 // which were typed ahead reach that bank. A signal cuts the wait short, and leaves the day on the
 // shelf.
 pub fn open_selected(edit state: App) {
-  announce()
+  announce(state)
   selected = state.selected()
   opened = cores.compute(() => selected.opened()) catch _ { return state.open(:cannot_open) }
   if opened is some(day) { state.resume(day) }
 }
 
 // No frame is painted while the view waits, so this goes straight to the terminal.
-fn announce() {
+fn announce(state: App) {
   (columns, rows) = ScreenIo.size()
   var drawing = ""
   for row in 0..rows {
@@ -33,6 +34,7 @@ fn announce() {
     drawing.add("\x1b[{row + 1};1H{tui.format_runs([run], ScreenIo.palette())}")
   }
 
-  ScreenIo.write(drawing)
+  warning = tui.format_runs(gauges.save_warning(state), ScreenIo.palette())
+  ScreenIo.write("{drawing}\x1b[{rows};1H{warning}")
   ui.repaint()
 }

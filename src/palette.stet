@@ -15,6 +15,7 @@ pub const accent = Color.rgb(255, 215, 95)
 pub const page = Style { color: :rgb(215, 215, 215), background: :rgb(14, 14, 14) }
 pub const faint = Style { dim: true }
 pub const strong = Style { bold: true }
+pub const alarm = Style { color: swept, background: page.background, bold: true, reverse: true }
 
 // A selection keeps its own colors, which reversed video would turn into blocks.
 pub const theme = Theme {

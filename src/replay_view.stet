@@ -35,7 +35,7 @@ pub fn show(edit state: App, take place: Replay, zoom: Zoom) {
   ui.label(words.reckoning(shown.link().entry), style: Style { color: palette.accent })
   ui.label(words.encouragement(shown.story, shown.link()))
   witnesses(edit shown, zoom)
-  gauges.keys([
+  gauges.keys(state, [
     ("←→", "tipper, follower"),
     ("tab", "those it saw"),
     ("enter", "go"),

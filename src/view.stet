@@ -23,6 +23,7 @@ pub fn show(edit state: App) {
         ui.spacer()
       })
     } else {
+      if state.has_last_save_failed { ui.styled_text(gauges.save_warning(state)) }
       ui.text("The river needs a terminal of 80 by 24. Make this one larger, or press q to quit.")
 
       // Any key withdraws a question that can't be seen.
@@ -83,7 +84,7 @@ fn river_menu(edit state: App) {
     })
 
     state.select_river(selected)
-    gauges.keys([("↑↓", "choose"), ("enter", "play"), ("q", "quit")])
+    gauges.keys(state, [("↑↓", "choose"), ("enter", "play"), ("q", "quit")])
     if ui.is_pressed(:enter) or ui.is_pressed(:escape) { state.leave_menu() }
     handle_quit()
   })
