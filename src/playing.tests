@@ -1,6 +1,7 @@
 // Plays the game with no terminal.
+import json
 import extra/term_ui as ui
-import extra/tui { Frame, Style }
+import extra/tui { Color, Dimension, Frame, Style }
 import ./app { App }
 import ./river { River }
 import ./samples { sample_river }
@@ -83,4 +84,23 @@ pub fn Player.tick(self) -> Int { @state.day().now.tick }
 // Each row of a frame, as its characters with their styles.
 pub fn cells(frame: Frame) -> List<List<(Char, Style)>> {
   frame.runs().map(row => row.flat_map(run => run.text.char_list().map(char => (char, run.style))))
+}
+
+// A character as the eye has it, with reverse video worked out. `ink` is none for a blank.
+pub data Seen { glyph: Char, ink: Text?, paper: Text }
+
+fn color_name(color: Color, usual: Str) -> Text {
+  if color is :usual { usual } else { json.encode(Style { color }) }
+}
+
+// What's on a terminal of this size once it has been sent this output.
+pub fn on_terminal(output: Str, columns: Dimension, rows: Dimension) -> List<List<Seen>> {
+  var pane = tui.Pane.new(columns, rows, 0)
+  _ = pane.push(output.bytes)
+  cells(pane.frame(0)).map(line => List.filled_by(columns, column => {
+    (glyph, style) = line.get(column) else (' ', Style {})
+    (front, back) = (color_name(style.color, "light"), color_name(style.background, "dark"))
+    (ink, paper) = if style.reverse { (back, front) } else { (front, back) }
+    Seen { glyph, ink: if glyph == ' ' { none } else { ink }, paper }
+  }))
 }
