@@ -26,6 +26,7 @@
 13. A river always has at least one branch.
 14. The game never writes over a file that something else has changed.
 15. While the last save has failed, the game shows it.
+16. What `v` marks is exactly what can be seen, on any terminal.
 
 ## Other rules
 - The "branching replay" is both a tree of who encouraged whom, and a day that can be rewound and
@@ -33,6 +34,8 @@
 - The herd is carried if nine in ten get across, and it's a crush if jams sweep animals away more than
   once for every twenty in the herd.
 - An animal sees nine tiles, but not through brush or rock. Other animals don't block its view.
+- `v` and the replay's scene mark what's in sight with a lighter background. With 16 colors or none
+  it's reverse video, so an animal's color is behind its dots.
 - Only swimmers count as crossing. Those who are swept or across encourage nobody, and those who go
   in at the same tick don't see each other.
 - Hunger rises from 0 to 8, half as fast beside grazing. The current differs along the river, and

@@ -131,7 +131,8 @@ none shows that the game can't panic.
 - Which branch the children of a forgotten one are from, and that `d` refuses a river's only branch.
 - When the game saves, that it shows a save that failed, and what comes of a kill, a power cut, a failing
   disk or a second game. That a file which is cut short or from another version is refused.
-- Reading the plans, finding routes, and drawing the map.
+- Reading the plans, finding routes, and drawing the map. That `v` marks just what can be seen, and
+  leaves it readable, with full color, 256 colors, 16 or none.
 
 ## What's checked as it runs
 Indexes and arithmetic that the compiler couldn't prove safe, and a few things that the code takes for

@@ -1,4 +1,5 @@
 // The state of the game, and what the player can do to it. This module knows nothing about keys.
+import colors { ColorSupport }
 import ./glimpse { Glimpse }
 import ./history { DayIsOver, History, Wave }
 import ./land { Tile, Tool }
@@ -52,6 +53,7 @@ pub data App {
   speed: Speed = :normal,
   cursor: Tile = Tile { column: 19, row: 10 },
   shows_sight: Bool = false,
+  color_support: ColorSupport = :true_color,
   notice: Notice? = none,
   is_save_due: Bool = false,
   has_last_save_failed: Bool = false,

@@ -32,6 +32,7 @@ pub fn show(state: App, day: History, zoom: Zoom) {
       edit frame,
       now,
       Viewport { zoom },
+      state.color_support,
       tile => state.shows_sight and now.site.land.can_see(state.cursor, tile),
       (_, member) => map.usual_ink(now, member),
     )

@@ -57,6 +57,7 @@ fn catch_up(edit app: App, file: SaveFile?) {
 // Takes over the terminal, runs the view until it ends, saves, and puts the terminal back.
 fn run_on_screen(edit app: App, file: SaveFile?, edit unsaved: Trouble?) -> ui.Ending {
   (ending, received) = terminal.full_screen(time_to_stop, screen => with ScreenIo = screen.io() {
+    app.color_support = ScreenIo.palette()
     reason = ui.run(
       edit app,
       ui_options,

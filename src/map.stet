@@ -1,4 +1,5 @@
 // Draws the land and the herd. Each animal is one dot of a Braille character.
+import colors { ColorSupport }
 import extra/tui { Color, Frame, Style }
 import ./animal { Animal, dots_per_tile }
 import ./entry { AnimalId }
@@ -62,6 +63,7 @@ pub fn draw(
   edit frame: Frame,
   day: World,
   viewport: Viewport,
+  support: ColorSupport,
   is_lit: fn(Tile) -> Bool,
   ink_of: fn(AnimalId, Animal) -> Ink,
 ) {
@@ -69,23 +71,46 @@ pub fn draw(
   cells = plot_herd(day, zoom, ink_of)
   jams = Jams.new(day.herd)
   for tile in all_tiles {
-    terrain = day.site.land.at(tile)
-    shade = ground_shade(day, tile, jams)
-    background = color(if is_lit(tile) { lighter(shade, 34) } else { shade })
+    (marks, ground) = (look(day.site.land.at(tile)).ink, ground_shade(day, tile, jams))
+    is_tile_lit = is_lit(tile)
     for row in tile.row * zoom..(tile.row + 1) * zoom {
       for column in tile.column * 2 * zoom..(tile.column + 1) * 2 * zoom {
         cell = cells[row * width(zoom) + column]
-        (glyph, ink) = if cell.ink is some(top) {
-          (braille(cell.dots), top.color)
+        dots = cell.ink?.color
+        glyph = if dots is none {
+          ground_glyph(day, tile, column, row, zoom)
         } else {
-          (ground_glyph(day, tile, column, row, zoom), color(look(terrain).ink))
+          braille(cell.dots)
         }
 
-        frame.put(column - viewport.left, row - viewport.top, "{glyph}", Style {
-          color: ink,
-          background,
-        })
+        style = if is_tile_lit {
+          lit(dots, marks, ground, support)
+        } else {
+          inked(dots, marks, ground)
+        }
+
+        frame.put(column - viewport.left, row - viewport.top, "{glyph}", style)
       }
+    }
+  }
+}
+
+// A character has the color of its animals' `dots`, or else of the ground's own `marks`.
+fn inked(dots: Color?, marks: Shade, ground: Shade) -> Style {
+  Style { color: dots else color(marks), background: color(ground) }
+}
+
+// The fewer colors a terminal has, the more it takes to be seen as a change.
+fn lit(dots: Color?, marks: Shade, ground: Shade, support: ColorSupport) -> Style {
+  match support {
+    :true_color => inked(dots, marks, lighter(ground, 34))
+    :ansi256 => inked(dots, lighter(marks, 60), lighter(ground, 40))
+
+    // Black on bright, or red in a jam. It's reverse video so that it shows with no color too.
+    :ansi16 | :no_color | :plain => Style {
+      color: dots else color(lighter(ground, 170)),
+      background: if ground == jam_shade { color(ground) } else { :black },
+      reverse: true,
     }
   }
 }

@@ -3,7 +3,7 @@ import ./samples { rough_river, sample_river }
 
 fn drawn(day: World, viewport: Viewport) -> Text {
   var frame = Frame.new((width(viewport.zoom), height(viewport.zoom)))
-  draw(edit frame, day, viewport, _ => false, (_, member) => usual_ink(day, member))
+  draw(edit frame, day, viewport, :true_color, _ => false, (_, member) => usual_ink(day, member))
   frame.text()
 }
 
@@ -47,6 +47,7 @@ test "an animal's ink shows in its own character, over any of lower rank" {
     edit frame,
     day,
     Viewport { zoom: 1 },
+    :true_color,
     _ => false,
     (id, _) => {
       if id == chosen { Ink { color: :red, rank: 1 } } else { Ink { color: :blue } }
@@ -67,8 +68,22 @@ test "just the lit tiles have a different background" {
   day = World.new(sample_river())
   lit = Tile { column: 7, row: 4 }
   var dark = Frame.new((80, 18)), bright = Frame.new((80, 18))
-  draw(edit dark, day, Viewport { zoom: 1 }, _ => false, (_, _) => Ink { color: :blue })
-  draw(edit bright, day, Viewport { zoom: 1 }, tile => tile == lit, (_, _) => Ink { color: :blue })
+  draw(
+    edit dark,
+    day,
+    Viewport { zoom: 1 },
+    :true_color,
+    _ => false,
+    (_, _) => Ink { color: :blue },
+  )
+  draw(
+    edit bright,
+    day,
+    Viewport { zoom: 1 },
+    :true_color,
+    tile => tile == lit,
+    (_, _) => Ink { color: :blue },
+  )
   (before, after) = (cells(dark), cells(bright))
   expect all_tiles.filter(tile => {
     before[tile.row][2 * tile.column].1.background != after[tile.row][2 * tile.column].1.background
@@ -79,7 +94,14 @@ test "the water is red just where fifteen or more are swimming" {
   var day = World.new(rough_river())
   while day.crushed == 0 { _ = day.step() }
   var frame = Frame.new((80, 18))
-  draw(edit frame, day, Viewport { zoom: 1 }, _ => false, (_, _) => Ink { color: :blue })
+  draw(
+    edit frame,
+    day,
+    Viewport { zoom: 1 },
+    :true_color,
+    _ => false,
+    (_, _) => Ink { color: :blue },
+  )
   shown = cells(frame)
   red = all_tiles.filter(tile => shown[tile.row][2 * tile.column].1.background == color(jam_shade))
   swimmers = day.herd.filter(member => member.activity is :swimming(_))

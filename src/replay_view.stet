@@ -1,4 +1,5 @@
 // The replay of a crossing: a tree of who encouraged whom, and what each animal saw as it went in.
+import colors { ColorSupport }
 import extra/term_ui as ui
 import extra/tui { Color, Run, Style }
 import ./animal { Animal }
@@ -28,7 +29,7 @@ pub fn show(edit state: App, take place: Replay, zoom: Zoom) {
   }
 
   ui.row(height: :fixed(scene_rows * zoom), gap: 1, () => {
-    scene(shown, state.day().branch(), zoom)
+    scene(shown, state.day().branch(), zoom, state.color_support)
     tree(edit shown)
   })
 
@@ -68,7 +69,7 @@ fn handle_keys(edit state: App, take place: Replay) {
 }
 
 // The bank at the moment when the selected animal decided, with all that it could see lit up.
-fn scene(shown: Replay, branch: Branch, zoom: Zoom) {
+fn scene(shown: Replay, branch: Branch, zoom: Zoom, support: ColorSupport) {
   ui.canvas(width: :fixed(scene_columns * 2 * zoom), (edit frame) => {
     moment = shown.link().entry
     (day, tile) = (branch.world_at(moment.tick), moment.spot.tile())
@@ -78,6 +79,7 @@ fn scene(shown: Replay, branch: Branch, zoom: Zoom) {
       edit frame,
       day,
       viewport,
+      support,
       other => day.site.land.can_see(tile, other),
       (id, _) => ink(shown, id),
     )

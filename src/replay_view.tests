@@ -152,6 +152,7 @@ fn filmed_scene(account: Account, position: Size, zoom: Zoom) -> Frame {
     edit frame,
     day,
     viewport,
+    :true_color,
     other => day.site.land.can_see(tile, other),
     (id, _) => {
       if id == dive.id { return Ink { color: palette.accent, rank: 3 } }

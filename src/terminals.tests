@@ -45,8 +45,9 @@ test "v at the first river's way down marks the same 155 tiles on any terminal" 
 const palettes: List<ColorSupport> = [:no_color, :ansi16, :ansi256, :true_color]
 
 // A player at a river that has every kind of ground, and a jam.
-fn at_bank_on(_palette: ColorSupport, zoom: Zoom) -> Player {
+fn at_bank_on(palette: ColorSupport, zoom: Zoom) -> Player {
   var player = Player.new([rough_river()], if zoom == 1 { (80, 24) } else { (160, 42) })
+  player.state.color_support = palette
   player.press("\rkkgjllp")
   player
 }
