@@ -257,3 +257,27 @@ test "a save is due just after work, taking back, and a branch's first verdict" 
   player.wait(1s)
   expect player.state.is_save_due == is_due
 }
+
+test "I'm told to press x only when taking back this moment's work would pay" {
+  (keys, left, advice) = each(
+    ("pl".repeat(10) + "p", 0, "That takes 1 work. Press x on something else to take it back."),
+    (
+      "pl".repeat(10) + "p]p",
+      0,
+      "That takes 1 work, and you have 0 left. Rewind to take back earlier work.",
+    ),
+    (
+      "pl".repeat(9) + "]pHHkke",
+      0,
+      "That takes 2 work, and you have 0 left. Rewind to take back earlier work.",
+    ),
+    (
+      "pl".repeat(8) + "]pHHkke",
+      1,
+      "That takes 2 work. Press x on something else to take it back.",
+    ),
+  )
+
+  player = after_keys(rivers.all[0], keys)
+  expect player.sees("work left {left}") and player.screen.lines()[22].trim() == advice
+}
