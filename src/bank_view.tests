@@ -1,9 +1,9 @@
-import ./land { Tile, all_tiles }
+import ./land { Row, Tile, all_tiles }
 import ./onlooker { Account, needed_by, seen_by }
 import ./playing { Player, after_keys, at_sample_bank, cells, up }
 import ./river { River }
 import ./rivers
-import ./samples { dead_end, rough_river }
+import ./samples { dead_end, rough_river, sample_river }
 import ./world { World }
 
 test "the day waits for Space, runs at ten ticks a second, and pauses again" {
@@ -280,4 +280,45 @@ test "I'm told to press x only when taking back this moment's work would pay" {
 
   player = after_keys(rivers.all[0], keys)
   expect player.sees("work left {left}") and player.screen.lines()[22].trim() == advice
+}
+
+// Each tool's key, its cost, and a row of the sample whose left part suits it.
+const tools: [(Str, Int, Row); 3] = [("p", 1, 9), ("e", 2, 7), ("g", 3, 16)]
+type ToolId = Int where 0 <= it < 3
+type Budget = Int where 3 <= it <= 6
+type Move = work(ToolId) | later | earlier
+
+fn Player.press_at(edit self, tile: Tile, key: Str) {
+  @state.cursor = tile
+  @press(key)
+}
+
+// The advice is judged by following it: x is pressed on all the work, and the tool is tried again.
+test "I'm told to press x just when that helps, and otherwise how much is left" (
+  budget: Budget,
+  moves: List<Move>,
+) {
+  var player = after_keys(River { ..sample_river(), budget }, "")
+  for column, move in moves.first_items(20) {
+    :work(id) = move else {
+      player.press(if move is :later { "." } else { "," })
+      continue
+    }
+
+    (key, cost, row) = tools[id]
+    (tile, before) = (Tile { column, row }, player.state.day().now.site.land)
+    player.press_at(tile, key)
+    if cost <= before.work_left() { continue }
+
+    var follower = Player.starting(player.state, (80, 24))
+    for work in before.works { follower.press_at(work.tile, "x") }
+    follower.press_at(tile, key)
+    has_helped = follower.state.day().now.site.land.at(tile) != before.at(tile)
+    expect player.screen.lines()[22].trim()
+      == if has_helped {
+        "That takes {cost} work. Press x on something else to take it back."
+      } else {
+        "That takes {cost} work, and you have {before.work_left()} left. Rewind to take back earlier work."
+      }
+  }
 }

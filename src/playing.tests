@@ -20,7 +20,7 @@ pub fn Player.new(rivers: [River], size: (Int, Int) = (80, 24)) -> Player {
   Player.starting(App.new(rivers), size)
 }
 
-fn Player.starting(take state: App, size: (Int, Int)) -> Player {
+pub fn Player.starting(take state: App, size: (Int, Int)) -> Player {
   var player = Player { state, session: ui.Session.new(size), frame: Frame.new(size) }
 
   player.look()
