@@ -51,6 +51,8 @@
 - Only those swept out of a jam count toward a crush, and an animal counts each time. A crush is the
   verdict even if enough got across.
 - Work can be done while the day runs, but can be taken back only at the moment when it was done.
+- When a tool costs too much, I'm told to press `x` only if the work left, plus the work done at this
+  moment, would pay for it. Otherwise I'm told how much is left, and to rewind.
 - A notice, such as a refusal, stays until the next key, or until a crossing starts or stops or the
   day ends.
 - A new branch keeps the work up to that moment, and not what the old branch did later.

@@ -123,6 +123,7 @@ none shows that the game can't panic.
   whether a crossing carried the herd or why it ended, its line about jams, where `c` goes, and which
   crossing `w` opens. These are compared with an onlooker who only watches the herd move.
 - That the keys call the right things, and that the figures on the other screens are the herd's.
+- That you're told to press `x` just when taking work back would pay for a tool.
 - Walking, how fast hunger rises, swimming and climbing out, with the numbers in NOTES.md.
 - That every animal stays on its own ground and the day ends, whatever work is done on each river.
 - That each river can be won, and that none is won by watching.

@@ -49,7 +49,14 @@ table reshaped(tool: Tool, terrain: Terrain) -> Terrain? {
 
 pub data Work { tool: Tool, tile: Tile, tick: Size, replaced: Terrain }
 
-pub type Refusal = wrong_ground(Tool) | too_costly(Tool) | nothing_there | already_used(tick: Size)
+// A tool is `too_costly` if taking back this tick's work would pay for it, and `spent_earlier` if
+// not.
+pub type Refusal =
+  | wrong_ground(Tool)
+  | too_costly(Tool)
+  | spent_earlier(Tool, work_left: Int)
+  | nothing_there
+  | already_used(tick: Size)
 
 pub fn Tile.index(self) -> Size { @row * columns + @column }
 
@@ -150,7 +157,12 @@ pub fn Land.shape(edit self, tool: Tool, tile: Tile, tick: Size) {
 
   replaced = @at(tile)
   terrain = reshaped(tool, replaced) else fail Refusal.wrong_ground(tool)
-  if tool.cost > @work_left() { fail Refusal.too_costly(tool) }
+  if tool.cost > @work_left() {
+    refund = @works.filter(work => work.tick == tick).sum(work => work.tool.cost)
+    if tool.cost > @work_left() + refund { fail Refusal.spent_earlier(tool, @work_left()) }
+    fail Refusal.too_costly(tool)
+  }
+
   @terrain[tile.index()] = terrain
   @works.push(Work { tool, tile, tick, replaced })
 }

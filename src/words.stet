@@ -44,6 +44,8 @@ pub fn notice(news: Notice) -> Text {
     :refused(:wrong_ground(:lay_grazing)) => "Grazing can only be laid on open ground on this side."
     :refused(:too_costly(tool)) =>
       "That takes {tool.cost} work. Press x on something else to take it back."
+    :refused(:spent_earlier(tool, left)) =>
+      "That takes {tool.cost} work, and you have {left} left. Rewind to take back earlier work."
     :refused(:nothing_there) => "You haven't done any work here."
     :refused(:already_used(tick)) =>
       "That work was done at {clock(tick)}. Rewind to then to take it back."
