@@ -1,63 +1,8 @@
-// Types into the built program, PROGRAM, on a terminal of its own, and checks what it draws.
+// Plays the built program, and checks what it draws.
 //
 // Whole screens are tested with a ui.Session, beside each view.
-import exec
 import io
-import settings
-import tasks
-import extra/tui
-
-// `screen` is a terminal emulator, which plays the program's output.
-type Game { child: exec.Child, screen: tui.Pane }
-
-fn Game.start() -> Game {
-  program = settings.program("PROGRAM") else panic("PROGRAM isn't set")
-  options = exec.Start {
-    input: :terminal,
-    output: :terminal,
-    rows: 24,
-    columns: 80,
-    input_permit: exec.any_input(),
-    // It saves in the script's empty folder.
-    settings: [exec.EnvVar { name: "HOME", value: "." }],
-  }
-
-  :started(child) = exec.start(program, options) else panic("it didn't start")
-  var game = Game { child, screen: tui.Pane.new(80, 24, 0) }
-  game.wait_for("Who Crosses First")
-  game
-}
-
-fn Game.send(self, keys: Str) {
-  terminal = Exec.stream(@child, :input) else panic("it has no terminal")
-  terminal.add(keys.bytes)
-}
-
-// Returns none once the program has ended, or if it's silent for this long.
-fn Game.output(self, patience: Duration = 10s) -> List<u8>? {
-  terminal = Exec.stream(@child, :input) else panic("it has no terminal")
-  tasks.limit_waits(patience, () => terminal.next()) catch _ { none }
-}
-
-fn Game.wait_for(edit self, text: Str, patience: Duration = 10s) {
-  while not @screen.frame(0).text().contains(text) {
-    output = @output(patience)
-    _ = @screen.push(output else panic("it didn't show {text}, but {@screen.frame(0).text()}"))
-  }
-}
-
-fn Game.press(edit self, keys: Str, text: Str) {
-  @send(keys)
-  @wait_for(text)
-}
-
-fn Game.quit(self) {
-  @send("q")
-
-  // Read to the end, since it can't end while the terminal's buffer is full.
-  while @output() is not none {}
-  if not exec.wait_for_end(@child) is :exited(0) { panic("it didn't end cleanly") }
-}
+import ./game { Game }
 
 fn play_a_crush() {
   var game = Game.start()
@@ -116,16 +61,6 @@ fn forget_all_but_two_days() {
   game.press("\x1b[B\x1b[B\rKkkkrenrxn", "A crush: 5,173")
   game.quit()
   if io.read(".who-crosses-first") != left { panic("the forgotten days left something behind") }
-}
-
-// Goes from the menu to the bank. The help shows only once the river is open.
-fn Game.time_opening(edit self) -> Duration {
-  began = Clock.monotonic()
-  @send("\r?")
-  @wait_for("Each dot is one animal", patience: 120s)
-  taken = Clock.monotonic() - began
-  @press("?", "work left")
-  taken
 }
 
 // Thirty branches leave the first at 88.0s. Without it, they mustn't each be run from dawn.

@@ -1,0 +1,24 @@
+// Comes back to thirty whole days at the largest herd. No two have any past in common, so each has
+// to be run again from dawn.
+import ./game { Game }
+
+const verdict = "A crush: 3,300 sweeps out of jams."
+
+fn play_thirty_different_days() {
+  var game = Game.start()
+  game.press("\x1b[B\x1b[B\rJJHHHHn", "A crush:")
+  for number in 2..=30 { game.press("b\x1b[H\rrgln", "branch {number}") }
+  game.wait_for(verdict)
+  game.quit()
+}
+
+fn main() {
+  play_thirty_different_days()
+  began = Clock.monotonic()
+  var game = Game.start()
+  if Clock.monotonic() - began > 1s { panic("the menu took over a second") }
+  game.press("\r", "Opening…")
+  game.wait_for(verdict, patience: 120s)
+  for text in ["branch 30", "97.1s paused", "work left 13"] { game.wait_for(text) }
+  game.quit()
+}
