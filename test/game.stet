@@ -48,12 +48,13 @@ pub fn Game.press(edit self, keys: Str, text: Str) {
   @wait_for(text)
 }
 
-pub fn Game.quit(self) {
+pub fn Game.quit(self, patience: Duration = 10s) {
   @send("q")
 
   // Read to the end, since it can't end while the terminal's buffer is full.
-  while @output() is not none {}
-  if not exec.wait_for_end(@child) is :exited(0) { panic("it didn't end cleanly") }
+  while @output(patience) is not none {}
+  ending = tasks.limit_waits(10s, () => exec.wait_for_end(@child))
+  if ending is not :exited(0) { panic("it didn't end cleanly") }
 }
 
 // Goes from the menu to the bank. The help shows only once the river is open.
