@@ -43,6 +43,14 @@ pub fn Game.wait_for(edit self, text: Str, patience: Duration = 10s) {
   }
 }
 
+// Goes on reading for this long, so that the program is never held up by a full terminal.
+pub fn Game.watch(edit self, time: Duration) {
+  end = Clock.monotonic() + time
+  while Clock.monotonic() < end and @output(end - Clock.monotonic()) is some(output) {
+    _ = @screen.push(output)
+  }
+}
+
 pub fn Game.press(edit self, keys: Str, text: Str) {
   @send(keys)
   @wait_for(text)
