@@ -106,5 +106,6 @@
   last loaded or put there, even an earlier save of its own. Its own failed save is no such change, nor
   is an identical copy. A missing file is made again.
 - Going back to a saved river runs its days again, once, behind "Opening…". Keys that are typed
-  meanwhile, even `q` and Ctrl-C, wait their turn. If the days don't come out as the file says, which
-  takes a forged file, the game leaves with exit 1 and doesn't save.
+  meanwhile, even `q` and Ctrl-C, wait their turn, and act as they would have with the river open. If
+  the days don't come out as the file says, which takes a forged file, the game leaves with exit 1 and
+  doesn't save.

@@ -26,6 +26,12 @@ It needs a terminal of 80 by 24 with Braille characters, and draws twice as larg
 | `d` | Among the branches, forget the selected one for good. It asks first, and `y` says yes |
 | `m` `?` `q` | Choose one of the four rivers, help, quit |
 
+Keys that you type while the game is busy wait their turn. But a terminal sends an arrow or another
+special key as Esc and a few characters. So if Esc reaches the game together with `[`, `O`, or `]` and a
+digit, they're taken for one such key, and the next key or few may be lost with them. That takes typing
+them within a twentieth of a second, a link that stalls, or a moment when the game can't listen, such
+as the third of a second that `n` may take.
+
 In the replay, ◆ marks a leader, ● an animal that tipped others into going, and ○ one that didn't.
 `+12` counts the other animals that followed from it, each once. Below the tree are the animals that
 the selected one saw. If jams swept any of the crossing away, a line above the tree counts those
@@ -122,7 +128,8 @@ none shows that the game can't panic.
 - The replay's words, tree, list and scene, which animals make up a crossing, who followed whom,
   whether a crossing carried the herd or why it ended, its line about jams, where `c` goes, and which
   crossing `w` opens. These are compared with an onlooker who only watches the herd move.
-- That the keys call the right things, and that the figures on the other screens are the herd's.
+- That the keys call the right things, that those typed ahead wait their turn, and that the figures on
+  the other screens are the herd's.
 - That you're told to press `x` just when taking work back would pay for a tool.
 - Walking, how fast hunger rises, swimming and climbing out, with the numbers in NOTES.md.
 - That every animal stays on its own ground and the day ends, whatever work is done on each river.

@@ -10,6 +10,7 @@ import tasks
 import terminal
 import extra/term_ui as ui
 import ./app { App }
+import ./keyboard
 import ./opening
 import ./palette
 import ./rivers
@@ -54,20 +55,29 @@ fn catch_up(edit app: App, file: SaveFile?) {
   }
 }
 
-// Takes over the terminal, runs the view until it ends, saves, and puts the terminal back.
-fn run_on_screen(edit app: App, file: SaveFile?, edit unsaved: Trouble?) -> ui.Ending {
-  (ending, received) = terminal.full_screen(time_to_stop, screen => with ScreenIo = screen.io() {
-    app.color_support = ScreenIo.palette()
-    reason = ui.run(
-      edit app,
-      ui_options,
-      (edit draft, edit provider) => with ui.View = edit provider {
+fn run_view(edit app: App, file: SaveFile?, screen: terminal.Screen) -> ui.Ending {
+  with Stdin = keyboard.Relay {} {
+    with ScreenIo = screen.io() {
+      app.color_support = ScreenIo.palette()
+      ui.run(edit app, ui_options, (edit draft, edit provider) => with ui.View = edit provider {
         catch_up(edit draft, file)
 
         // After a signal, keys that were typed ahead mustn't use up the time that there is to save.
         if tasks.yield_now() { view.show(edit draft) }
-      },
-    )
+      })
+    }
+  }
+}
+
+// Takes over the terminal, runs the view until it ends, saves, and puts the terminal back.
+fn run_on_screen(edit app: App, file: SaveFile?, edit unsaved: Trouble?) -> ui.Ending {
+  (ending, received) = terminal.full_screen(time_to_stop, screen => {
+    reason = with keyboard.Backlog = keyboard.new_backlog() {
+      tasks.cancel_when(
+        () => run_view(edit app, file, screen),
+        () => keyboard.listen(ui_options.max_paste_bytes),
+      )
+    }
 
     // Signals are still caught here, so a second one can't cut this short.
     if app.screen is not :cannot_open { unsaved = save(app, file) }
