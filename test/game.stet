@@ -43,11 +43,15 @@ pub fn Game.wait_for(edit self, text: Str, patience: Duration = 10s) {
   }
 }
 
-// Goes on reading for this long, so that the program is never held up by a full terminal.
-pub fn Game.watch(edit self, time: Duration) {
-  end = Clock.monotonic() + time
-  while Clock.monotonic() < end and @output(end - Clock.monotonic()) is some(output) {
-    _ = @screen.push(output)
+// Waits half a second after each key. It goes on reading, so that a full terminal never holds the
+// program up.
+pub fn Game.type_slowly(edit self, keys: [Str]) {
+  for key in keys {
+    @send(key)
+    end = Clock.monotonic() + 500ms
+    while Clock.monotonic() < end and @output(end - Clock.monotonic()) is some(output) {
+      _ = @screen.push(output)
+    }
   }
 }
 

@@ -20,5 +20,9 @@ fn main() {
   game.press("\r", "Opening…")
   game.wait_for(verdict, patience: 120s)
   for text in ["branch 30", "97.1s paused", "work left 13"] { game.wait_for(text) }
+
+  // Comparing these takes over a second, and the keys that follow wait their turn.
+  game.type_slowly(["b", "\x1b", "["])
+  game.wait_for("95.1s paused")
   game.quit()
 }

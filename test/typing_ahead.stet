@@ -2,15 +2,6 @@
 import io
 import ./game { Game }
 
-const gap = 500ms
-
-fn type_slowly(edit game: Game, keys: [Str]) {
-  for key in keys {
-    game.send(key)
-    game.watch(gap)
-  }
-}
-
 // These take some seconds to open.
 fn play_twelve_days() {
   var game = Game.start()
@@ -23,7 +14,7 @@ fn play_twelve_days() {
 fn quit_while_opening() {
   var game = Game.start()
   game.press("\r", "Opening…")
-  type_slowly(edit game, ["b", "\x1b", "["])
+  game.type_slowly(["b", "\x1b", "["])
   game.quit(patience: 30s)
 }
 
@@ -39,7 +30,7 @@ fn play_pieces(saved: [u8], waits_for_river: Bool) -> List<u8> {
   io.save(".who-crosses-first", saved)
   var game = Game.start()
   if waits_for_river { _ = game.time_opening() } else { game.send("\r") }
-  type_slowly(edit game, pieces)
+  game.type_slowly(pieces)
   game.quit(patience: 30s)
   io.read(".who-crosses-first")
 }
