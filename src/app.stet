@@ -1,5 +1,6 @@
 // The state of the game, and what the player can do to it. This module knows nothing about keys.
 import colors { ColorSupport }
+import cores
 import ./glimpse { Glimpse }
 import ./history { DayIsOver, History, Wave }
 import ./land { Tile, Tool }
@@ -116,8 +117,12 @@ pub fn App.open_replay(edit self, wave: Wave? = none) {
   }
 }
 
+// With many branches this takes seconds, so other tasks run meanwhile. A signal cuts it short.
 pub fn App.open_branches(edit self) {
-  largest = @day().branches.map(branch => Story.new(branch).summary_of_largest())
+  branches = @day().branches
+  largest =
+    cores.compute(() => branches.map(branch => Story.new(branch).summary_of_largest())) else return
+
   @open(:branches(Comparison { largest, selected: @day().position }))
 }
 
