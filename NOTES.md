@@ -1,11 +1,7 @@
 # Notes
 
 ## Open questions about the spec
-- The ticket "Let me forget a branch" ends case 4 with `rp`, and expects "branch 2". But the cursor
-  stays put, on the steep bank at column 18, row 8, where a path is refused, and a refused key changes
-  nothing (rule 5). So `rp` starts no branch there, and `re` does. Was `re` meant?
-- That ticket doesn't say where a branch is "from" once its parent is forgotten. Is the rule below,
-  under "Other rules", the one that you want?
+None.
 
 ## What must always hold
 1. No animal enters the water unless the number that it can see crossing meets its own threshold,
@@ -60,12 +56,14 @@
   or a paste, just withdraws the question, though `q` and Ctrl-C still leave. For an only branch, that
   row refuses until the next key, which acts as usual. While the terminal is too small to show the
   question, `y` withdraws it too.
+- A key that the game can't recognize, such as the keypad's 5, may be ignored, even at that question.
 - Once a branch is forgotten, each later one's number goes down by one, and the one that took its
   number is selected, or else the last. If I was on it, I'm at the end of the selected one. Otherwise I
   keep my branch and my moment. The cursor stays put.
 - Branches that came from a forgotten one keep their whole day. They're now from its parent, at the
   earlier of the two times, since that's when they left that parent. If it had none, they have none,
-  and show no "from".
+  and show no "from". The owner has confirmed this rule.
+- Case 4 of the ticket "Let me forget a branch" meant `re` where it has `rp`.
 - The animal that tipped another is the one that made up the number it needed, counting those that
   it saw in the order that they went in. An animal that needed to see nobody is a leader.
 - A crossing is all the entries that are joined by who saw whom, or that were made at the same tick
@@ -82,13 +80,15 @@
   tile whose first sweep was earliest, then the leftmost, then the topmost. Without sweeps it does
   nothing.
 - The replay has the whole branch, even after a rewind. It opens at the largest crossing, or in a lull
-  at the largest of those that have just stopped. At a crush's verdict, which `w` among the branches
+  at the largest of those that have just stopped. But `w` among the branches opens the largest even in
+  a lull, since that's the one that the branch's card describes. At a crush's verdict, which `w` there
   may go to, it opens at the one with the most sweeps. A tie goes to the earliest.
 - A river's herd is the same in every game.
 - The menu shows the river that's selected behind it, and Esc goes to that river just as Enter does.
   A saved river's header is there at once, and the rest follows in a moment.
 - The menu's "Carried with 4 work" is the least spent by any carried branch of that river. Work that
-  was taken back isn't spent, and a forgotten branch doesn't count.
+  was taken back isn't spent, and a forgotten branch doesn't count. The menu may take the file's word
+  for it until that river is opened.
 - A save has every branch, as far as it was run, each river's branch and moment, the selected river
   and the cursor. The game starts at the menu, paused, at normal speed, with sight off and no notice.
 - The game saves when work is done or taken back, when a branch first reaches its verdict and when one
