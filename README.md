@@ -62,7 +62,7 @@ Those that came from it stay as they were, and are now from its parent, if it ha
 
 **To start afresh,** quit and remove the file, or name a new one with `--save`.
 
-**If you put a backup back during play,** or change the file in any other way, the game leaves it alone
+**If you put a backup back during play,** or put anything else in the file, the game leaves it alone
 and its saves fail. Quit, and start again to play from the backup. It looks at the file just before it
 replaces it, so only a change in that very instant can be missed.
 

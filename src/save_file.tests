@@ -175,6 +175,19 @@ test "a failed save is no change, even if the file couldn't be read just after i
   expect try_to_save(0) is none and on_disk() == bytes_of(0)
 }
 
+test "a save that works after one that failed outlasts a power cut, even if its bytes are the same" {
+  with Tenancy = Tenant.new() {
+    file_at("game").save(game_at(1))
+    Fs.failing_changes = [each(0..12)]
+    _ = try_to_save(2)
+    Fs.failing_changes = []
+    file_at("game").save(game_at(2))
+  }
+
+  Disk.restart(each(0..10))
+  expect load("game") == game_at(2)
+}
+
 test "whenever the power fails during a save, the file is the old game or the new" {
   with Tenancy = Tenant.new() {
     file_at("game").save(game_at(1))
