@@ -298,6 +298,7 @@ test "I'm told to press x just when that helps, and otherwise how much is left" 
   budget: Budget,
   moves: List<Move>,
 ) {
+  set_time_limit(120s)
   var player = after_keys(River { ..sample_river(), budget }, "")
   for column, move in moves.first_items(20) {
     :work(id) = move else {
