@@ -21,6 +21,45 @@ test "the day waits for Space, runs at ten ticks a second, and pauses again" {
   expect player.tick() == 50
 }
 
+test "at a quarter speed, the clock goes on by a tenth every 400 ms" {
+  var player = after_keys(rivers.all[0], "ff")
+  expect player.header().contains("0.0s paused ¼×")
+  player.press(" ")
+  for tenths in 1..=5 {
+    player.wait(350ms)
+    expect player.tick() == tenths - 1
+    player.wait(50ms)
+    expect player.header().contains("0.{tenths}s ▶ ¼×")
+  }
+
+  player.press(" f")
+  expect player.header().contains("paused 1×")
+}
+
+test "the header shows the water rise at ten seconds, and the flood come at ninety" {
+  var player = after_keys(rivers.all[0], "")
+  for (keys, clock, water) in [
+    ("]]]]],", "9.9s", "water +0, flood 90s"),
+    (".", "10.0s", "water +1, flood 90s"),
+    ("n,", "89.9s", "water +8, flood 90s"),
+    (".", "90.0s", "in flood"),
+  ] {
+    player.press(keys)
+    expect player.header().contains(" {clock} ") and player.header().contains(water)
+  }
+}
+
+test "the timeline shows the swimmers as far as the day has run, and marks the moment" {
+  row = 19
+  var player = after_keys(rivers.all[0], "")
+  expect player.screen.lines()[row] == "·".repeat(80) and player.timeline_marks(row) == [0]
+  played = "─".repeat(6) + "▁".repeat(3) + "─".repeat(9) + "·".repeat(62)
+  player.press("]".repeat(10))
+  expect player.screen.lines()[row] == played and player.timeline_marks(row) == [17]
+  player.press("r")
+  expect player.screen.lines()[row] == played and player.timeline_marks(row) == [0]
+}
+
 test "rewinding shows the same herd as before, and stops at dawn" {
   var player = at_sample_bank()
   player.press("]]].")
@@ -77,6 +116,20 @@ test "the cursor leaps, and stops at the edge" {
   expect player.state.cursor == Tile { column: 24, row: 5 }
   player.press("KKLLLL")
   expect player.state.cursor == Tile { column: 39, row: 0 }
+}
+
+test "the cursor's line names the ground, and gives the current at the river" {
+  var player = after_keys(rivers.all[0], "")
+  for (keys, report) in [
+    ("", "Brush."),
+    ("kk", "Way down, current 2."),
+    ("hh", "Steep bank, current 2."),
+    ("k", "River: 0 swimming, current 2."),
+    ("K", "Far side."),
+  ] {
+    player.press(keys)
+    expect player.screen.lines()[21].trim() == report
+  }
 }
 
 test "the cursor's line says what the animals there see and need" {

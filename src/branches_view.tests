@@ -50,6 +50,20 @@ test "each branch names the one that it came from, with its own totals" {
   )
 }
 
+test "a branch's timeline marks where it left its parent, and the first has no mark" {
+  var player = after_keys(rivers.all[0], "n" + "[".repeat(20) + "pn")
+
+  // The default theme would reverse all of the selected card, so this takes the game's own.
+  player.session = ui.Session.new((80, 24), palette.theme)
+  player.press("b")
+  lines = player.screen.lines()
+  first = lines.find_where(line => line.starts_with("Branch 1:")) else panic("it has a card")
+  second = lines.find_where(line => line.starts_with("Branch 2, from 1 at 50.0s"))
+    else panic("it has a card")
+
+  expect player.timeline_marks(first + 1) == [] and player.timeline_marks(second + 1) == [43]
+}
+
 test "a branch counts its crossing in animals, and its crush in sweeps" {
   expect after_keys(rivers.all[2], "Kkkkehelllelenb").reads(
     "2,981 across and 1,092 sweeps out of jams by 90.0s. The largest crossing took 3,000. It got 2,981 across, but the day is a crush."

@@ -79,11 +79,19 @@ pub fn Player.sees(self, text: Str) -> Bool { @screen.contains(text) }
 // Like `sees`, for a paragraph that may have wrapped.
 pub fn Player.reads(self, text: Str) -> Bool { @screen.words().list().join(" ").contains(text) }
 
+pub fn Player.header(self) -> Text { @screen.lines()[0] }
+
 pub fn Player.tick(self) -> Int { @state.day().now.tick }
 
 // Each row of a frame, as its characters with their styles.
 pub fn cells(frame: Frame) -> List<List<(Char, Style)>> {
   frame.runs().map(row => row.flat_map(run => run.text.char_list().map(char => (char, run.style))))
+}
+
+// The columns at which the timeline in this row has a mark.
+pub fn Player.timeline_marks(self, row: Size) -> List<Size> {
+  line = cells(@frame)[row]
+  List<Size>.filled_by(line.size, column => column).filter(column => line[column].1.reverse)
 }
 
 // A character as the eye has it, with reverse video worked out. `ink` is none for a blank.

@@ -293,6 +293,15 @@ test "w explains the few who have just stopped, and not a larger crossing" {
   expect player.sees(": 1 went in, from")
 }
 
+test "in a lull, w among the branches still opens the largest crossing" {
+  var player = after_keys(rivers.all[0], "kHg" + "]".repeat(11))
+  expect player.sees("The water is empty after 1 went in.")
+  player.press("w")
+  expect player.sees("Crossing 2 of 2: 1 went in, from 18.1s to 18.1s")
+  player.press("wbw")
+  expect player.sees("Crossing 1 of 2: 3 went in, from 5.3s to 7.0s")
+}
+
 test "in every lull, w opens the largest of the crossings that have just stopped" (
   seed: u8,
   is_rewound: Bool,

@@ -1,3 +1,4 @@
+import codec
 import ./diary { Try }
 import ./history { Fork, History }
 import ./land { Work }
@@ -30,6 +31,20 @@ fn decode_for(source: River, contents: [u8]) -> SavedGame {
 
 test "a game reads back as it was written" {
   expect decode_for(sample_river(), sample_bytes(sample_game())) == sample_game()
+}
+
+test "a saved game has the bytes that it always had, whatever its fields are now called" {
+  var game = sample_game()
+  game.days[0].tries[0].outcome = :fizzled
+  version: Fingerprint = [7; 32]
+  expect codec.hex(game.encode(version))
+    == [
+      "57686f2043726f737365732046697273740a07070707070707070707070707070707070707070707",
+      "07070707070707070707831b24719139d1a103f26b3bb645dd181ea204241f08817bf779fa181ec0",
+      "779ea204f30db25ff26b1da082df2775590009c0c2eb00c0379782df2775590109c0c2eb14c03797",
+      "e0181ee0a204f30db25ff26b1da082df2775590009c0c2eb00c0379782df2775590209c0c2eb0ac0",
+      "3797823016f26b000a010082df2775590809c62e2882",
+    ].join("")
 }
 
 test "a file that's empty, or isn't a saved game, says which" {

@@ -82,6 +82,25 @@ fn forget_a_parent_of_thirty() {
   game.quit()
 }
 
+// Twenty branches leave the second at 86.0s. They mustn't be run from the first, which is longer.
+fn come_back_to_twenty_with_one_past() {
+  var game = Game.start()
+  game.press("\x1b[B\x1b[B\rJJHHHHn", "A crush:")
+  game.press("rgl" + "]".repeat(44), "88.0s paused")
+  game.wait_for("branch 2 ")
+  game.quit()
+
+  game = Game.start()
+  with_two = game.time_opening()
+  for number in 3..=22 { game.press("b\x1b[H\x1b[B\r[gl", "branch {number}") }
+  game.quit()
+
+  game = Game.start()
+  if game.time_opening() > with_two * 3 + 1s { panic("their shared past was run again") }
+  for text in ["branch 22", "86.0s paused", "work left 10"] { game.wait_for(text) }
+  game.quit()
+}
+
 fn main() {
   play_a_crush()
   io.remove(".who-crosses-first")
@@ -90,4 +109,6 @@ fn main() {
   forget_all_but_two_days()
   io.remove(".who-crosses-first")
   forget_a_parent_of_thirty()
+  io.remove(".who-crosses-first")
+  come_back_to_twenty_with_one_past()
 }
