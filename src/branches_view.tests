@@ -4,14 +4,14 @@ import ./rivers
 import ./samples { rough_river, sample_river }
 
 // Watches the first river fizzle, rewinds it, and carries it with two paths and an eased bank.
-fn after_two_tries() -> Player {
+fn after_two_branches() -> Player {
   var player = Player.new(rivers.all)
   player.press("\rnrplpkkhhen")
   player
 }
 
 test "the branches show why one crossing carried the herd and another stopped after six" {
-  var player = after_two_tries()
+  var player = after_two_branches()
   expect player.sees("Carried! 2,000 of 2,000") and player.sees("branch 2")
   expect not player.sees("…")
   player.press("b")
@@ -23,7 +23,7 @@ test "the branches show why one crossing carried the herd and another stopped af
 }
 
 test "Enter and w go to the chosen branch, and Escape doesn't" {
-  var player = after_two_tries()
+  var player = after_two_branches()
   player.press("b" + up)
   (key, position, text) =
     each(("\r", 0, "Fizzled: 6 of"), ("w", 0, "6 went in"), (escape, 1, "Carried!"))
@@ -152,7 +152,7 @@ test "forgetting another branch renumbers the later ones, and keeps my moment" {
 
 test "forgetting the only win takes it out of the menu, and frees its number" {
   set_time_limit(120s)
-  var player = after_two_tries()
+  var player = after_two_branches()
   player.press("bdyb")
   expect player.sees("90.0s") and player.sees("work left 10")
   expect player.sees("Fizzled: 6 of 2,000 got across.")

@@ -1,19 +1,21 @@
 // What has to be saved of a day at one river. A world always has the same future unless the land is
 // changed, so each branch's work is enough to run it again.
+import bytes { Bytes }
 import ./history { Branch, Fork, History }
 import ./land { Land, Work }
 import ./river { River }
 import ./world { Outcome }
 
-// One branch. `works` starts at dawn, and leaves out whatever was taken back.
-pub data Try { fork: Fork?, works: List<Work>, end: Size, outcome: Outcome? }
+// What a diary keeps of a branch. `works` starts at dawn, and leaves out whatever was taken back.
+pub data SavedBranch { fork: Fork?, works: List<Work>, end: Size, outcome: Outcome? }
 
-// The player was looking at `tick` of the try at `position`.
-pub data Diary { tries: List<Try>, position: Size, tick: Size }
+// The player was looking at `tick` of the branch at `position`.
+pub data Diary { branches: List<SavedBranch>, position: Size, tick: Size }
+pub Diary is Bytes { branches as "tries" }  // Saved games have the field under this name.
 
 // The diary of a day that hasn't begun.
 pub const blank = Diary {
-  tries: [Try { fork: none, works: [], end: 0, outcome: none }],
+  branches: [SavedBranch { fork: none, works: [], end: 0, outcome: none }],
   position: 0,
   tick: 0,
 }
@@ -21,8 +23,8 @@ pub const blank = Diary {
 // A day that was run again didn't come out as its diary says.
 pub data CameOutDifferently {}
 
-fn Try.new(branch: Branch) -> Try {
-  Try {
+fn SavedBranch.new(branch: Branch) -> SavedBranch {
+  SavedBranch {
     fork: branch.fork,
     works: branch.latest.site.land.works,
     end: branch.end(),
@@ -32,48 +34,49 @@ fn Try.new(branch: Branch) -> Try {
 
 pub fn Diary.new(day: History) -> Diary {
   Diary {
-    tries: day.branches.map(branch => Try.new(branch)),
+    branches: day.branches.map(branch => SavedBranch.new(branch)),
     position: day.position,
     tick: day.now.tick,
   }
 }
 
-pub spec fn Try.spent(self) -> Int { @works.sum(work => work.tool.cost) }
+// All the work of a branch. It's only for claims, and is kept apart from `cost`, which they check.
+pub spec fn SavedBranch.spent(self) -> Int { @works.sum(work => work.tool.cost) }
 
 fn cost(works: [Work]) -> Int { works.sum(work => work.tool.cost) }
 
-// The try that the player was looking at.
-pub fn Diary.shown(self) -> read Try { @tries[@position] }
+// The branch that the player was looking at.
+pub fn Diary.shown(self) -> read SavedBranch { @branches[@position] }
 
 // The work that had been spent by the moment that the player was looking at.
-pub fn Diary.spent(self) -> Int { cost(@shown().works_before(@tick + 1)) }
+pub fn Diary.spent_by_shown_tick(self) -> Int { cost(@shown().works_before(@tick + 1)) }
 
-// The least work spent by any try that was carried.
+// The least work spent by any branch that was carried.
 pub fn Diary.best(self) -> Int? {
-  claim (result is none) == every attempt in @tries { attempt.outcome != :carried }
+  claim (result is none) == every branch in @branches { branch.outcome != :carried }
   claim if result is some(least) {
-    (any attempt in @tries { attempt.outcome == :carried and attempt.spent() == least })
-      and every attempt in @tries { attempt.outcome != :carried or least <= attempt.spent() }
+    (any branch in @branches { branch.outcome == :carried and branch.spent() == least })
+      and every branch in @branches { branch.outcome != :carried or least <= branch.spent() }
   }
 
-  @tries.filter(attempt => attempt.outcome == :carried).map(attempt => cost(attempt.works)).min()
+  @branches.filter(branch => branch.outcome == :carried).map(branch => cost(branch.works)).min()
 }
 
 // Checks all that can be checked without running a day.
 pub fn Diary.keeps_the_rules(self, source: River) -> Bool {
   claim if result {
-    every attempt in @tries { attempt.spent() <= source.budget }
+    every branch in @branches { branch.spent() <= source.budget }
   }
 
   dawn = source.land()
-  @tries.get(@position) is some(shown)
+  @branches.get(@position) is some(shown)
     and @tick <= shown.end
-    and @tries.all(attempt => attempt.could_be_worked(dawn))
-    and every at, attempt in @tries { attempt.could_follow(@tries[..at]) }
+    and @branches.all(branch => branch.could_be_worked(dawn))
+    and every at, branch in @branches { branch.could_follow(@branches[..at]) }
 }
 
 // The work is in order, and each piece suits the ground and can be paid for.
-fn Try.could_be_worked(self, dawn: Land) -> Bool {
+fn SavedBranch.could_be_worked(self, dawn: Land) -> Bool {
   claim if result { @spent() <= dawn.budget }
 
   var ground = dawn
@@ -84,8 +87,8 @@ fn Try.could_be_worked(self, dawn: Land) -> Bool {
   ground.works == @works and (@works.map(work => work.tick) + [@end]).is_sorted()
 }
 
-// A try that has a parent leaves it before its end, and has the same work until then.
-fn Try.could_follow(self, earlier: [Try]) -> Bool {
+// A branch that has a parent leaves it before its end, and has the same work until then.
+fn SavedBranch.could_follow(self, earlier: [SavedBranch]) -> Bool {
   fork = @fork else return true
   earlier.get(fork.parent) is some(parent)
     and fork.tick < parent.end
@@ -93,17 +96,19 @@ fn Try.could_follow(self, earlier: [Try]) -> Bool {
     and @works_before(fork.tick) == parent.works_before(fork.tick)
 }
 
-fn Try.works_before(self, tick: Int) -> List<Work> { @works.filter(work => work.tick < tick) }
+fn SavedBranch.works_before(self, tick: Int) -> List<Work> {
+  @works.filter(work => work.tick < tick)
+}
 
-// The first tick at which the two tries' work differs, or one of them ends.
-fn Try.parting_tick(self, other: Try) -> Size {
+// The first tick at which the two branches' work differs, or one of them ends.
+fn SavedBranch.parting_tick(self, other: SavedBranch) -> Size {
   var alike = 0
   while @works.get(alike) is some(work) and other.works.get(alike) == work { alike += 1 }
   min(@works.get(alike)?.tick else @end, other.works.get(alike)?.tick else other.end)
 }
 
-// Runs every try again. Each starts from the earlier one that shares the most of its past, so this
-// takes no more time or memory than playing them did, even if their parent has been forgotten.
+// Runs every branch again. Each starts from the earlier one that shares the most of its past, so
+// this takes no more time or memory than playing them did, even if their parent has been forgotten.
 pub fn Diary.relive(self, source: River) -> History {
   require @keeps_the_rules(source)
 
@@ -116,17 +121,17 @@ pub fn Diary.relive(self, source: River) -> History {
   }
 
   var day = History.new(source)
-  for at, attempt in @tries {
+  for at, saved in @branches {
     invariant day.now.river.value == source
 
-    if @tries[..at].find_max_by(earlier => attempt.parting_tick(earlier)) is some(closest) {
+    if @branches[..at].find_max_by(earlier => saved.parting_tick(earlier)) is some(closest) {
       day.switch_to(closest)
-      day.seek(attempt.parting_tick(@tries[closest]))
-      start_branch(edit day, attempt.fork)
+      day.seek(saved.parting_tick(@branches[closest]))
+      start_branch(edit day, saved.fork)
     }
 
-    attempt.play_to(edit day, attempt.end)
-    if Try.new(day.branch()) != attempt { fail CameOutDifferently {} }
+    saved.play_to(edit day, saved.end)
+    if SavedBranch.new(day.branch()) != saved { fail CameOutDifferently {} }
   }
 
   day.switch_to(@position)
@@ -145,7 +150,7 @@ fn start_branch(edit day: History, fork: Fork?) {
 }
 
 // Runs `day` on to this tick, and does the work that falls due on the way.
-pub fn Try.play_to(self, edit day: History, tick: Size) {
+pub fn SavedBranch.play_to(self, edit day: History, tick: Size) {
   claim day.now.river == (old day).now.river
 
   done = day.now.site.land.works.size

@@ -6,22 +6,22 @@ const brush = Tile { column: 8, row: 9 }
 test "a diary that says what couldn't have happened isn't believed" {
   var day = History.new(sample_river())
   day.seek(1000)
-  truth = Diary.new(day).tries[0]
+  truth = Diary.new(day).branches[0]
   late = Work { tool: :open_path, tile: brush, tick: truth.end, replaced: :brush }
   lie = each(
-    Try { ..truth, outcome: :carried },
-    Try { ..truth, outcome: none },
-    Try { ..truth, end: 1 << 50 },
-    Try { ..truth, works: [late] },
+    SavedBranch { ..truth, outcome: :carried },
+    SavedBranch { ..truth, outcome: none },
+    SavedBranch { ..truth, end: 1 << 50 },
+    SavedBranch { ..truth, works: [late] },
   )
 
-  expect Diary { tries: [lie], position: 0, tick: 0 }.relive(
+  expect Diary { branches: [lie], position: 0, tick: 0 }.relive(
     sample_river()
   ) fails CameOutDifferently {}
 }
 
-// A try that opens a path at each of these ticks, from left to right.
-fn paths_at(ticks: [Size], end: Size) -> Try {
+// A branch that opens a path at each of these ticks, from left to right.
+fn paths_at(ticks: [Size], end: Size) -> SavedBranch {
   works = List.filled_by(ticks.size, column => Work {
     tool: :open_path,
     tile: Tile { ..brush, column },
@@ -29,10 +29,10 @@ fn paths_at(ticks: [Size], end: Size) -> Try {
     replaced: :brush,
   })
 
-  Try { fork: none, works, end, outcome: none }
+  SavedBranch { fork: none, works, end, outcome: none }
 }
 
-test "two tries part at the first work that just one of them did, or else at the earlier end" {
+test "two branches part at the first work that just one of them did, or else at the earlier end" {
   one = paths_at([5, 20], end: 50)
   (other, tick) = each(
     (paths_at([], end: 50), 5),

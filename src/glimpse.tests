@@ -1,4 +1,4 @@
-import ./diary { Diary, Try }
+import ./diary { Diary, SavedBranch }
 import ./playing { Player, cells, down, up }
 import ./samples { rough_river, sample_river }
 
@@ -30,8 +30,12 @@ test "a river that's passed over in the menu isn't run any further, or kept" {
 }
 
 test "a glimpse of a day that runs on past its end gives up" {
-  endless = Try { fork: none, works: [], end: 1 << 50, outcome: none }
-  kept = Shelved { source: sample_river(), diary: Diary { tries: [endless], position: 0, tick: 0 } }
+  endless = SavedBranch { fork: none, works: [], end: 1 << 50, outcome: none }
+  kept = Shelved {
+    source: sample_river(),
+    diary: Diary { branches: [endless], position: 0, tick: 0 },
+  }
+
   var glimpse = Glimpse.not_begun
   for _ in 0..50 { glimpse.step(kept) }
   expect glimpse is :impossible

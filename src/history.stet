@@ -224,7 +224,7 @@ spec fn History.has_same_branches_but(self, other: History, position: Int) -> Bo
 
 // What a change to the land does to the branches. In the past it adds one, and leaves all the rest
 // alone. At the end of a branch it changes only that last moment. Either way the past is the same.
-spec fn History.keeps_every_try(self, before: History) -> Bool {
+spec fn History.keeps_every_branch(self, before: History) -> Bool {
   tick = before.now.tick
   @branch().shares_past_with(before.branch(), tick)
     and @branch().end() == tick
@@ -300,7 +300,7 @@ pub fn History.forget(edit self, forgotten: Size) {
 
 pub fn History.shape(edit self, tool: Tool, tile: Tile) {
   claim succeeds == (not (old @now).is_over() and (old @now).site.land.allows(tool, tile))
-  claim if succeeds { @keeps_every_try(old self) } else { identical(self, old self) }
+  claim if succeeds { @keeps_every_branch(old self) } else { identical(self, old self) }
   claim if succeeds {
     @now.site.land.is_shaped((old @now).site.land, tool, tile, @now.tick)
   }
@@ -321,7 +321,7 @@ pub fn History.take_back(edit self, tile: Tile) {
   }
 
   claim @now.differs_only_in_land(old @now)
-  claim if succeeds { @keeps_every_try(old self) } else { identical(self, old self) }
+  claim if succeeds { @keeps_every_branch(old self) } else { identical(self, old self) }
 
   if @now.is_over() { fail DayIsOver {} }
   var changed: World = @now
@@ -343,7 +343,7 @@ pub fn History.branch_off(edit self, fork: Fork?) {
 fn History.record(edit self, changed: Frozen<World>) {
   proved require changed.differs_only_in_land(@now)
 
-  claim @keeps_every_try(old self) and @now == changed
+  claim @keeps_every_branch(old self) and @now == changed
 
   if @is_rewound() {
     fork = Fork { parent: @position, tick: changed.tick }

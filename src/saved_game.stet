@@ -66,7 +66,7 @@ pub fn decode(contents: [u8], rivers: [River], version: Fingerprint) -> SavedGam
   claim if succeeds { is_sealed(contents) }
   claim if succeeds {
     result.days.size == rivers.size and every at, day in result.days {
-      every attempt in day.tries { attempt.spent() <= rivers[at].budget }
+      every branch in day.branches { branch.spent() <= rivers[at].budget }
     }
   }
 

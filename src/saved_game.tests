@@ -1,5 +1,5 @@
 import codec
-import ./diary { Try }
+import ./diary { SavedBranch }
 import ./history { Fork, History }
 import ./land { Work }
 import ./river { Band }
@@ -35,7 +35,7 @@ test "a game reads back as it was written" {
 
 test "a saved game has the bytes that it always had, whatever its fields are now called" {
   var game = sample_game()
-  game.days[0].tries[0].outcome = :fizzled
+  game.days[0].branches[0].outcome = :fizzled
   version: Fingerprint = [7; 32]
   expect codec.hex(game.encode(version))
     == [
@@ -86,17 +86,20 @@ test "a file from other rivers or herds is refused, but their words may change" 
 
 test "a forged file is refused if its work or its branches break the rules" {
   var game = sample_game()
-  second = game.days[0].tries[1]
-  game.days[0].tries[1] = each(
-    Try { ..second, works: [path_at(0, 0)] + List.filled_by(10, at => path_at(at + 1, 10)) },
-    Try { ..second, works: second.works + [path_at(2, 10)] },
-    Try { ..second, works: second.works + [path_at(30, 10)] },
-    Try { ..second, works: second.works + [Work { ..path_at(3, 10), replaced: :slope }] },
-    Try { ..second, works: second.works + [path_at(3, 31)] },
-    Try { ..second, works: second.works + [path_at(3, 20), path_at(4, 15)] },
-    Try { ..second, works: second.works[1..] },
-    Try { ..second, fork: Fork { parent: 1, tick: 10 } },
-    Try { ..game.days[0].tries[0], fork: Fork { parent: 0, tick: 30 } },
+  second = game.days[0].branches[1]
+  game.days[0].branches[1] = each(
+    SavedBranch {
+      ..second,
+      works: [path_at(0, 0)] + List.filled_by(10, at => path_at(at + 1, 10)),
+    },
+    SavedBranch { ..second, works: second.works + [path_at(2, 10)] },
+    SavedBranch { ..second, works: second.works + [path_at(30, 10)] },
+    SavedBranch { ..second, works: second.works + [Work { ..path_at(3, 10), replaced: :slope }] },
+    SavedBranch { ..second, works: second.works + [path_at(3, 31)] },
+    SavedBranch { ..second, works: second.works + [path_at(3, 20), path_at(4, 15)] },
+    SavedBranch { ..second, works: second.works[1..] },
+    SavedBranch { ..second, fork: Fork { parent: 1, tick: 10 } },
+    SavedBranch { ..game.days[0].branches[0], fork: Fork { parent: 0, tick: 30 } },
   )
 
   expect decode_for(sample_river(), sample_bytes(game)) fails Flaw.not_a_game
@@ -104,11 +107,11 @@ test "a forged file is refused if its work or its branches break the rules" {
 
 test "any branch may be without a parent, and the first can't have one" {
   var game = sample_game()
-  game.days[0].tries[1].fork = none
+  game.days[0].branches[1].fork = none
   loaded = decode_for(sample_river(), sample_bytes(game))
   expect Diary.new(loaded.days[0].relive(sample_river())) == game.days[0]
 
-  game.days[0].tries[0].fork = Fork { parent: each(0, 1), tick: 0 }
+  game.days[0].branches[0].fork = Fork { parent: each(0, 1), tick: 0 }
   expect decode_for(sample_river(), sample_bytes(game)) fails Flaw.not_a_game
 }
 
@@ -120,7 +123,7 @@ test "a forged file is refused if it looks at what isn't there" {
     SavedGame { ..game, days: [day, day] },
     SavedGame { ..game, days: [Diary { ..day, position: 2 }] },
     SavedGame { ..game, days: [Diary { ..day, tick: 31 }] },
-    SavedGame { ..game, days: [Diary { tries: [], position: 0, tick: 0 }] },
+    SavedGame { ..game, days: [Diary { branches: [], position: 0, tick: 0 }] },
   )
 
   expect decode_for(sample_river(), sample_bytes(forged)) fails Flaw.not_a_game

@@ -40,8 +40,8 @@ pub fn Day.place(self) -> Place {
     }
     :shelved(kept) => Place {
       tick: kept.diary.tick,
-      branch_number: if kept.diary.tries.size > 1 { kept.diary.position + 1 } else { none },
-      work_left: kept.source.budget - kept.diary.spent(),
+      branch_number: if kept.diary.branches.size > 1 { kept.diary.position + 1 } else { none },
+      work_left: kept.source.budget - kept.diary.spent_by_shown_tick(),
     }
   }
 }

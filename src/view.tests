@@ -29,7 +29,7 @@ test "the menu's best is the least that a carried branch spent, less what it too
   player.press("\rrplpkkhhehenm")
   expect player.sees("Carried with 6 work")
 
-  // A cheaper try counts once it has its verdict, and a dearer one after it changes nothing.
+  // A cheaper branch counts once it has its verdict, and a dearer one after it changes nothing.
   player.press("\rrxm")
   expect player.sees("Carried with 6 work")
   player.press("\rnm")
