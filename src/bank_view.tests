@@ -202,10 +202,10 @@ test "the cursor's line gives the true figures for every tile where animals wait
 fn checked_lulls(source: River) -> Size {
   account = Account.new(World.new(source), 1000)
   var player = after_keys(source, ""), wave = List<Size>(), lulls = 0
-  for day in account.film[1..] {
-    wave += account.positions().filter(dive => account.dives[dive].tick == day.tick - 1)
-    if not wave.is_empty() and day.tally().swimming == 0 and not day.is_over() {
-      player.state.day().seek(day.tick)
+  for world in account.film[1..] {
+    wave += account.positions().filter(dive => account.dives[dive].tick == world.tick - 1)
+    if not wave.is_empty() and world.tally().swimming == 0 and not world.is_over() {
+      player.state.day().seek(world.tick)
       player.look()
       expect player.sees("The water is empty after {account.animals(wave)} went in")
       (wave, lulls) = ([], lulls + 1)

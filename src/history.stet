@@ -31,8 +31,8 @@ pub type Branch {
 }
   claim @beats.size == @latest.tick and @film.size == @latest.tick + 1
   claim @film[@latest.tick] == @latest.value
-  claim every tick, day in @film { day.tick == tick and day.herd.size == @latest.herd.size }
-  claim every day in @film { day.river == @latest.river }
+  claim every tick, world in @film { world.tick == tick and world.herd.size == @latest.herd.size }
+  claim every world in @film { world.river == @latest.river }
   claim are_keyframes_of(@keyframes, @film)
   claim every tick, beat in @beats { is_record_of(beat, @film[tick], @film[tick + 1].herd) }
   claim every beat in @beats {
@@ -40,7 +40,9 @@ pub type Branch {
   }
 
   // The crush count is the number of sweeps on record, at every tick.
-  claim every tick, day in @film { day.crushed == @beats[..tick].sum(beat => beat.sweeps.size) }
+  claim every tick, world in @film {
+    world.crushed == @beats[..tick].sum(beat => beat.sweeps.size)
+  }
 
 // The beat has one true entry for each animal that went into the water, and no others, and the same
 // goes for its sweeps.
@@ -70,8 +72,8 @@ fn Fork.without(self, forgotten: Size, its_fork: Fork?) -> Fork? {
 }
 
 // The world one tick later. It's optional so that a claim needn't show that a step returns.
-fn stepped(day: World) -> World? {
-  var next = day
+fn stepped(world: World) -> World? {
+  var next = world
   _ = next.step()
   next
 }
@@ -150,20 +152,22 @@ fn Branch.run_to(edit self, tick: Size) {
   claim @carries_on(old self)
   claim @end() == max(tick, (old self).end()) or (@end() < tick and @latest.is_over())
 
-  var day: World = @latest
-  while day.tick < tick and not day.is_over() {
-    invariant @beats.size == day.tick and @film.size == day.tick + 1 and @film[day.tick] == day
+  var world: World = @latest
+  while world.tick < tick and not world.is_over() {
+    invariant @beats.size == world.tick
+      and @film.size == world.tick + 1
+      and @film[world.tick] == world
 
-    spec before = day
-    Events { entries, sweeps } = day.step()
-    prove stepped(before) == day
-    @film = proof_only(@film + [day])
-    @beats.push(Frozen.of(Beat { entries, sweeps, swimming: day.swimmer_count() }))
-    prove is_record_of(@beats[before.tick], before, day.herd)
-    if day.tick % ticks_per_keyframe == 0 { @keyframes.push(Frozen.of(day)) }
+    spec before = world
+    Events { entries, sweeps } = world.step()
+    prove stepped(before) == world
+    @film = proof_only(@film + [world])
+    @beats.push(Frozen.of(Beat { entries, sweeps, swimming: world.swimmer_count() }))
+    prove is_record_of(@beats[before.tick], before, world.herd)
+    if world.tick % ticks_per_keyframe == 0 { @keyframes.push(Frozen.of(world)) }
   }
 
-  @latest = Frozen.of(day)
+  @latest = Frozen.of(world)
 }
 
 // A branch with the same past as this one, which ends at `changed`.

@@ -49,9 +49,9 @@ pub fn width(zoom: Zoom) -> Size { land.columns * 2 * zoom }
 pub fn height(zoom: Zoom) -> Size { land.rows * zoom }
 
 // The color that says what an animal is doing, or else how bold it is.
-pub fn usual_ink(day: World, member: Animal) -> Ink {
+pub fn usual_ink(world: World, member: Animal) -> Ink {
   match member.activity {
-    :waiting if day.is_hesitating(member) => Ink { color: palette.hesitating }
+    :waiting if world.is_hesitating(member) => Ink { color: palette.hesitating }
     :waiting => Ink { color: palette.of_temperament(animal.temperament(member.threshold)) }
     :swimming(_) => Ink { color: palette.swimming }
     :swept(_) => Ink { color: palette.swept, rank: 1 }
@@ -61,24 +61,24 @@ pub fn usual_ink(day: World, member: Animal) -> Ink {
 
 pub fn draw(
   edit frame: Frame,
-  day: World,
+  world: World,
   viewport: Viewport,
   support: ColorSupport,
   is_lit: fn(Tile) -> Bool,
   ink_of: fn(AnimalId, Animal) -> Ink,
 ) {
   zoom = viewport.zoom
-  cells = plot_herd(day, zoom, ink_of)
-  jams = Jams.new(day.herd)
+  cells = plot_herd(world, zoom, ink_of)
+  jams = Jams.new(world.herd)
   for tile in all_tiles {
-    (marks, ground) = (look(day.site.land.at(tile)).ink, ground_shade(day, tile, jams))
+    (marks, ground) = (look(world.site.land.at(tile)).ink, ground_shade(world, tile, jams))
     is_tile_lit = is_lit(tile)
     for row in tile.row * zoom..(tile.row + 1) * zoom {
       for column in tile.column * 2 * zoom..(tile.column + 1) * 2 * zoom {
         cell = cells[row * width(zoom) + column]
         dots = cell.ink?.color
         glyph = if dots is none {
-          ground_glyph(day, tile, column, row, zoom)
+          ground_glyph(world, tile, column, row, zoom)
         } else {
           braille(cell.dots)
         }
@@ -126,9 +126,9 @@ pub fn draw_cursor(edit frame: Frame, tile: Tile, viewport: Viewport) {
   }
 }
 
-fn plot_herd(day: World, zoom: Zoom, ink_of: fn(AnimalId, Animal) -> Ink) -> List<Cell> {
+fn plot_herd(world: World, zoom: Zoom, ink_of: fn(AnimalId, Animal) -> Ink) -> List<Cell> {
   var cells = List.filled(width(zoom) * height(zoom), Cell {})
-  for id, member in day.herd {
+  for id, member in world.herd {
     if has_left_the_map(member) { continue }
 
     // Zoomed in, animals that share a spot are spread over its dots.
@@ -155,27 +155,27 @@ fn braille(dots: u8) -> Char {
 }
 
 // Water is paler where it's faster, and red where swimmers are jammed.
-fn ground_shade(day: World, tile: Tile, jams: Jams) -> Shade {
-  terrain = day.site.land.at(tile)
+fn ground_shade(world: World, tile: Tile, jams: Jams) -> Shade {
+  terrain = world.site.land.at(tile)
   if terrain is not :water { return look(terrain).ground }
   if jams.has(tile) { return jam_shade }
   (red, green, blue) = look(terrain).ground
-  speed = min(river.current(day.site.land, tile.column, day.tick), 22)
+  speed = min(river.current(world.site.land, tile.column, world.tick), 22)
   (red, brighten(green, 3 * speed), brighten(blue, 3 * speed))
 }
 
 // Ripples slide downstream, and there are more of them in a stronger current.
-fn ground_glyph(day: World, tile: Tile, column: Int, row: Int, zoom: Zoom) -> Char {
-  terrain = day.site.land.at(tile)
+fn ground_glyph(world: World, tile: Tile, column: Int, row: Int, zoom: Zoom) -> Char {
+  terrain = world.site.land.at(tile)
 
   // A steep bank is drawn only along the water's edge, however high its tile is.
   if terrain is :steep_bank and row % zoom != 0 { return ' ' }
   if terrain is :far_bank and row % zoom != zoom - 1 { return ' ' }
 
   if terrain is :water {
-    upstream = column + 1000 * row - day.tick / 3
+    upstream = column + 1000 * row - world.tick / 3
     noise = (upstream * upstream * 31 + upstream * 17).floor_mod(47)
-    if noise > river.current(day.site.land, tile.column, day.tick) + 2 { return ' ' }
+    if noise > river.current(world.site.land, tile.column, world.tick) + 2 { return ' ' }
   }
 
   look(terrain).glyphs.char_list()[column % 2]

@@ -1,9 +1,16 @@
 import ./playing { cells }
 import ./samples { rough_river, sample_river }
 
-fn drawn(day: World, viewport: Viewport) -> Text {
+fn drawn(world: World, viewport: Viewport) -> Text {
   var frame = Frame.new((width(viewport.zoom), height(viewport.zoom)))
-  draw(edit frame, day, viewport, :true_color, _ => false, (_, member) => usual_ink(day, member))
+  draw(
+    edit frame,
+    world,
+    viewport,
+    :true_color,
+    _ => false,
+    (_, member) => usual_ink(world, member),
+  )
   frame.text()
 }
 
@@ -17,11 +24,11 @@ test "the land is drawn where the plan has it" {
 }
 
 test "there are dots on just the tiles that have animals" {
-  var day = World.new(sample_river())
-  for _ in 0..each(0, 60) { _ = day.step() }
+  var world = World.new(sample_river())
+  for _ in 0..each(0, 60) { _ = world.step() }
   zoom: Zoom = each(1, 2)
   var dotted = Set<Tile>()
-  for row, line in drawn(day, Viewport { zoom }).lines() {
+  for row, line in drawn(world, Viewport { zoom }).lines() {
     for column, char in line.char_list() {
       if is_dots(char) {
         dotted.add(Tile { column: column / (2 * zoom), row: row / zoom })
@@ -29,7 +36,7 @@ test "there are dots on just the tiles that have animals" {
     }
   }
 
-  shown = day.herd.filter(member => member.spot.y > 0)
+  shown = world.herd.filter(member => member.spot.y > 0)
   expect dotted == Set.of(shown.map(member => member.tile()))
 }
 
@@ -40,12 +47,12 @@ test "a viewport cuts off the top and the left" {
 
 // The replay relies on these two, to show who was seen and from where.
 test "an animal's ink shows in its own character, over any of lower rank" {
-  day = World.new(sample_river())
+  world = World.new(sample_river())
   chosen = each(0, 50, 99)
   var frame = Frame.new((80, 18))
   draw(
     edit frame,
-    day,
+    world,
     Viewport { zoom: 1 },
     :true_color,
     _ => false,
@@ -61,16 +68,16 @@ test "an animal's ink shows in its own character, over any of lower rank" {
     }
   }
 
-  expect red == [(day.herd[chosen].spot.x / 2, day.herd[chosen].spot.y / 4)]
+  expect red == [(world.herd[chosen].spot.x / 2, world.herd[chosen].spot.y / 4)]
 }
 
 test "just the lit tiles have a different background" {
-  day = World.new(sample_river())
+  world = World.new(sample_river())
   lit = Tile { column: 7, row: 4 }
   var dark = Frame.new((80, 18)), bright = Frame.new((80, 18))
   draw(
     edit dark,
-    day,
+    world,
     Viewport { zoom: 1 },
     :true_color,
     _ => false,
@@ -78,7 +85,7 @@ test "just the lit tiles have a different background" {
   )
   draw(
     edit bright,
-    day,
+    world,
     Viewport { zoom: 1 },
     :true_color,
     tile => tile == lit,
@@ -91,12 +98,12 @@ test "just the lit tiles have a different background" {
 }
 
 test "the water is red just where fifteen or more are swimming" {
-  var day = World.new(rough_river())
-  while day.crushed == 0 { _ = day.step() }
+  var world = World.new(rough_river())
+  while world.crushed == 0 { _ = world.step() }
   var frame = Frame.new((80, 18))
   draw(
     edit frame,
-    day,
+    world,
     Viewport { zoom: 1 },
     :true_color,
     _ => false,
@@ -104,7 +111,7 @@ test "the water is red just where fifteen or more are swimming" {
   )
   shown = cells(frame)
   red = all_tiles.filter(tile => shown[tile.row][2 * tile.column].1.background == color(jam_shade))
-  swimmers = day.herd.filter(member => member.activity is :swimming(_))
+  swimmers = world.herd.filter(member => member.activity is :swimming(_))
   expect red == all_tiles.filter(tile => swimmers.count(member => member.tile() == tile) >= 15)
   expect not red.is_empty()
 }

@@ -21,14 +21,14 @@ pub data Account { film: List<World>, dives: List<Dive> }
 
 // Watches from dawn to this tick, or to the end of the day if that comes first.
 pub fn Account.new(take dawn: World, until: Size) -> Account {
-  var day = dawn, account = Account { film: [], dives: [] }, in_water = List<Size>()
-  account.film.push(day)
-  while day.tick < until and not day.is_over() {
-    before = copy day
-    _ = day.step()
+  var world = dawn, account = Account { film: [], dives: [] }, in_water = List<Size>()
+  account.film.push(world)
+  while world.tick < until and not world.is_over() {
+    before = copy world
+    _ = world.step()
     first_new = account.dives.size
     for id, member in before.herd {
-      if member.activity is :swimming(_) or day.herd[id].activity is not :swimming(_) { continue }
+      if member.activity is :swimming(_) or world.herd[id].activity is not :swimming(_) { continue }
       seen = in_water.filter(dive => {
         before.site.land.can_see(member.tile(), before.herd[account.dives[dive].id].tile())
       })
@@ -38,25 +38,25 @@ pub fn Account.new(take dawn: World, until: Size) -> Account {
       account.dives.push(Dive { id, tick: before.tick, member, current, needed, seen, tipper })
     }
 
-    in_water.retain(dive => day.herd[account.dives[dive].id].activity is :swimming(_))
+    in_water.retain(dive => world.herd[account.dives[dive].id].activity is :swimming(_))
     for dive in first_new..account.dives.size { in_water.push(dive) }
-    account.film.push(day)
+    account.film.push(world)
   }
 
   account
 }
 
-fn current_at(day: World, member: Animal) -> Int {
-  day.site.land.flow(member.tile().column) + day.tick / 100
+fn current_at(world: World, member: Animal) -> Int {
+  world.site.land.flow(member.tile().column) + world.tick / 100
 }
 
-pub fn needed_by(day: World, member: Animal) -> Int {
-  max(0, member.threshold + current_at(day, member) - member.hunger)
+pub fn needed_by(world: World, member: Animal) -> Int {
+  max(0, member.threshold + current_at(world, member) - member.hunger)
 }
 
-pub fn seen_by(day: World, member: Animal) -> Int {
-  day.herd.count(
-    other => other.activity is :swimming(_) and day.site.land.can_see(member.tile(), other.tile())
+pub fn seen_by(world: World, member: Animal) -> Int {
+  world.herd.count(
+    other => other.activity is :swimming(_) and world.site.land.can_see(member.tile(), other.tile())
   )
 }
 
@@ -81,8 +81,9 @@ fn Account.behind(self, dive: Size) -> List<Size> {
 
 // True if the swim that began with this dive ended on the far side.
 pub fn Account.got_across(self, dive: Dive) -> Bool {
-  ashore = @film[dive.tick + 1..].first_where(day => day.herd[dive.id].activity is not :swimming(_))
-  ashore is some(day) and day.herd[dive.id].activity is :across
+  ashore =
+    @film[dive.tick + 1..].first_where(world => world.herd[dive.id].activity is not :swimming(_))
+  ashore is some(world) and world.herd[dive.id].activity is :across
 }
 
 // For each of these dives that ended by being swept out of a jam, the tick and the tile of the
@@ -90,7 +91,7 @@ pub fn Account.got_across(self, dive: Dive) -> Bool {
 pub fn Account.sweeps(self, dives: [Size]) -> List<(Size, Tile)> {
   dives.filter_map(position => {
     Dive { id, tick, .. } = @dives[position]
-    out = try @film[tick + 1..].first_where(day => day.herd[id].activity is not :swimming(_))
+    out = try @film[tick + 1..].first_where(world => world.herd[id].activity is not :swimming(_))
     last = @film[out.tick - 1]
     tile = last.herd[id].tile()
     crowd = last.herd.count(other => other.activity is :swimming(_) and other.tile() == tile)

@@ -72,15 +72,15 @@ fn handle_keys(edit state: App, take place: Replay) {
 fn scene(shown: Replay, branch: Branch, zoom: Zoom, support: ColorSupport) {
   ui.canvas(width: :fixed(scene_columns * 2 * zoom), (edit frame) => {
     moment = shown.link().entry
-    (day, tile) = (branch.world_at(moment.tick), moment.spot.tile())
+    (world, tile) = (branch.world_at(moment.tick), moment.spot.tile())
     first_column = (tile.column - scene_columns / 2).clamp(0, land.columns - scene_columns)
     viewport = Viewport { zoom, left: first_column * 2 * zoom }
     map.draw(
       edit frame,
-      day,
+      world,
       viewport,
       support,
-      other => day.site.land.can_see(tile, other),
+      other => world.site.land.can_see(tile, other),
       (id, _) => ink(shown, id),
     )
     map.draw_cursor(edit frame, tile, viewport)

@@ -27,11 +27,11 @@ fn listed(player: Player) -> List<Text> {
 // The names of the swimmers that the selected animal could see, from the bank's own record.
 fn in_sight(player: Player) -> List<Text> {
   moment = place(player).link().entry
-  day = player.state.day().branch().world_at(moment.tick)
+  world = player.state.day().branch().world_at(moment.tick)
   var names = List<Text>()
-  for id, other in day.herd {
+  for id, other in world.herd {
     if other.activity is :swimming(_)
-        and day.site.land.can_see(day.herd[moment.id].tile(), other.tile()) {
+        and world.site.land.can_see(world.herd[moment.id].tile(), other.tile()) {
       names.push("#{id + 1}")
     }
   }
@@ -139,21 +139,21 @@ fn tree_line(account: Account, dive: Size) -> Text {
 // The bank around a dive, drawn from the onlooker's film of the tick at which it was decided.
 fn filmed_scene(account: Account, position: Size, zoom: Zoom) -> Frame {
   dive = account.dives[position]
-  (day, tile) = (account.film[dive.tick], dive.member.tile())
+  (world, tile) = (account.film[dive.tick], dive.member.tile())
   seen = dive.seen.map(other => account.dives[other].id)
   tipper = dive.tipper.map(other => account.dives[other].id)
   first_column = (tile.column - 10).clamp(0, 19)
-  expect seen.all(id => 0 <= day.herd[id].tile().column - first_column < 21)
+  expect seen.all(id => 0 <= world.herd[id].tile().column - first_column < 21)
   expect tile.row < 12
 
   var frame = Frame.new((42 * zoom, 12 * zoom))
   viewport = Viewport { zoom, left: first_column * 2 * zoom }
   map.draw(
     edit frame,
-    day,
+    world,
     viewport,
     :true_color,
-    other => day.site.land.can_see(tile, other),
+    other => world.site.land.can_see(tile, other),
     (id, _) => {
       if id == dive.id { return Ink { color: palette.accent, rank: 3 } }
       if tipper == id { return Ink { color: palette.tipper, rank: 2 } }
@@ -311,12 +311,12 @@ test "in every lull, w opens the largest of the crossings that have just stopped
   crossings = account.crossings()
   var player = Player.new([rough_river(seed)]), last_empty = 0
   player.press(if is_rewound { "\rn" } else { "\r" })
-  for day in account.film {
-    if day.tally().swimming > 0 or day.is_over() { continue }
-    stopped = crossings.filter(members => last_empty <= account.dives[members[0]].tick < day.tick)
-    last_empty = day.tick
+  for world in account.film {
+    if world.tally().swimming > 0 or world.is_over() { continue }
+    stopped = crossings.filter(members => last_empty <= account.dives[members[0]].tick < world.tick)
+    last_empty = world.tick
     largest = stopped.min_by(members => -account.animals(members)) else continue
-    player.state.day().seek(day.tick)
+    player.state.day().seek(world.tick)
     player.press("w")
     expect place(player).crossing().members == largest
     player.press("w")

@@ -9,10 +9,10 @@ fn at(tool: Tool, row: land.Row, columns: [land.Column]) -> List<(Tool, Tile)> {
 }
 
 fn play_out(position: Size, works: [(Tool, Tile)]) -> World {
-  var day = World.new(all[position])
-  for (tool, tile) in works { day.shape(tool, tile) }
-  while not day.is_over() { _ = day.step() }
-  day
+  var world = World.new(all[position])
+  for (tool, tile) in works { world.shape(tool, tile) }
+  while not world.is_over() { _ = world.step() }
+  world
 }
 
 // The swimming code relies on this order of terrains.
@@ -82,16 +82,16 @@ test "if this fails, days have changed: raise saved_game's rules_edition, and th
   set_time_limit(120s)
   (position, expected) = each((0, 2643757173), (1, 2561085782), (2, 2423636397), (3, 3172446027))
   (_, works) = known_play(all[position].name)
-  sum = [play_out(position, []), play_out(position, works)].map(day => {
-    places = day.herd.map(member => "{member.spot.x} {member.spot.y} {member.hunger}")
-    "{day.tick} {day.crushed} {day.site.land.work_left()} {places.join(" ")}"
+  sum = [play_out(position, []), play_out(position, works)].map(world => {
+    places = world.herd.map(member => "{member.spot.x} {member.spot.y} {member.hunger}")
+    "{world.tick} {world.crushed} {world.site.land.work_left()} {places.join(" ")}"
   })
 
   expect crc.crc32(0, sum.join("\n")) == expected
 }
 
-fn is_on_its_own_ground(day: World, member: Animal) -> Bool {
-  terrain = day.site.land.at(member.tile())
+fn is_on_its_own_ground(world: World, member: Animal) -> Bool {
+  terrain = world.site.land.at(member.tile())
   match member.activity {
     :waiting => terrain.is_walkable
     :swimming(_) | :swept(_) => terrain is :water
@@ -119,21 +119,21 @@ test "on each river, any work leaves every animal on its own ground, and the day
   jobs: Jobs,
 ) {
   set_time_limit(120s)
-  var day = World.new(thinned(all[position % all.size], seed))
+  var world = World.new(thinned(all[position % all.size], seed))
   for (tool, choice, wait) in jobs {
-    suitable = all_tiles.filter(tile => land_allows(day, tool, tile))
-    if not suitable.is_empty() { day.shape(tool, suitable[choice % suitable.size]) }
-    for _ in 0..wait / 4 { step_on_own_ground(edit day) }
+    suitable = all_tiles.filter(tile => land_allows(world, tool, tile))
+    if not suitable.is_empty() { world.shape(tool, suitable[choice % suitable.size]) }
+    for _ in 0..wait / 4 { step_on_own_ground(edit world) }
   }
 
-  while not day.is_over() {
-    expect day.tick < 980
-    step_on_own_ground(edit day)
+  while not world.is_over() {
+    expect world.tick < 980
+    step_on_own_ground(edit world)
   }
 }
 
-fn land_allows(day: World, tool: Tool, tile: Tile) -> Bool {
-  var ground = day.site.land
+fn land_allows(world: World, tool: Tool, tile: Tile) -> Bool {
+  var ground = world.site.land
   {
     ground.shape(tool, tile, 0)
     true
@@ -142,15 +142,15 @@ fn land_allows(day: World, tool: Tool, tile: Tile) -> Bool {
   }
 }
 
-fn step_on_own_ground(edit day: World) {
-  _ = day.step()
-  expect day.herd.filter(member => not is_on_its_own_ground(day, member)) == []
+fn step_on_own_ground(edit world: World) {
+  _ = world.step()
+  expect world.herd.filter(member => not is_on_its_own_ground(world, member)) == []
 }
 
 // The test above found this one, whose animals used to step off the bank and into the river.
 test "an animal that's across stays out of the water where the far bank bends" {
-  var day = World.new(thinned(all[0], 0))
-  suitable = all_tiles.filter(tile => land_allows(day, :ease_bank, tile))
-  day.shape(:ease_bank, suitable[44])
-  while not day.is_over() { step_on_own_ground(edit day) }
+  var world = World.new(thinned(all[0], 0))
+  suitable = all_tiles.filter(tile => land_allows(world, :ease_bank, tile))
+  world.shape(:ease_bank, suitable[44])
+  while not world.is_over() { step_on_own_ground(edit world) }
 }

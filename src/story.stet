@@ -272,12 +272,12 @@ fn ending(branch: Branch, entries: [Entry]) -> Ending {
   if holdout.saw < holdout.needed { :too_few(holdout) } else { :too_late(holdout) }
 }
 
-fn nearest_to_following(day: World, swimmer: Animal) -> Holdout? {
+fn nearest_to_following(world: World, swimmer: Animal) -> Holdout? {
   var nearest: Holdout? = none
-  for id, member in day.herd {
-    if member.activity is :waiting and day.site.land.can_see(member.tile(), swimmer.tile()) {
-      if nearest is some(best) and best.needed - best.saw <= day.shortfall(member) { continue }
-      nearest = Holdout { id, saw: day.sightings.at(member.tile()), needed: day.needs(member) }
+  for id, member in world.herd {
+    if member.activity is :waiting and world.site.land.can_see(member.tile(), swimmer.tile()) {
+      if nearest is some(best) and best.needed - best.saw <= world.shortfall(member) { continue }
+      nearest = Holdout { id, saw: world.sightings.at(member.tile()), needed: world.needs(member) }
     }
   }
 

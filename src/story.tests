@@ -129,7 +129,7 @@ test "a crossing that ended while others were willing would have left them behin
 fn ending_seen(account: Account, members: [Size]) -> Ending {
   dives = members.map(dive => account.dives[dive])
   is_in_water = dives.any(dive => {
-    account.film[dive.tick + 1..].all(day => day.herd[dive.id].activity is :swimming(_))
+    account.film[dive.tick + 1..].all(world => world.herd[dive.id].activity is :swimming(_))
   })
 
   if is_in_water { return :still_going }

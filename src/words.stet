@@ -22,13 +22,13 @@ pub table outcome_title(outcome: Outcome) -> Str {
   :crush   => "A crush"
 }
 
-pub fn verdict(day: World, outcome: Outcome) -> Text {
-  (across, size) = (day.tally().across.with_commas(), day.herd.size.with_commas())
+pub fn verdict(world: World, outcome: Outcome) -> Text {
+  (across, size) = (world.tally().across.with_commas(), world.herd.size.with_commas())
   match outcome {
     :carried => "Carried! {across} of {size} are across. Press w for how, or m for another river."
     :fizzled => "Fizzled: {across} of {size} got across. Press w for why, or r to try again."
     :crush =>
-      "A crush: {day.crushed.with_noun("sweep")} out of jams. Press w for why, or r to try again."
+      "A crush: {world.crushed.with_noun("sweep")} out of jams. Press w for why, or r to try again."
   }
 }
 
@@ -58,16 +58,16 @@ pub fn notice(news: Notice) -> Text {
 }
 
 // What's on a tile, and how near its animals are to going.
-pub fn tile_report(day: World, tile: Tile) -> Text {
-  terrain = day.site.land.at(tile)
-  here = day.herd.filter(member => member.tile() == tile)
-  needs = here.filter(member => member.activity is :waiting).map(member => day.needs(member))
+pub fn tile_report(world: World, tile: Tile) -> Text {
+  terrain = world.site.land.at(tile)
+  here = world.herd.filter(member => member.tile() == tile)
+  needs = here.filter(member => member.activity is :waiting).map(member => world.needs(member))
   if needs.min() is some(least) and needs.max() is some(most) {
     range = if least == most { "{least}" } else { "{least} to {most}" }
-    return "{terrain.title}: {needs.size} waiting. They see {day.sightings.at(tile)} crossing, and need {range}."
+    return "{terrain.title}: {needs.size} waiting. They see {world.sightings.at(tile)} crossing, and need {range}."
   }
 
-  current = river.current(day.site.land, tile.column, day.tick)
+  current = river.current(world.site.land, tile.column, world.tick)
   match terrain {
     :water => "{terrain.title}: {here.count(member => member.activity is :swimming(_))} swimming, current {current}."
     :steep_bank | :slope => "{terrain.title}, current {current}."

@@ -224,10 +224,10 @@ pub spec fn are_sweeps_of(sweeps: [Sweep], before: World, after: [Animal]) -> Bo
 }
 
 // Beyond what the current takes, a swimmer tires a little in open water, and much more in a jam.
-spec fn tires_fairly(before: Animal, after: Animal, day: World) -> Bool {
+spec fn tires_fairly(before: Animal, after: Animal, world: World) -> Bool {
   :swimming(strain) = before.activity else return true
-  gentle = strain + 2 + river.current(day.site.land, before.tile().column, day.tick)
-  is_jammed = swimming.is_jammed(before.tile(), day.herd)
+  gentle = strain + 2 + river.current(world.site.land, before.tile().column, world.tick)
+  is_jammed = swimming.is_jammed(before.tile(), world.herd)
   match after.activity {
     :swimming(more) => if is_jammed { more > gentle + 20 } else { more == gentle }
     :swept(_) => is_jammed or gentle > swimming.stamina
