@@ -67,21 +67,23 @@ pub fn App.new(rivers: [River]) -> App {
 }
 
 pub fn App.restore(rivers: [River], game: SavedGame) -> App {
-  require game.river < game.days.size == rivers.size
+  require game.river < game.diaries.size == rivers.size
 
-  days = List.filled_by(rivers.size, at => Day.saved(rivers[at], game.days[at]))
+  days = List.filled_by(rivers.size, at => Day.saved(rivers[at], game.diaries[at]))
   App { days, river: game.river, cursor: game.cursor }
 }
 
 pub fn App.saved(self) -> SavedGame {
-  SavedGame { days: @days.map(day => day.diary()), river: @river, cursor: @cursor }
+  SavedGame { diaries: @days.map(day => day.diary()), river: @river, cursor: @cursor }
 }
 
-pub fn App.selected(self) -> read Day { @days[@river] }
+// The selected river's day.
+pub fn App.day(self) -> read Day { @days[@river] }
 
-pub fn App.day(self) -> edit History {
+// The history of that day, which has to be open.
+pub fn App.history(self) -> edit History {
   match edit @days[@river] {
-    :open(day) => day
+    :open(history) => history
     :shelved(_) => panic("a day is opened before it's played")
   }
 }
@@ -100,17 +102,17 @@ pub fn App.step_glimpse(edit self) {
 
 pub fn App.leave_menu(edit self) {
   @glimpse = :not_begun
-  @open(if @selected() is :open(_) { :bank } else { :opening })
+  @open(if @day() is :open(_) { :bank } else { :opening })
 }
 
 // Goes to the bank, with the selected day as it was opened.
-pub fn App.resume(edit self, take day: History) {
-  @days[@river] = :open(day)
+pub fn App.resume(edit self, take history: History) {
+  @days[@river] = :open(history)
   @open(:bank)
 }
 
 pub fn App.open_replay(edit self, wave: Wave? = none) {
-  if Replay.new(@day(), wave) is some(found) {
+  if Replay.new(@history(), wave) is some(found) {
     @open(:replay(found))
   } else {
     @notice = :nothing_to_replay
@@ -119,20 +121,20 @@ pub fn App.open_replay(edit self, wave: Wave? = none) {
 
 // With many branches this takes seconds, so other tasks run meanwhile. A signal cuts it short.
 pub fn App.open_branches(edit self) {
-  branches = @day().branches
+  branches = @history().branches
   largest =
     cores.compute(() => branches.map(branch => Story.new(branch).summary_of_largest())) else return
 
-  @open(:branches(Comparison { largest, selected: @day().position }))
+  @open(:branches(Comparison { largest, selected: @history().position }))
 }
 
 pub fn App.switch_branch(edit self, position: Size) {
-  @day().switch_to(position)
+  @history().switch_to(position)
   @open(:bank)
 }
 
 pub fn App.ask_to_forget(edit self) {
-  if @day().branches.size == 1 {
+  if @history().branches.size == 1 {
     @notice = :only_branch
   } else if edit @screen is :branches(comparison) {
     comparison.is_asking = true
@@ -154,9 +156,9 @@ pub fn App.answer(edit self, is_yes: Bool) {
   :branches(asked) = @screen else return
   var comparison = Comparison { ..asked, is_asking: false }
   if asked.is_asking and is_yes {
-    @day().forget(asked.selected)
+    @history().forget(asked.selected)
     comparison.largest.remove(asked.selected)
-    comparison.selected = min(asked.selected, @day().branches.size - 1)
+    comparison.selected = min(asked.selected, @history().branches.size - 1)
     @is_save_due = true
   }
 
@@ -172,19 +174,21 @@ pub fn App.visit(edit self, tick: Size, tile: Tile) {
 
 // A branch's verdict is saved when it's first reached.
 fn App.seek(edit self, tick: Size) {
-  had_verdict = @day().branch().latest.is_over()
-  @day().seek(tick)
-  if not had_verdict and @day().now.is_over() { @is_save_due = true }
+  had_verdict = @history().branch().latest.is_over()
+  @history().seek(tick)
+  if not had_verdict and @history().now.is_over() { @is_save_due = true }
 }
 
-pub fn App.toggle_running(edit self) { @is_running = not @is_running and not @day().now.is_over() }
+pub fn App.toggle_running(edit self) {
+  @is_running = not @is_running and not @history().now.is_over()
+}
 
 pub fn App.change_speed(edit self) { @speed = Speed.all[(Int(@speed) + 1) % Speed.all.size] }
 
 pub fn App.play_frame(edit self) {
-  was_empty = @day().now.swimmer_count() == 0
-  @seek(@day().now.tick + @speed.ticks_per_frame)
-  (is_empty, is_over) = (@day().now.swimmer_count() == 0, @day().now.is_over())
+  was_empty = @history().now.swimmer_count() == 0
+  @seek(@history().now.tick + @speed.ticks_per_frame)
+  (is_empty, is_over) = (@history().now.swimmer_count() == 0, @history().now.is_over())
   if is_over { @is_running = false }
   if is_over or is_empty != was_empty { @notice = none }
 }
@@ -192,13 +196,13 @@ pub fn App.play_frame(edit self) {
 // Pauses, and moves through the day. It stops at dawn, and at the day's end.
 pub fn App.skip(edit self, ticks: Int) {
   @is_running = false
-  @seek(max(@day().now.tick + ticks, 0))
+  @seek(max(@history().now.tick + ticks, 0))
 }
 
-pub fn App.skip_to_dawn(edit self) { @skip(-@day().now.tick) }
+pub fn App.skip_to_dawn(edit self) { @skip(-@history().now.tick) }
 
 pub fn App.skip_to_end(edit self) {
-  while not @day().now.is_over() { @skip(river.flood_tick) }
+  while not @history().now.is_over() { @skip(river.flood_tick) }
 }
 
 // The cursor stops at the edge of the map.
@@ -211,17 +215,17 @@ pub fn App.move_cursor(edit self, right: Int, down: Int) {
 
 pub fn App.shape(edit self, tool: Tool) {
   cursor = @cursor
-  @change_land((edit day) => day.shape(tool, cursor))
+  @change_land((edit history) => history.shape(tool, cursor))
 }
 
 pub fn App.take_back(edit self) {
   cursor = @cursor
-  @change_land((edit day) => day.take_back(cursor))
+  @change_land((edit history) => history.take_back(cursor))
 }
 
 fn App.change_land(edit self, change: fn(edit History) fails land.Refusal | DayIsOver) {
-  was_rewound = @day().is_rewound()
-  change(edit @day()) catch e {
+  was_rewound = @history().is_rewound()
+  change(edit @history()) catch e {
     @notice = match e {
       land.Refusal(reason) => :refused(reason)
       DayIsOver(_) => :day_is_over

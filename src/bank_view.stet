@@ -23,9 +23,9 @@ const directions = [
   Direction { arrow: :right, letter: 'l', capital: 'L', right: 1, down: 0 },
 ]
 
-// `day` is the selected river's, or a glimpse of it.
-pub fn show(state: App, day: History, zoom: Zoom) {
-  now = day.now
+// `history` is the selected river's, or a glimpse of it.
+pub fn show(state: App, history: History, zoom: Zoom) {
+  now = history.now
   gauges.header(state)
   ui.canvas(height: :fixed(map.height(zoom)), (edit frame) => {
     map.draw(
@@ -39,10 +39,10 @@ pub fn show(state: App, day: History, zoom: Zoom) {
     map.draw_cursor(edit frame, state.cursor, Viewport { zoom })
   })
 
-  gauges.timeline(day.branch(), now.tick)
+  gauges.timeline(history.branch(), now.tick)
   gauges.tally(now)
   ui.label(words.tile_report(now, state.cursor))
-  message(state, day)
+  message(state, history)
   gauges.keys(state, [
     ("p", "path"),
     ("e", "ease"),
@@ -56,8 +56,8 @@ pub fn show(state: App, day: History, zoom: Zoom) {
   ])
 }
 
-fn message(state: App, day: History) {
-  now = day.now
+fn message(state: App, history: History) {
+  now = history.now
   if state.notice is some(news) {
     ui.label(words.notice(news), style: Style { color: palette.accent })
   } else if now.outcome() is some(outcome) {
@@ -65,7 +65,7 @@ fn message(state: App, day: History) {
       color: gauges.outcome_color(outcome),
       bold: true,
     })
-  } else if day.stopped_wave() is some(wave) {
+  } else if history.stopped_wave() is some(wave) {
     ui.label(words.lull(wave.size), style: Style { color: palette.accent })
   } else {
     ui.label(now.river.advice)
@@ -82,7 +82,7 @@ pub fn handle_keys(edit state: App) {
   handle_shaping_keys(edit state)
   handle_time_keys(edit state)
   if ui.is_pressed(:char('v')) { state.shows_sight = not state.shows_sight }
-  if ui.is_pressed(:char('w')) { state.open_replay(state.day().stopped_wave()) }
+  if ui.is_pressed(:char('w')) { state.open_replay(state.history().stopped_wave()) }
   if ui.is_pressed(:char('b')) { state.open_branches() }
   if ui.is_pressed(:char('m')) { state.open(:choosing_river) }
   if ui.is_pressed(:char('?')) { state.open(:help) }

@@ -107,7 +107,7 @@ test "a refusal is explained until the next key" {
 test "work after a rewind says that it starts a branch" {
   var player = at_sample_bank()
   player.press("]rg")
-  expect player.sees("new branch") and player.state.day().branches.size == 2
+  expect player.sees("new branch") and player.state.history().branches.size == 2
 }
 
 test "the cursor leaps, and stops at the edge" {
@@ -135,7 +135,7 @@ test "the cursor's line names the ground, and gives the current at the river" {
 test "the cursor's line says what the animals there see and need" {
   var player = at_sample_bank()
   player.press("]]")
-  now = player.state.day().now
+  now = player.state.history().now
   watcher = now.herd.first_where(member => member.band == 1) else panic("there's a second band")
   player.state.cursor = watcher.tile()
   player.look()
@@ -158,9 +158,9 @@ fn at_rough_bank() -> Player {
 
 test "the counts on the screen are the herd's, and add up to it all day" {
   var player = at_rough_bank()
-  while not player.state.day().now.is_over() {
-    player.press(if player.state.day().now.swimmer_count() > 0 { "." } else { "]" })
-    now = player.state.day().now
+  while not player.state.history().now.is_over() {
+    player.press(if player.state.history().now.swimmer_count() > 0 { "." } else { "]" })
+    now = player.state.history().now
     hesitating = now.herd.count(member => now.is_hesitating(member))
     swimming = now.herd.count(member => member.activity is :swimming(_))
     swept = now.herd.count(member => member.activity is :swept(_))
@@ -175,7 +175,7 @@ test "the counts on the screen are the herd's, and add up to it all day" {
     expect is_red == (now.crushed > 5)
   }
 
-  expect player.sees("A crush: {player.state.day().now.crushed} sweeps out of jams")
+  expect player.sees("A crush: {player.state.history().now.crushed} sweeps out of jams")
   player.press("m")
   expect not player.sees("Carried")
 }
@@ -183,7 +183,7 @@ test "the counts on the screen are the herd's, and add up to it all day" {
 test "the cursor's line gives the true figures for every tile where animals wait" {
   var player = at_rough_bank()
   player.press("]]]")
-  now = player.state.day().now
+  now = player.state.history().now
   waiting = now.herd.filter(member => member.activity is :waiting)
   expect waiting.any(member => seen_by(now, member) > 0)
   for tile, group in waiting.group_by(member => member.tile()) {
@@ -205,7 +205,7 @@ fn checked_lulls(source: River) -> Size {
   for world in account.film[1..] {
     wave += account.positions().filter(dive => account.dives[dive].tick == world.tick - 1)
     if not wave.is_empty() and world.tally().swimming == 0 and not world.is_over() {
-      player.state.day().seek(world.tick)
+      player.state.history().seek(world.tick)
       player.look()
       expect player.sees("The water is empty after {account.animals(wave)} went in")
       (wave, lulls) = ([], lulls + 1)
@@ -229,7 +229,7 @@ test "v lights up just what can be seen from the cursor" {
   dark = cells(player.frame)
   player.press("v")
   bright = cells(player.frame)
-  (ground, cursor) = (player.state.day().now.site.land, player.state.cursor)
+  (ground, cursor) = (player.state.history().now.site.land, player.state.cursor)
   for tile in all_tiles {
     // The cursor's brackets cover the nearer half of the tile on each side of it.
     (row, column) = (tile.row + 1, 2 * tile.column + Int(tile.column > cursor.column))
@@ -249,7 +249,7 @@ test "the verdict is shown after work that was done while the day ran" {
 fn message_line(state: App) -> Text {
   var session = ui.Session.new((80, 1))
   session
-    .render((edit provider) => with ui.View = edit provider { message(state, state.day()) })
+    .render((edit provider) => with ui.View = edit provider { message(state, state.history()) })
     .text()
 }
 
@@ -360,14 +360,14 @@ test "I'm told to press x just when that helps, and otherwise how much is left" 
     }
 
     (key, cost, row) = tools[id]
-    (tile, before) = (Tile { column, row }, player.state.day().now.site.land)
+    (tile, before) = (Tile { column, row }, player.state.history().now.site.land)
     player.press_at(tile, key)
     if cost <= before.work_left() { continue }
 
     var follower = Player.starting(player.state, (80, 24))
     for work in before.works { follower.press_at(work.tile, "x") }
     follower.press_at(tile, key)
-    has_helped = follower.state.day().now.site.land.at(tile) != before.at(tile)
+    has_helped = follower.state.history().now.site.land.at(tile) != before.at(tile)
     expect player.screen.lines()[22].trim()
       == if has_helped {
         "That takes {cost} work. Press x on something else to take it back."

@@ -9,8 +9,8 @@ import ./story { Summary }
 import ./words
 
 pub fn show(edit state: App, take comparison: Comparison) {
-  branches = state.day().branches
-  ui.label("Branches of the day at {state.day().now.river.name}", style: palette.strong)
+  branches = state.history().branches
+  ui.label("Branches of the day at {state.history().now.river.name}", style: palette.strong)
   message(state, comparison)
   selected = ui.list("branches", branches.size, comparison.selected, position => {
     card(position, branches[position], comparison.largest[position])

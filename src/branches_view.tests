@@ -29,7 +29,7 @@ test "Enter and w go to the chosen branch, and Escape doesn't" {
     each(("\r", 0, "Fizzled: 6 of"), ("w", 0, "6 went in"), (escape, 1, "Carried!"))
 
   player.press(key)
-  expect player.state.day().position == position and player.sees(text)
+  expect player.state.history().position == position and player.sees(text)
 }
 
 test "a branch on which nobody has gone in says so" {
@@ -41,7 +41,7 @@ test "a branch on which nobody has gone in says so" {
 test "each branch names the one that it came from, with its own totals" {
   var player = Player.new([rough_river()])
   player.press("\rnr]jgb" + up + "\rr]]gb")
-  first = player.state.day().branches[0].latest
+  first = player.state.history().branches[0].latest
   text = player.screen.words().list().join(" ")
   expect text.contains("Branch 2, from 1 at 2.0s") and text.contains("Branch 3, from 1 at 4.0s")
   expect text.contains("0 patches A crush")
@@ -84,7 +84,9 @@ fn among_branches(count: Size) -> Player {
   after_keys(sample_river(), "." + ",gx..".repeat(count - 1) + "b")
 }
 
-fn ends(player: Player) -> List<Size> { player.state.day().branches.map(branch => branch.end()) }
+fn ends(player: Player) -> List<Size> {
+  player.state.history().branches.map(branch => branch.end())
+}
 
 test "d asks, and any key but y just withdraws the question" {
   set_time_limit(120s)

@@ -32,11 +32,11 @@ fn SavedBranch.new(branch: Branch) -> SavedBranch {
   }
 }
 
-pub fn Diary.new(day: History) -> Diary {
+pub fn Diary.new(history: History) -> Diary {
   Diary {
-    branches: day.branches.map(branch => SavedBranch.new(branch)),
-    position: day.position,
-    tick: day.now.tick,
+    branches: history.branches.map(branch => SavedBranch.new(branch)),
+    position: history.position,
+    tick: history.now.tick,
   }
 }
 
@@ -120,45 +120,45 @@ pub fn Diary.relive(self, source: River) -> History {
     }
   }
 
-  var day = History.new(source)
+  var history = History.new(source)
   for at, saved in @branches {
-    invariant day.now.river.value == source
+    invariant history.now.river.value == source
 
     if @branches[..at].find_max_by(earlier => saved.parting_tick(earlier)) is some(closest) {
-      day.switch_to(closest)
-      day.seek(saved.parting_tick(@branches[closest]))
-      start_branch(edit day, saved.fork)
+      history.switch_to(closest)
+      history.seek(saved.parting_tick(@branches[closest]))
+      start_branch(edit history, saved.fork)
     }
 
-    saved.play_to(edit day, saved.end)
-    if SavedBranch.new(day.branch()) != saved { fail CameOutDifferently {} }
+    saved.play_to(edit history, saved.end)
+    if SavedBranch.new(history.branch()) != saved { fail CameOutDifferently {} }
   }
 
-  day.switch_to(@position)
-  day.seek(@tick)
-  day
+  history.switch_to(@position)
+  history.seek(@tick)
+  history
 }
 
 // The new branch starts without the work that the old one did at this tick, which it may not share.
-fn start_branch(edit day: History, fork: Fork?) {
-  claim day.now.river == (old day).now.river
+fn start_branch(edit history: History, fork: Fork?) {
+  claim history.now.river == (old history).now.river
 
-  day.branch_off(fork)
-  for work in day.now.site.land.works.filter(done => done.tick == day.now.tick) {
-    day.take_back(work.tile) catch _ { fail CameOutDifferently {} }
+  history.branch_off(fork)
+  for work in history.now.site.land.works.filter(done => done.tick == history.now.tick) {
+    history.take_back(work.tile) catch _ { fail CameOutDifferently {} }
   }
 }
 
-// Runs `day` on to this tick, and does the work that falls due on the way.
-pub fn SavedBranch.play_to(self, edit day: History, tick: Size) {
-  claim day.now.river == (old day).now.river
+// Runs `history` on to this tick, and does the work that falls due on the way.
+pub fn SavedBranch.play_to(self, edit history: History, tick: Size) {
+  claim history.now.river == (old history).now.river
 
-  done = day.now.site.land.works.size
+  done = history.now.site.land.works.size
   for work in @works[done..].filter(later => later.tick <= tick) {
-    day.seek(work.tick)
-    day.shape(work.tool, work.tile) catch _ { fail CameOutDifferently {} }
+    history.seek(work.tick)
+    history.shape(work.tool, work.tile) catch _ { fail CameOutDifferently {} }
   }
 
-  day.seek(tick)
-  if day.now.tick != tick { fail CameOutDifferently {} }
+  history.seek(tick)
+  if history.now.tick != tick { fail CameOutDifferently {} }
 }

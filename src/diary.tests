@@ -4,9 +4,9 @@ import ./samples { sample_river }
 const brush = Tile { column: 8, row: 9 }
 
 test "a diary that says what couldn't have happened isn't believed" {
-  var day = History.new(sample_river())
-  day.seek(1000)
-  truth = Diary.new(day).branches[0]
+  var history = History.new(sample_river())
+  history.seek(1000)
+  truth = Diary.new(history).branches[0]
   late = Work { tool: :open_path, tile: brush, tick: truth.end, replaced: :brush }
   lie = each(
     SavedBranch { ..truth, outcome: :carried },

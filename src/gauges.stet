@@ -23,7 +23,7 @@ pub table outcome_color(outcome: Outcome) -> Color {
 }
 
 pub fn header(state: App) {
-  Place { tick, branch_number, work_left } = state.selected().place()
+  Place { tick, branch_number, work_left } = state.day().place()
   pace = if state.is_running { "▶" } else { "paused" }
   water = if tick >= river.flood_tick {
     "in flood"
@@ -32,7 +32,7 @@ pub fn header(state: App) {
   }
 
   ui.row(gap: 2, () => {
-    ui.label(state.selected().source().name, style: palette.strong)
+    ui.label(state.day().source().name, style: palette.strong)
     ui.label("{words.clock(tick)} {pace} {state.speed.title}")
     ui.label(water, style: Style { color: palette.swimming })
     ui.spacer()

@@ -13,19 +13,19 @@ pub fn Glimpse.is_pending(self) -> Bool { self is :not_begun | :running(_) }
 pub fn Glimpse.step(edit self, kept: Shelved) {
   self = match self {
     :not_begun => run_on(History.new(kept.source), kept)
-    :running(day) => run_on(day, kept)
+    :running(history) => run_on(history, kept)
     :ready(_) | :impossible => return
   }
 }
 
 fn run_on(take earlier: History, kept: Shelved) -> Glimpse {
-  var day = earlier
+  var history = earlier
   shown = kept.diary.shown()
-  shown.play_to(edit day, min(day.now.tick + ticks_per_step, shown.end)) catch _ {
+  shown.play_to(edit history, min(history.now.tick + ticks_per_step, shown.end)) catch _ {
     return :impossible
   }
 
-  if day.now.tick < shown.end { return :running(day) }
-  day.seek(kept.diary.tick)
-  :ready(day)
+  if history.now.tick < shown.end { return :running(history) }
+  history.seek(kept.diary.tick)
+  :ready(history)
 }

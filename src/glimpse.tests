@@ -15,7 +15,7 @@ test "behind the menu, a saved river soon looks just as it did" {
   player.restart()
   expect not player.sees("hesitate")
   player.wait(3s)
-  expect cells(player.frame) == before and player.state.selected() is :shelved(_)
+  expect cells(player.frame) == before and player.state.day() is :shelved(_)
 }
 
 test "a river that's passed over in the menu isn't run any further, or kept" {

@@ -4,30 +4,30 @@ import ./samples { rough_river, sample_river }
 const bank = Tile { column: 26, row: 7 }
 
 test "work at the latest moment stays on its branch, and work in the past starts another" {
-  var day = History.new(sample_river())
-  day.seek(60)
-  day.shape(:ease_bank, bank)
-  day.seek(90)
-  expect day.branches.size == 1
+  var history = History.new(sample_river())
+  history.seek(60)
+  history.shape(:ease_bank, bank)
+  history.seek(90)
+  expect history.branches.size == 1
 
-  day.seek(30)
-  expect day.is_rewound() and day.now.site.land.works.is_empty()
-  day.shape(:lay_grazing, Tile { column: 20, row: 12 })
-  expect day.position == 1 and day.branch().fork == Fork { parent: 0, tick: 30 }
+  history.seek(30)
+  expect history.is_rewound() and history.now.site.land.works.is_empty()
+  history.shape(:lay_grazing, Tile { column: 20, row: 12 })
+  expect history.position == 1 and history.branch().fork == Fork { parent: 0, tick: 30 }
 
-  day.seek(90)
-  expect day.now.site.land.at(bank) == :steep_bank
-  day.switch_to(0)
-  expect day.now.tick == 90 and day.now.site.land.at(bank) == :slope
+  history.seek(90)
+  expect history.now.site.land.at(bank) == :steep_bank
+  history.switch_to(0)
+  expect history.now.tick == 90 and history.now.site.land.at(bank) == :slope
 }
 
 test "refused work starts no branch, and the end of the day refuses all work" {
-  var day = History.new(sample_river())
-  day.seek(5000)
-  expect day.now.is_over() and day.shape(:ease_bank, bank) fails DayIsOver {}
-  day.seek(10)
-  expect day.shape(:open_path, bank) fails land.Refusal.wrong_ground(:open_path)
-  expect day.branches.size == 1
+  var history = History.new(sample_river())
+  history.seek(5000)
+  expect history.now.is_over() and history.shape(:ease_bank, bank) fails DayIsOver {}
+  history.seek(10)
+  expect history.shape(:open_path, bank) fails land.Refusal.wrong_ground(:open_path)
+  expect history.branches.size == 1
 }
 
 // The model keeps every world of every branch, and never runs one twice.
@@ -98,26 +98,26 @@ type Tick = Int where 0 <= it <= 1000
 type Move = seek(Tick) | skip(i8) | shape(Job) | take_back(Job) | switch(u8) | forget(u8)
 type Moves = List<Move> where it.size <= 12
 
-fn make_move(edit day: History, edit model: Model, move: Move) {
+fn make_move(edit history: History, edit model: Model, move: Move) {
   match move {
     :seek(target) => {
-      day.seek(target)
+      history.seek(target)
       model.seek(target)
     }
-    :skip(ticks) => make_move(edit day, edit model, :seek((model.tick + ticks).clamp(0, 1000)))
+    :skip(ticks) => make_move(edit history, edit model, :seek((model.tick + ticks).clamp(0, 1000)))
     :switch(choice) => {
       model.position = choice % model.films.size
       model.tick = model.films[model.position].beats.size
-      day.switch_to(model.position)
+      history.switch_to(model.position)
     }
     :forget(choice) => if model.films.size > 1 {
-      day.forget(choice % model.films.size)
+      history.forget(choice % model.films.size)
       model.forget(choice % model.films.size)
     }
     :shape(job) => {
       (tool, tile) = jobs[job]
       is_done = {
-        day.shape(tool, tile)
+        history.shape(tool, tile)
         true
       } catch _ {
         false
@@ -128,7 +128,7 @@ fn make_move(edit day: History, edit model: Model, move: Move) {
     :take_back(job) => {
       (_, tile) = jobs[job]
       is_done = {
-        day.take_back(tile)
+        history.take_back(tile)
         true
       } catch _ {
         false
@@ -141,22 +141,22 @@ fn make_move(edit day: History, edit model: Model, move: Move) {
 
 // Returns the history after these moves. Each branch is then rewound to every `stride`th tick.
 fn checked_history(source: River, moves: [Move], stride: Size) -> History {
-  var day = History.new(source)
+  var history = History.new(source)
   var model = Model { films: [Film { fork: none, worlds: [World.new(source)] }] }
   for move in moves {
-    make_move(edit day, edit model, move)
-    expect day.position == model.position and day.now.value == model.now()
-    expect day.is_rewound() == (model.tick < model.films[model.position].beats.size)
+    make_move(edit history, edit model, move)
+    expect history.position == model.position and history.now.value == model.now()
+    expect history.is_rewound() == (model.tick < model.films[model.position].beats.size)
   }
 
-  check_branches(day, model, stride)
-  day
+  check_branches(history, model, stride)
+  history
 }
 
-fn check_branches(day: History, model: Model, stride: Size) {
-  expect day.branches.size == model.films.size
+fn check_branches(history: History, model: Model, stride: Size) {
+  expect history.branches.size == model.films.size
   for at, film in model.films {
-    branch = day.branches[at]
+    branch = history.branches[at]
     expect branch.fork == film.fork and branch.beats.map(beat => copy beat.value) == film.beats
     expect branch.latest.value == film.worlds[film.beats.size]
     for shown in 0..film.worlds.size by stride {
@@ -184,37 +184,37 @@ test "a history agrees with its film when the flood catches a crossing" {
   caught: List<Move> = [:seek(880), :shape(8), :seek(1000), :shape(0)]
   in_flood: List<Move> = [:seek(900), :shape(2), :seek(930), :shape(1), :seek(1000)]
   undone: List<Move> = [:seek(880), :take_back(8), :seek(1000), :switch(0)]
-  day = checked_history(closed_river(), caught + in_flood + undone, stride: 1)
-  expect day.branches.all(branch => branch.latest.is_over())
-  expect day.branches.map(branch => branch.end() > 960) == [true, true, false]
-  expect day.branches.map(branch => branch.latest.site.land.works.size) == [1, 3, 0]
+  history = checked_history(closed_river(), caught + in_flood + undone, stride: 1)
+  expect history.branches.all(branch => branch.latest.is_over())
+  expect history.branches.map(branch => branch.end() > 960) == [true, true, false]
+  expect history.branches.map(branch => branch.latest.site.land.works.size) == [1, 3, 0]
 }
 
 test "work on, just before and just after a kept tick is rewound with that tick" {
   tick = each(49, 50, 51)
   first: List<Move> = [:seek(tick), :shape(1), :shape(3), :seek(80), :shape(4), :seek(110)]
   second: List<Move> = [:seek(tick), :take_back(3), :shape(9), :seek(110), :seek(0), :shape(2)]
-  day = checked_history(rough_river(), first + second, stride: 1)
-  expect day.branches.map(branch => branch.latest.site.land.work_left()) == [4, 7, 7]
+  history = checked_history(rough_river(), first + second, stride: 1)
+  expect history.branches.map(branch => branch.latest.site.land.work_left()) == [4, 7, 7]
 }
 
 test "a history agrees with its film on a day that ends early, with everyone across" {
   few = River { ..sample_river(), bands: [river.Band { ..sample_river().bands[0], most_timid: 0 }] }
   moves: List<Move> = [:seek(1000), :shape(0), :skip(-1), :shape(0), :seek(1000)]
-  day = checked_history(few, moves, stride: 1)
-  expect day.branches.size == 2 and day.now.outcome() == :carried and day.now.tick < 900
+  history = checked_history(few, moves, stride: 1)
+  expect history.branches.size == 2 and history.now.outcome() == :carried and history.now.tick < 900
 }
 
 // After each of these lists of moves, the history is thrown away and run again from its diary. The
 // model never stops.
 fn check_sittings(source: River, sittings: [List<Move>], stride: Size) {
-  var day = History.new(source)
+  var history = History.new(source)
   var model = Model { films: [Film { fork: none, worlds: [World.new(source)] }] }
   for moves in sittings {
-    for move in moves { make_move(edit day, edit model, move) }
-    day = Diary.new(day).relive(source)
-    expect day.position == model.position and day.now.value == model.now()
-    check_branches(day, model, stride)
+    for move in moves { make_move(edit history, edit model, move) }
+    history = Diary.new(history).relive(source)
+    expect history.position == model.position and history.now.value == model.now()
+    check_branches(history, model, stride)
   }
 }
 
@@ -259,8 +259,8 @@ test "the children of a forgotten branch are from its parent, or from none" {
     (u8(3), "none, 0 at 60, 0 at 60, 2 at 10"),
   )
 
-  day = checked_history(rough_river(), family + [:forget(forgotten)], stride: 1)
-  expect day.branches
+  history = checked_history(rough_river(), family + [:forget(forgotten)], stride: 1)
+  expect history.branches
       .map(branch => branch.fork.map(fork => "{fork.parent} at {fork.tick}") else "none")
       .join(", ")
     == origins

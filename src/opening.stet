@@ -14,9 +14,9 @@ const message = "Opening…"
 // shelf.
 pub fn open_selected(edit state: App) {
   announce(state)
-  selected = state.selected()
+  selected = state.day()
   opened = cores.compute(() => selected.opened()) catch _ { return state.open(:cannot_open) }
-  if opened is some(day) { state.resume(day) }
+  if opened is some(history) { state.resume(history) }
 }
 
 // No frame is painted while the view waits, so this goes straight to the terminal.

@@ -45,7 +45,7 @@ pub fn Player.look(edit self) {
   edit state = @state
   @frame = @session.render((edit provider) => with ui.View = edit provider {
     if state.screen is :opening {
-      state.resume(state.selected().opened() catch _ { panic("a saved day didn't open") })
+      state.resume(state.day().opened() catch _ { panic("a saved day didn't open") })
     }
 
     view.show(edit state)
@@ -81,7 +81,7 @@ pub fn Player.reads(self, text: Str) -> Bool { @screen.words().list().join(" ").
 
 pub fn Player.header(self) -> Text { @screen.lines()[0] }
 
-pub fn Player.tick(self) -> Int { @state.day().now.tick }
+pub fn Player.tick(self) -> Int { @state.history().now.tick }
 
 // Each row of a frame, as its characters with their styles.
 pub fn cells(frame: Frame) -> List<List<(Char, Style)>> {

@@ -16,9 +16,9 @@ pub type Replay {
 
 // At a crush's verdict, starts at the crossing with the most sweeps. Otherwise it starts at the
 // largest of the wave, or else of the branch. Returns none if nobody has gone in.
-pub fn Replay.new(day: History, wave: Wave?) -> Replay? {
-  told = Frozen.of(Story.new(day.branch()))
-  position = if day.now.outcome() == :crush { told.most_swept() } else { told.largest(wave) }
+pub fn Replay.new(history: History, wave: Wave?) -> Replay? {
+  told = Frozen.of(Story.new(history.branch()))
+  position = if history.now.outcome() == :crush { told.most_swept() } else { told.largest(wave) }
   at_crossing(told, try position)
 }
 

@@ -29,7 +29,7 @@ pub fn show(edit state: App, take place: Replay, zoom: Zoom) {
   }
 
   ui.row(height: :fixed(scene_rows * zoom), gap: 1, () => {
-    scene(shown, state.day().branch(), zoom, state.color_support)
+    scene(shown, state.history().branch(), zoom, state.color_support)
     tree(edit shown)
   })
 

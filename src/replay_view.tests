@@ -27,7 +27,7 @@ fn listed(player: Player) -> List<Text> {
 // The names of the swimmers that the selected animal could see, from the bank's own record.
 fn in_sight(player: Player) -> List<Text> {
   moment = place(player).link().entry
-  world = player.state.day().branch().world_at(moment.tick)
+  world = player.state.history().branch().world_at(moment.tick)
   var names = List<Text>()
   for id, other in world.herd {
     if other.activity is :swimming(_)
@@ -265,7 +265,7 @@ test "the replay is as true of the steady and the timid as of the bold" {
 test "the replay says why a crossing carried the herd, though a few stayed behind" {
   var player = Player.new([rivers.all[1]])
   player.press("\rjjhhhhgLLlgn")
-  expect player.sees("Carried!") and player.state.day().now.tally().waiting > 0
+  expect player.sees("Carried!") and player.state.history().now.tally().waiting > 0
   player.press("w")
   expect player.screen.lines()[1].starts_with("It carried") and player.sees("hardest to persuade")
 }
@@ -316,7 +316,7 @@ test "in every lull, w opens the largest of the crossings that have just stopped
     stopped = crossings.filter(members => last_empty <= account.dives[members[0]].tick < world.tick)
     last_empty = world.tick
     largest = stopped.min_by(members => -account.animals(members)) else continue
-    player.state.day().seek(world.tick)
+    player.state.history().seek(world.tick)
     player.press("w")
     expect place(player).crossing().members == largest
     player.press("w")
@@ -398,7 +398,7 @@ fn checked_jams(source: River, tick: Size) -> Account {
   var player = after_keys(source, "")
   player.state.skip(tick)
   player.press("w")
-  if player.state.day().now.outcome() == :crush {
+  if player.state.history().now.outcome() == :crush {
     expect place(player).position == crossings.find_min_by(members => -account.sweeps(members).size)
   }
 
@@ -414,7 +414,8 @@ fn checked_jams(source: River, tick: Size) -> Account {
     player.press("]")
   }
 
-  expect crossings.sum(members => account.sweeps(members).size) == player.state.day().now.crushed
+  expect crossings.sum(members => account.sweeps(members).size)
+    == player.state.history().now.crushed
   account
 }
 

@@ -6,7 +6,7 @@ import ./samples { sample_river }
 with Fs, Disk, FileInfo, FileControl = FakeDisk.new(), Tenancy = Tenant.new()
 
 fn game_at(column: Column) -> SavedGame {
-  SavedGame { days: [diary.blank], river: 0, cursor: Tile { column, row: 0 } }
+  SavedGame { diaries: [diary.blank], river: 0, cursor: Tile { column, row: 0 } }
 }
 
 fn file_at(path: Path) -> SaveFile { SaveFile.new(path, [sample_river()]) }

@@ -17,9 +17,13 @@ const rules_edition = 1
 const fingerprint_size = 32
 const checksum_size = 4
 
-// `days` has a diary for each river, and `river` is the one that's selected.
-pub data SavedGame { days: List<Diary>, river: Size, cursor: Tile }
-pub SavedGame is Bytes { is_saved = true }
+// `diaries` has one for each river, and `river` is the one that's selected.
+pub data SavedGame { diaries: List<Diary>, river: Size, cursor: Tile }
+
+pub SavedGame is Bytes {
+  is_saved = true
+  diaries as "days"  // Saved games have the field under this name.
+}
 
 pub table Flaw  | reason: Str {
   empty         | "it's empty"
@@ -65,8 +69,8 @@ fn is_sealed(contents: [u8]) -> Bool {
 pub fn decode(contents: [u8], rivers: [River], version: Fingerprint) -> SavedGame {
   claim if succeeds { is_sealed(contents) }
   claim if succeeds {
-    result.days.size == rivers.size and every at, day in result.days {
-      every branch in day.branches { branch.spent() <= rivers[at].budget }
+    result.diaries.size == rivers.size and every at, saved in result.diaries {
+      every branch in saved.branches { branch.spent() <= rivers[at].budget }
     }
   }
 
@@ -103,5 +107,6 @@ fn try_decode(contents: [u8], rivers: [River], version: Fingerprint) -> SavedGam
 }
 
 fn SavedGame.keeps_the_rules(self, rivers: [River]) -> Bool {
-  @river < @days.size == rivers.size and every at, day in @days { day.keeps_the_rules(rivers[at]) }
+  @river < @diaries.size == rivers.size
+    and every at, saved in @diaries { saved.keeps_the_rules(rivers[at]) }
 }

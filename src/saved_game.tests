@@ -13,14 +13,14 @@ fn path_at(column: land.Column, tick: Size) -> Work {
 
 // Two branches. The first opens paths at ticks 0 and 20, and the second leaves it at 10.
 fn sample_game() -> SavedGame {
-  var day = History.new(sample_river())
+  var history = History.new(sample_river())
   for work in [path_at(0, 0), path_at(1, 20), path_at(2, 10)] {
-    day.seek(work.tick)
-    day.shape(work.tool, work.tile)
-    if work.tick > 0 { day.seek(30) }
+    history.seek(work.tick)
+    history.shape(work.tool, work.tile)
+    if work.tick > 0 { history.seek(30) }
   }
 
-  SavedGame { days: [Diary.new(day)], river: 0, cursor: here }
+  SavedGame { diaries: [Diary.new(history)], river: 0, cursor: here }
 }
 
 fn sample_bytes(game: SavedGame) -> List<u8> { game.encode(fingerprint([sample_river()])) }
@@ -35,7 +35,7 @@ test "a game reads back as it was written" {
 
 test "a saved game has the bytes that it always had, whatever its fields are now called" {
   var game = sample_game()
-  game.days[0].branches[0].outcome = :fizzled
+  game.diaries[0].branches[0].outcome = :fizzled
   version: Fingerprint = [7; 32]
   expect codec.hex(game.encode(version))
     == [
@@ -86,8 +86,8 @@ test "a file from other rivers or herds is refused, but their words may change" 
 
 test "a forged file is refused if its work or its branches break the rules" {
   var game = sample_game()
-  second = game.days[0].branches[1]
-  game.days[0].branches[1] = each(
+  second = game.diaries[0].branches[1]
+  game.diaries[0].branches[1] = each(
     SavedBranch {
       ..second,
       works: [path_at(0, 0)] + List.filled_by(10, at => path_at(at + 1, 10)),
@@ -99,7 +99,7 @@ test "a forged file is refused if its work or its branches break the rules" {
     SavedBranch { ..second, works: second.works + [path_at(3, 20), path_at(4, 15)] },
     SavedBranch { ..second, works: second.works[1..] },
     SavedBranch { ..second, fork: Fork { parent: 1, tick: 10 } },
-    SavedBranch { ..game.days[0].branches[0], fork: Fork { parent: 0, tick: 30 } },
+    SavedBranch { ..game.diaries[0].branches[0], fork: Fork { parent: 0, tick: 30 } },
   )
 
   expect decode_for(sample_river(), sample_bytes(game)) fails Flaw.not_a_game
@@ -107,23 +107,23 @@ test "a forged file is refused if its work or its branches break the rules" {
 
 test "any branch may be without a parent, and the first can't have one" {
   var game = sample_game()
-  game.days[0].branches[1].fork = none
+  game.diaries[0].branches[1].fork = none
   loaded = decode_for(sample_river(), sample_bytes(game))
-  expect Diary.new(loaded.days[0].relive(sample_river())) == game.days[0]
+  expect Diary.new(loaded.diaries[0].relive(sample_river())) == game.diaries[0]
 
-  game.days[0].branches[0].fork = Fork { parent: each(0, 1), tick: 0 }
+  game.diaries[0].branches[0].fork = Fork { parent: each(0, 1), tick: 0 }
   expect decode_for(sample_river(), sample_bytes(game)) fails Flaw.not_a_game
 }
 
 test "a forged file is refused if it looks at what isn't there" {
   game = sample_game()
-  day = game.days[0]
+  saved = game.diaries[0]
   forged = each(
     SavedGame { ..game, river: 1 },
-    SavedGame { ..game, days: [day, day] },
-    SavedGame { ..game, days: [Diary { ..day, position: 2 }] },
-    SavedGame { ..game, days: [Diary { ..day, tick: 31 }] },
-    SavedGame { ..game, days: [Diary { branches: [], position: 0, tick: 0 }] },
+    SavedGame { ..game, diaries: [saved, saved] },
+    SavedGame { ..game, diaries: [Diary { ..saved, position: 2 }] },
+    SavedGame { ..game, diaries: [Diary { ..saved, tick: 31 }] },
+    SavedGame { ..game, diaries: [Diary { branches: [], position: 0, tick: 0 }] },
   )
 
   expect decode_for(sample_river(), sample_bytes(forged)) fails Flaw.not_a_game
@@ -138,7 +138,9 @@ test "a changed file with a new checksum is refused, or else is a day within the
   var body = copy whole[..whole.size - checksum_size]
   body[start + at % (body.size - start)] = byte
   game = decode_for(sample_river(), sealed(body)) catch _ { return }
-  day = game.days[0].relive(sample_river()) catch _ { return }
-  expect Diary.new(day) == game.days[0]
-  expect day.branches.all(branch => branch.latest.site.land.works.sum(work => work.tool.cost) <= 10)
+  history = game.diaries[0].relive(sample_river()) catch _ { return }
+  expect Diary.new(history) == game.diaries[0]
+  expect history.branches.all(
+    branch => branch.latest.site.land.works.sum(work => work.tool.cost) <= 10
+  )
 }

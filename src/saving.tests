@@ -139,7 +139,7 @@ test "of several games that start at once on one file, just one runs" with scena
 test "a forged win ends the game when it's opened, and the file is left alone" with scenarios {
   at_home(() => {
     var forged = App.new(rivers.all).saved()
-    forged.days[0].branches[0] = SavedBranch { fork: none, works: [], end: 5, outcome: :carried }
+    forged.diaries[0].branches[0] = SavedBranch { fork: none, works: [], end: 5, outcome: :carried }
     contents = forged.encode(saved_game.fingerprint(rivers.all))
     write_file(home_file, contents)
     game = start()

@@ -6,6 +6,7 @@ import ./river { River }
 
 pub data Shelved { source: River, diary: Diary }
 
+// While it's open a day has its whole history, and on the shelf it has just the diary of that.
 pub type Day = open(History) | shelved(Frozen<Shelved>)
 
 // Where the player is in a day. Branches are numbered from 1, once there's more than one.
@@ -19,24 +20,24 @@ pub fn Day.saved(source: River, saved: Diary) -> Day {
 
 pub fn Day.source(self) -> read River {
   match self {
-    :open(day) => day.now.river.value
+    :open(history) => history.now.river.value
     :shelved(kept) => kept.source
   }
 }
 
 pub fn Day.diary(self) -> Diary {
   match self {
-    :open(day) => Diary.new(day)
+    :open(history) => Diary.new(history)
     :shelved(kept) => kept.diary
   }
 }
 
 pub fn Day.place(self) -> Place {
   match self {
-    :open(day) => Place {
-      tick: day.now.tick,
-      branch_number: if day.branches.size > 1 { day.position + 1 } else { none },
-      work_left: day.now.site.land.work_left(),
+    :open(history) => Place {
+      tick: history.now.tick,
+      branch_number: if history.branches.size > 1 { history.position + 1 } else { none },
+      work_left: history.now.site.land.work_left(),
     }
     :shelved(kept) => Place {
       tick: kept.diary.tick,
@@ -49,7 +50,7 @@ pub fn Day.place(self) -> Place {
 // Takes the day off the shelf.
 pub fn Day.opened(self) -> History {
   match self {
-    :open(day) => day
+    :open(history) => history
     :shelved(kept) => kept.diary.relive(kept.source)
   }
 }

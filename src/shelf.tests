@@ -54,7 +54,7 @@ test "work can still be taken back just at the moment when it was done" {
   player.press("\r")
   expect player.sees("6.0s") and player.sees("work left 9")
   player.press("x")
-  expect player.sees("work left 10") and player.state.day().branches.size == 1
+  expect player.sees("work left 10") and player.state.history().branches.size == 1
   player.press("p]")
   player.restart()
   player.press("\rx")

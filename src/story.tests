@@ -20,9 +20,9 @@ fn entry_of(id: AnimalId, tick: Size, column: land.Column, needs: Size, saw: [An
 }
 
 fn story_at(tick: Size, source: River) -> Story {
-  var day = History.new(source)
-  day.seek(tick)
-  Story.new(day.branch())
+  var history = History.new(source)
+  history.seek(tick)
+  Story.new(history.branch())
 }
 
 // The sample river, with these bands all gathered at its way down.
@@ -106,23 +106,23 @@ test "every entry is in one crossing, with everyone that it saw" (seed: u8) {
 
 // The hesitating used to fill the ways down, and this crossing ended with the willing stuck behind.
 test "a narrow crossing ends for want of courage, and not of room" {
-  var day = History.new(River {
+  var history = History.new(River {
     ..rivers.all[0],
     bands: rivers.all[0].bands.map(band => Band { ..band, size: band.size.ceil_div(2) + 3 }),
   })
 
-  for column in [19, 20] { day.shape(:open_path, Tile { column, row: 10 }) }
-  day.seek(900)
-  story = Story.new(day.branch())
+  for column in [19, 20] { history.shape(:open_path, Tile { column, row: 10 }) }
+  history.seek(900)
+  story = Story.new(history.branch())
   largest = story.crossings[story.largest() else panic("someone went in")]
-  expect ending(day.branch(), largest.members.map(id => story.links[id].entry)) is :too_few(_)
+  expect ending(history.branch(), largest.members.map(id => story.links[id].entry)) is :too_few(_)
 }
 
 test "a crossing that ended while others were willing would have left them behind" {
-  var day = History.new(with_bands([(60, 0)]))
-  day.seek(900)
-  first_ten = Story.new(day.branch()).links[..10].map(link => link.entry)
-  expect ending(day.branch(), first_ten) is :too_late(holdout) and holdout.saw >= holdout.needed
+  var history = History.new(with_bands([(60, 0)]))
+  history.seek(900)
+  first_ten = Story.new(history.branch()).links[..10].map(link => link.entry)
+  expect ending(history.branch(), first_ten) is :too_late(holdout) and holdout.saw >= holdout.needed
 }
 
 // Why a crossing ended, from the onlooker's film.
@@ -219,11 +219,11 @@ test "leaders at one tick are one crossing within nine tiles, and two beyond tha
 // Returns the ending that there would have been after each entry, had it been the last.
 fn checked_endings(source: River) -> List<(Size, Ending)> {
   account = Account.new(World.new(source), 1000)
-  var day = History.new(source)
-  day.seek(1000)
-  entries = Story.new(day.branch()).links.map(link => link.entry)
+  var history = History.new(source)
+  history.seek(1000)
+  entries = Story.new(history.branch()).links.map(link => link.entry)
   List.filled_by(entries.size, last => {
-    reason = ending(day.branch(), entries[..=last])
+    reason = ending(history.branch(), entries[..=last])
     expect reason == ending_after(account, account.dives[..=last])
     (entries[last].tick, reason)
   })
@@ -248,11 +248,12 @@ test "the flood ends just those crossings whose last animal went in at 89.0s or 
 // A fearless band waits behind a steep bank until it's eased at this tick, and the day runs out.
 fn late_start(tick: Size, size: Size, stragglers: Size) -> Story {
   source = with_bands([(size, 0), (stragglers, 999)])
-  var day = History.new(River { ..source, plan: source.plan.replace("2", "0").replace("//", "==") })
-  day.seek(tick)
-  day.shape(:ease_bank, Tile { column: 25, row: 7 })
-  day.seek(1000)
-  Story.new(day.branch())
+  var history =
+    History.new(River { ..source, plan: source.plan.replace("2", "0").replace("//", "==") })
+  history.seek(tick)
+  history.shape(:ease_bank, Tile { column: 25, row: 7 })
+  history.seek(1000)
+  Story.new(history.branch())
 }
 
 type Late = Int where 870 <= it < 900

@@ -64,7 +64,7 @@ fn expect_true_sight(edit player: Player, palette: ColorSupport, zoom: Zoom) {
   player.press("v")
   bright = shown(player, palette)
   player.press("v")
-  (ground, cursor) = (player.state.day().now.site.land, player.state.cursor)
+  (ground, cursor) = (player.state.history().now.site.land, player.state.cursor)
   var animals = Set<(Seen, Seen)>()
   for tile in all_tiles {
     is_in_sight = ground.can_see(cursor, tile)
@@ -110,8 +110,8 @@ test "v marks every kind of ground, a jam, and water of any speed" {
   set_time_limit(120s)
   palette = palettes[each(0..4)]
   var player = at_bank_on(palette, 1), kinds = Set<Terrain>(), has_seen_jam = false
-  while not player.state.day().now.is_over() {
-    now = player.state.day().now
+  while not player.state.history().now.is_over() {
+    now = player.state.history().now
     jams = Jams.new(now.herd)
     for viewer in [Tile { column: 27, row: 7 }, Tile { column: 35, row: 7 }] {
       player.state.cursor = viewer
@@ -137,6 +137,6 @@ test "the replay marks what the animal could see, even with no color" {
   scene = shown(player, :no_color)
   for tile in all_tiles.filter(near => near.row < 12 and left <= near.column < left + 21) {
     cell = scene[top + tile.row][2 * (tile.column - left) + Int(tile.column > viewer.column)]
-    expect (cell.paper == "light") == player.state.day().now.site.land.can_see(viewer, tile)
+    expect (cell.paper == "light") == player.state.history().now.site.land.can_see(viewer, tile)
   }
 }

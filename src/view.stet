@@ -51,7 +51,7 @@ fn largest_zoom(columns: Size, rows: Size) -> Zoom? {
 fn screen(edit state: App, zoom: Zoom) {
   match state.screen {
     :bank => {
-      bank_view.show(state, state.day(), zoom)
+      bank_view.show(state, state.history(), zoom)
       bank_view.handle_keys(edit state)
     }
     :replay(place) => replay_view.show(edit state, place, zoom)
@@ -67,8 +67,13 @@ fn screen(edit state: App, zoom: Zoom) {
 }
 
 fn backdrop(edit state: App, zoom: Zoom) {
-  if state.selected() is :open(day) { return bank_view.show(state, day, zoom) }
-  if state.glimpse is :ready(day) { bank_view.show(state, day, zoom) } else { gauges.header(state) }
+  if state.day() is :open(history) { return bank_view.show(state, history, zoom) }
+  if state.glimpse is :ready(history) {
+    bank_view.show(state, history, zoom)
+  } else {
+    gauges.header(state)
+  }
+
   if state.glimpse.is_pending() and ui.every("glimpse", 1ms) { state.step_glimpse() }
 }
 

@@ -13,7 +13,7 @@ test "each river keeps its day, and the menu says which were carried" {
   var player = Player.new(rivers.all)
   player.press(down + "\r")
   for column in [15, 26] {
-    player.state.day().shape(:lay_grazing, land.Tile { column, row: 12 })
+    player.state.history().shape(:lay_grazing, land.Tile { column, row: 12 })
   }
 
   player.press("nm")
@@ -73,7 +73,7 @@ test "no run of keys loses an animal, overspends or breaks a screen" (choices: L
     events = player.session.active_events().filter(event => event is not :key(:char('q'), _))
     player.session.send_event(events[choice % events.size])
     player.wait(50ms)
-    now = player.state.day().now
+    now = player.state.history().now
     expect now.herd.size == 100 and now.site.land.work_left() >= 0
     expect now.herd.all(
       member => member.activity is not :waiting or now.site.land.at(member.tile()).is_walkable

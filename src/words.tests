@@ -19,8 +19,8 @@ test "an ending with no holdout still says what happened" {
 }
 
 test "one sweep is singular among the branches" {
-  var day = History.new(two_fords(0, 50, seed: 3))
-  day.seek(1000)
-  expect branch_summary(day.branch(), Story.new(day.branch()).summary_of_largest())
+  var history = History.new(two_fords(0, 50, seed: 3))
+  history.seek(1000)
+  expect branch_summary(history.branch(), Story.new(history.branch()).summary_of_largest())
     .starts_with("50 across and 1 sweep out of jams by")
 }
