@@ -344,18 +344,13 @@ pub fn History.branch_off(edit self, fork: Fork?) {
   @position = @branches.size - 1
 }
 
+// Makes `changed` the end of this branch, or of a new one if this one has already gone further.
 fn History.record(edit self, changed: Frozen<World>) {
   proved require changed.differs_only_in_land(@now)
 
   claim @keeps_every_branch(old self) and @now == changed
 
-  if @is_rewound() {
-    fork = Fork { parent: @position, tick: changed.tick }
-    @branches.push(Frozen.of(@branch().ending_at(changed, fork)))
-    @position = @branches.size - 1
-  } else {
-    @branches[@position] = Frozen.of(@branch().ending_at(changed, @branch().fork))
-  }
-
+  if @is_rewound() { @branch_off(Fork { parent: @position, tick: changed.tick }) }
+  @branches[@position] = Frozen.of(@branch().ending_at(changed, @branch().fork))
   @now = changed
 }
