@@ -22,16 +22,7 @@ pub table Speed | ticks_per_frame: Size | period: Duration | title: Str {
 // `is_asking`, the next key says whether to forget the selected one.
 pub data Comparison { largest: List<Summary?>, selected: Size, is_asking: Bool = false }
 
-// While it's `opening`, whoever runs the view has to open the selected day, and call `resume`.
-// If the saved game turns out to be forged, it's `cannot_open`, which ends the game.
-pub type Screen =
-  | choosing_river
-  | opening
-  | cannot_open
-  | bank
-  | help
-  | replay(Replay)
-  | branches(Comparison)
+pub type Screen = choosing_river | bank | help | replay(Replay) | branches(Comparison)
 
 // What came of the player's last key, if that needs saying. It gives way to news of the day: a
 // crossing that starts or stops, or the verdict.
@@ -44,7 +35,8 @@ pub type Notice =
   | not_saved(reason: Text)
 
 // Each river keeps its own day, so that the player can come back to it. `river` is the one shown,
-// and `glimpse` is of that river, while its day is on the shelf.
+// and `glimpse` is of that river, while its day is on the shelf. `is_forged` is set once a saved
+// day hasn't come out as its diary says, which ends the game.
 pub data App {
   days: List<Day>,
   river: Size = 0,
@@ -58,6 +50,7 @@ pub data App {
   notice: Notice? = none,
   is_save_due: Bool = false,
   has_last_save_failed: Bool = false,
+  is_forged: Bool = false,
 } where river < days.size
 
 pub fn App.new(rivers: [River]) -> App {
@@ -102,13 +95,13 @@ pub fn App.step_glimpse(edit self) {
 
 pub fn App.leave_menu(edit self) {
   @glimpse = :not_begun
-  @open(if @day() is :open(_) { :bank } else { :opening })
+  @open(:bank)
 }
 
-// Goes to the bank, with the selected day as it was opened.
-pub fn App.resume(edit self, take history: History) {
-  @days[@river] = :open(history)
-  @open(:bank)
+// True if the player has left the menu for a day that's still on the shelf. Its bank can't be drawn
+// until opening.stet has taken it off.
+pub fn App.is_opening(self) -> Bool {
+  @screen is :bank and @day() is :shelved(_) and not @is_forged
 }
 
 pub fn App.open_replay(edit self, wave: Wave? = none) {

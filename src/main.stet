@@ -46,7 +46,7 @@ fn save(app: App, file: SaveFile?) -> Trouble? {
 // Does what the last key has left to do, before anything more is drawn. So the screen never shows
 // work or a verdict that a kill would lose, unless it also says that it's not saved.
 fn catch_up(edit app: App, file: SaveFile?) {
-  if app.screen is :opening { opening.open_selected(edit app) }
+  opening.open_if_due(edit app, before_waiting: opening.announce)
   if app.is_save_due {
     app.is_save_due = false
     failure = save(app, file)
@@ -61,6 +61,7 @@ fn run_view(edit app: App, file: SaveFile?, screen: terminal.Screen) -> ui.Endin
       app.color_support = ScreenIo.palette()
       ui.run(edit app, ui_options, (edit draft, edit provider) => with ui.View = edit provider {
         catch_up(edit draft, file)
+        if draft.is_forged { return ui.quit() }
 
         // After a signal, keys that were typed ahead mustn't use up the time that there is to save.
         if tasks.yield_now() { view.show(edit draft) }
@@ -80,7 +81,7 @@ fn run_on_screen(edit app: App, file: SaveFile?, edit unsaved: Trouble?) -> ui.E
     }
 
     // Signals are still caught here, so a second one can't cut this short.
-    if app.screen is not :cannot_open { unsaved = save(app, file) }
+    if not app.is_forged { unsaved = save(app, file) }
     reason
   })
 
@@ -100,7 +101,7 @@ fn play(take start: App, file: SaveFile?) -> u8 {
   }
 
   kept = file else return code
-  if app.screen is :cannot_open {
+  if app.is_forged {
     return complain(kept, "can't use", "its days don't come out as it says they did")
   }
 

@@ -9,18 +9,23 @@ import ./palette
 
 const message = "Opening…"
 
-// Runs the selected river's days again, and goes to its bank. The view waits here, so that keys
-// which were typed ahead reach that bank. A signal cuts the wait short, and leaves the day on the
-// shelf.
-pub fn open_selected(edit state: App) {
-  announce(state)
-  selected = state.day()
-  opened = cores.compute(() => selected.opened()) catch _ { return state.open(:cannot_open) }
-  if opened is some(history) { state.resume(history) }
+// If the player is waiting for a saved day, runs its branches again. The view waits here, so that
+// keys which were typed ahead reach that day's bank. A signal cuts the wait short, and leaves the
+// day on the shelf.
+pub fn open_if_due(edit state: App, before_waiting: fn(App)) {
+  if not state.is_opening() { return }
+  before_waiting(state)
+  day = state.day()
+  opened = cores.compute(() => day.opened()) catch _ {
+    state.is_forged = true
+    return
+  }
+
+  if opened is some(history) { state.days[state.river] = :open(history) }
 }
 
 // No frame is painted while the view waits, so this goes straight to the terminal.
-fn announce(state: App) {
+pub fn announce(state: App) {
   (columns, rows) = ScreenIo.size()
   var drawing = ""
   for row in 0..rows {

@@ -3,6 +3,7 @@ import json
 import extra/term_ui as ui
 import extra/tui { Color, Dimension, Frame, Style }
 import ./app { App }
+import ./opening
 import ./river { River }
 import ./samples { sample_river }
 import ./saved_game
@@ -44,10 +45,8 @@ pub fn after_keys(source: River, keys: Str) -> Player {
 pub fn Player.look(edit self) {
   edit state = @state
   @frame = @session.render((edit provider) => with ui.View = edit provider {
-    if state.screen is :opening {
-      state.resume(state.day().opened() catch _ { panic("a saved day didn't open") })
-    }
-
+    opening.open_if_due(edit state, before_waiting: _ => {})
+    expect not state.is_forged
     view.show(edit state)
   })
 

@@ -61,8 +61,6 @@ fn screen(edit state: App, zoom: Zoom) {
       backdrop(edit state, zoom)
       river_menu(edit state)
     }
-    :opening => {}
-    :cannot_open => ui.quit()
   }
 }
 
