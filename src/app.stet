@@ -35,8 +35,10 @@ pub type Notice =
   | not_saved(reason: Text)
 
 // Each river keeps its own day, so that the player can come back to it. `river` is the one shown,
-// and `glimpse` is of that river, while its day is on the shelf. `is_forged` is set once a saved
-// day hasn't come out as its diary says, which ends the game.
+// and `glimpse` is of that river, while its day is on the shelf.
+//
+// `save_failure` is why the last save failed, if it did. `is_forged` is set once a saved day hasn't
+// come out as its diary says, which ends the game.
 pub data App {
   days: List<Day>,
   river: Size = 0,
@@ -49,7 +51,7 @@ pub data App {
   color_support: ColorSupport = :true_color,
   notice: Notice? = none,
   is_save_due: Bool = false,
-  has_last_save_failed: Bool = false,
+  save_failure: Text? = none,
   is_forged: Bool = false,
 } where river < days.size
 
@@ -68,6 +70,12 @@ pub fn App.restore(rivers: [River], game: SavedGame) -> App {
 
 pub fn App.saved(self) -> SavedGame {
   SavedGame { diaries: @days.map(day => day.diary()), river: @river, cursor: @cursor }
+}
+
+// The notice goes like any other, but `save_failure` stays until a save works.
+pub fn App.report_failed_save(edit self, reason: Str) {
+  @save_failure = reason
+  @notice = :not_saved(reason)
 }
 
 // The selected river's day.

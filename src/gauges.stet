@@ -63,7 +63,7 @@ pub fn tally(now: World) {
 
 // Every screen shows this. It's empty unless the last save failed.
 pub fn save_warning(state: App) -> List<Run> {
-  if not state.has_last_save_failed { return [] }
+  if state.save_failure is none { return [] }
   [Run { text: "NOT SAVED", style: palette.alarm }, Run { text: "  ", style: palette.page }]
 }
 

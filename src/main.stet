@@ -10,11 +10,12 @@ import tasks
 import terminal
 import extra/term_ui as ui
 import ./app { App }
+import ./autosave
 import ./keyboard
 import ./opening
 import ./palette
 import ./rivers
-import ./save_file { SaveFile, Tenancy, Tenant, Trouble }
+import ./save_file { SaveFile, Tenancy, Tenant }
 import ./view
 
 // Shape a riverbank so that a herd of wildebeest dares to cross. Press ? in the game for its keys.
@@ -36,23 +37,11 @@ fn complain(file: SaveFile, what: Str, reason: Str) -> u8 {
   io.report(1, "who-crosses-first: {unquoted_line("{what} {file.path.display()}: {reason}")}")
 }
 
-// Returns why it couldn't. It works even after a signal.
-fn save(app: App, file: SaveFile?) -> Trouble? {
-  kept = try file
-  as_cleanup(() => kept.save(app.saved())) catch trouble { return trouble }
-  none
-}
-
 // Does what the last key has left to do, before anything more is drawn. So the screen never shows
 // work or a verdict that a kill would lose, unless it also says that it's not saved.
 fn catch_up(edit app: App, file: SaveFile?) {
   opening.open_if_due(edit app, before_waiting: opening.announce)
-  if app.is_save_due {
-    app.is_save_due = false
-    failure = save(app, file)
-    app.has_last_save_failed = failure is not none
-    if failure is some(trouble) { app.notice = :not_saved(trouble.reason()) }
-  }
+  if app.is_save_due { autosave.save(edit app, file) }
 }
 
 fn run_view(edit app: App, file: SaveFile?, screen: terminal.Screen) -> ui.Ending {
@@ -71,7 +60,7 @@ fn run_view(edit app: App, file: SaveFile?, screen: terminal.Screen) -> ui.Endin
 }
 
 // Takes over the terminal, runs the view until it ends, saves, and puts the terminal back.
-fn run_on_screen(edit app: App, file: SaveFile?, edit unsaved: Trouble?) -> ui.Ending {
+fn run_on_screen(edit app: App, file: SaveFile?) -> ui.Ending {
   (ending, received) = terminal.full_screen(time_to_stop, screen => {
     reason = with keyboard.Backlog = keyboard.new_backlog() {
       tasks.cancel_when(
@@ -81,7 +70,7 @@ fn run_on_screen(edit app: App, file: SaveFile?, edit unsaved: Trouble?) -> ui.E
     }
 
     // Signals are still caught here, so a second one can't cut this short.
-    if not app.is_forged { unsaved = save(app, file) }
+    autosave.save(edit app, file)
     reason
   })
 
@@ -92,8 +81,8 @@ fn run_on_screen(edit app: App, file: SaveFile?, edit unsaved: Trouble?) -> ui.E
 
 // Returns the exit code.
 fn play(take start: App, file: SaveFile?) -> u8 {
-  var app = start, unsaved: Trouble? = none
-  code = match run_on_screen(edit app, file, edit unsaved) {
+  var app = start
+  code = match run_on_screen(edit app, file) {
     :quit => u8(0)
     :interrupted => 130  // as a shell reports Ctrl-C
   } catch e {
@@ -105,8 +94,8 @@ fn play(take start: App, file: SaveFile?) -> u8 {
     return complain(kept, "can't use", "its days don't come out as it says they did")
   }
 
-  trouble = unsaved else return code
-  max(code, complain(kept, "not saved to", trouble.reason()))
+  reason = app.save_failure else return code
+  max(code, complain(kept, "not saved to", reason))
 }
 
 fn load_and_play(file: SaveFile) -> u8 {

@@ -23,7 +23,7 @@ pub fn show(edit state: App) {
         ui.spacer()
       })
     } else {
-      if state.has_last_save_failed { ui.styled_text(gauges.save_warning(state)) }
+      if state.save_failure is not none { ui.styled_text(gauges.save_warning(state)) }
       ui.text("The river needs a terminal of 80 by 24. Make this one larger, or press q to quit.")
 
       // Any key withdraws a question that can't be seen.
