@@ -9,7 +9,8 @@ import extra/tui { InputParser }
 // Past this many bytes, the rest wait in the terminal.
 const backlog_size = 64 << 10
 
-// Esc as kitty's protocol spells it, which can't be the start of anything else.
+// Esc as kitty's protocol spells it, which can't be the start of anything else. So the view never
+// takes Esc and a quick letter for Alt and that letter, and has no need of `uses_alt: false`.
 const whole_escape = "\x1b[27u"
 
 // The keys that wait their turn, as bytes that mean the same however soon the next ones follow.

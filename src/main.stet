@@ -1,22 +1,14 @@
 // who-crosses-first
 //
-// Plays the game on the terminal until the player quits, and saves it for the next time.
+// Reads the options, loads the saved game, plays it, and says what went wrong, if anything did.
 import cli
 import io
-import screen_io { ScreenIo }
 import settings
 import system { unquoted_line }
-import tasks
-import terminal
-import extra/term_ui as ui
 import ./app { App }
-import ./autosave
-import ./keyboard
-import ./opening
-import ./palette
+import ./full_screen
 import ./rivers
 import ./save_file { SaveFile, Tenancy, Tenant }
-import ./view
 
 // Shape a riverbank so that a herd of wildebeest dares to cross. Press ? in the game for its keys.
 // The game saves by itself, to .who-crosses-first in your home folder.
@@ -27,75 +19,30 @@ data Options {
 
 Options is cli.Cli { save as "--save FILE" }
 
-// How long the program has to finish after a signal such as SIGTERM.
-const time_to_stop = 5s
-
-// Without `uses_alt: false`, Esc and a quick second key would be read as one key.
-const ui_options = ui.Options { theme: palette.theme, uses_mouse: false, uses_alt: false }
-
-fn complain(file: SaveFile, what: Str, reason: Str) -> u8 {
-  io.report(1, "who-crosses-first: {unquoted_line("{what} {file.path.display()}: {reason}")}")
+// Returns none if no file is named and there's no home folder.
+fn Options.save_path(self) -> Path? {
+  @save?.path() else (settings.path("HOME/.who-crosses-first") catch _ { none })
 }
 
-// Does what the last key has left to do, before anything more is drawn. So the screen never shows
-// work or a verdict that a kill would lose, unless it also says that it's not saved.
-fn catch_up(edit app: App, file: SaveFile?) {
-  opening.open_if_due(edit app, before_waiting: opening.announce)
-  if app.is_save_due { autosave.save(edit app, file) }
-}
-
-fn run_view(edit app: App, file: SaveFile?, screen: terminal.Screen) -> ui.Ending {
-  with Stdin = keyboard.Relay {} {
-    with ScreenIo = screen.io() {
-      app.color_support = ScreenIo.palette()
-      ui.run(edit app, ui_options, (edit draft, edit provider) => with ui.View = edit provider {
-        catch_up(edit draft, file)
-        if draft.is_forged { return ui.quit() }
-
-        // After a signal, keys that were typed ahead mustn't use up the time that there is to save.
-        if tasks.yield_now() { view.show(edit draft) }
-      })
-    }
-  }
-}
-
-// Takes over the terminal, runs the view until it ends, saves, and puts the terminal back.
-fn run_on_screen(edit app: App, file: SaveFile?) -> ui.Ending {
-  (ending, received) = terminal.full_screen(time_to_stop, screen => {
-    reason = with keyboard.Backlog = keyboard.new_backlog() {
-      tasks.cancel_when(
-        () => run_view(edit app, file, screen),
-        () => keyboard.listen(ui_options.max_paste_bytes),
-      )
+// This and the next three functions return the exit code.
+fn main() -> u8 {
+  options = cli.read<Options>("who-crosses-first") catch e { return cli.report(e) }
+  with Tenancy = Tenant.new() {
+    if options.no_save {
+      var state = App.new(rivers.all)
+      return play(edit state, none)
     }
 
-    // Signals are still caught here, so a second one can't cut this short.
-    autosave.save(edit app, file)
-    reason
-  })
+    path = options.save_path() else return io.report(
+      1,
+      "who-crosses-first: there's no home folder for .who-crosses-first, so name a file with --save",
+    )
 
-  // If a signal stopped the program, it exits by that signal once main has returned.
-  if received is some(signal) { Signals.exit_with_signal(signal) }
-  ending
-}
-
-// Returns the exit code.
-fn play(take start: App, file: SaveFile?) -> u8 {
-  var app = start
-  code = match run_on_screen(edit app, file) {
-    :quit => u8(0)
-    :interrupted => 130  // as a shell reports Ctrl-C
-  } catch e {
-    io.report(1, "who-crosses-first: can't use the terminal: {e}")
+    file = SaveFile.new(path, rivers.all)
+    code = load_and_play(file)
+    file.leave()
+    code
   }
-
-  kept = file else return code
-  if app.is_forged {
-    return complain(kept, "can't use", "its days don't come out as it says they did")
-  }
-
-  reason = app.save_failure else return code
-  max(code, complain(kept, "not saved to", reason))
 }
 
 fn load_and_play(file: SaveFile) -> u8 {
@@ -103,23 +50,27 @@ fn load_and_play(file: SaveFile) -> u8 {
     return complain(file, "can't use", trouble.reason())
   }
 
-  play(if saved is some(game) { App.restore(rivers.all, game) } else { App.new(rivers.all) }, file)
+  var state = if saved is some(game) { App.restore(rivers.all, game) } else { App.new(rivers.all) }
+  code = play(edit state, file)
+  if state.is_forged {
+    return complain(file, "can't use", "its days don't come out as it says they did")
+  }
+
+  reason = state.save_failure else return code
+  max(code, complain(file, "not saved to", reason))
 }
 
-fn main() -> u8 {
-  options = cli.read<Options>("who-crosses-first") catch e { return cli.report(e) }
-  with Tenancy = Tenant.new() {
-    if options.no_save { return play(App.new(rivers.all), none) }
-    path = options.save?.path()
-      else (settings.path("HOME/.who-crosses-first") catch _ { none })
-      else return io.report(
-        1,
-        "who-crosses-first: there's no home folder for .who-crosses-first, so name a file with --save",
-      )
-
-    file = SaveFile.new(path, rivers.all)
-    code = load_and_play(file)
-    file.leave()
-    code
+fn play(edit state: App, file: SaveFile?) -> u8 {
+  ending = full_screen.run(edit state, file) catch e {
+    return io.report(1, "who-crosses-first: can't use the terminal: {e}")
   }
+
+  match ending {
+    :quit => 0
+    :interrupted => 130  // as a shell reports Ctrl-C
+  }
+}
+
+fn complain(file: SaveFile, what: Str, reason: Str) -> u8 {
+  io.report(1, "who-crosses-first: {unquoted_line("{what} {file.path.display()}: {reason}")}")
 }

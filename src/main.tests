@@ -20,6 +20,13 @@ test "q quits, and the terminal is put back" {
   expect Stdout.out.contains("hesitate")
 }
 
+test "Esc and a letter that come together are two keys" {
+  run_as_written()
+  Stdin.after(1s, "\x1bp")
+  Stdin.after(2s, "q")
+  expect main() == 0 and Stdout.out.contains("work left 9")
+}
+
 test "Ctrl-C isn't a success" {
   run_as_written()
   Stdin.after(1s, "\x03")
