@@ -4,7 +4,7 @@ import extra/tui { Key, Style }
 import ./app { App, ticks_per_second }
 import ./gauges
 import ./history { History }
-import ./map { Viewport, Zoom }
+import ./map { Picture, Viewport, Zoom }
 import ./palette
 import ./words
 
@@ -28,15 +28,13 @@ pub fn show(state: App, history: History, zoom: Zoom) {
   now = history.now
   gauges.header(state)
   ui.canvas(height: :fixed(map.height(zoom)), (edit frame) => {
-    map.draw(
-      edit frame,
-      now,
-      Viewport { zoom },
-      state.color_support,
-      tile => state.shows_sight and now.site.land.can_see(state.cursor, tile),
-      (_, member) => map.usual_ink(now, member),
-    )
-    map.draw_cursor(edit frame, state.cursor, Viewport { zoom })
+    var picture = Picture.new(now, Viewport { zoom }, (_, member) => map.usual_ink(now, member))
+    if state.shows_sight {
+      picture.light(state.color_support, tile => now.site.land.can_see(state.cursor, tile))
+    }
+
+    picture.draw(edit frame)
+    picture.draw_cursor(edit frame, state.cursor)
   })
 
   gauges.timeline(history.branch(), now.tick)

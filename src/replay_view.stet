@@ -7,7 +7,7 @@ import ./app { App }
 import ./entry { AnimalId }
 import ./gauges { colored }
 import ./history { Branch }
-import ./map { Ink, Viewport, Zoom }
+import ./map { Ink, Picture, Viewport, Zoom }
 import ./palette
 import ./replay { Replay }
 import ./words
@@ -75,15 +75,10 @@ fn scene(shown: Replay, branch: Branch, zoom: Zoom, support: ColorSupport) {
     (world, tile) = (branch.world_at(moment.tick), moment.spot.tile())
     first_column = (tile.column - scene_columns / 2).clamp(0, land.columns - scene_columns)
     viewport = Viewport { zoom, left: first_column * 2 * zoom }
-    map.draw(
-      edit frame,
-      world,
-      viewport,
-      support,
-      other => world.site.land.can_see(tile, other),
-      (id, _) => ink(shown, id),
-    )
-    map.draw_cursor(edit frame, tile, viewport)
+    var picture = Picture.new(world, viewport, (id, _) => ink(shown, id))
+    picture.light(support, other => world.site.land.can_see(tile, other))
+    picture.draw(edit frame)
+    picture.draw_cursor(edit frame, tile)
   })
 }
 

@@ -148,21 +148,16 @@ fn filmed_scene(account: Account, position: Size, zoom: Zoom) -> Frame {
 
   var frame = Frame.new((42 * zoom, 12 * zoom))
   viewport = Viewport { zoom, left: first_column * 2 * zoom }
-  map.draw(
-    edit frame,
-    world,
-    viewport,
-    :true_color,
-    other => world.site.land.can_see(tile, other),
-    (id, _) => {
-      if id == dive.id { return Ink { color: palette.accent, rank: 3 } }
-      if tipper == id { return Ink { color: palette.tipper, rank: 2 } }
-      if seen.has(id) { return Ink { color: palette.swimming, rank: 1 } }
-      Ink { color: palette.bystander }
-    },
-  )
+  var picture = Picture.new(world, viewport, (id, _) => {
+    if id == dive.id { return Ink { color: palette.accent, rank: 3 } }
+    if tipper == id { return Ink { color: palette.tipper, rank: 2 } }
+    if seen.has(id) { return Ink { color: palette.swimming, rank: 1 } }
+    Ink { color: palette.bystander }
+  })
 
-  map.draw_cursor(edit frame, tile, viewport)
+  picture.light(:true_color, other => world.site.land.can_see(tile, other))
+  picture.draw(edit frame)
+  picture.draw_cursor(edit frame, tile)
   frame
 }
 
