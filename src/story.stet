@@ -1,5 +1,5 @@
 // Reads a branch's entries as crossings, and works out who encouraged whom and why each one ended.
-import ./animal { Animal }
+import ./animal { Activity, Animal }
 import ./entry { AnimalId, Entry }
 import ./history { Beat, Branch, Wave }
 import ./river
@@ -108,21 +108,10 @@ pub fn Story.new(branch: Branch) -> Story {
     members = groups[position]
     entries = members.map(id => links[id].entry)
     fates = members.filter(id => latest.has(id)).map(id => herd[links[id].entry.id].activity)
-    across = fates.count(fate => fate is :across)
-    reason: Ending = if fates.any(fate => fate is :swimming(_)) {
-      :still_going
-    } else if across < world.goal(herd.size) {
-      ending(branch, entries)
-    } else if branch.latest.is_past_crush_limit() {
-      :crush(across)
-    } else {
-      :carried(across, hardest_to_persuade(entries))
-    }
-
     size = entry.head_count(entries.map(entered => entered.id))
     prove entries.map(entered => entered.id).all(id => id < herd.size)
     prove size <= herd.size
-    Crossing { members, size, sweeps: sweeps[position], ending: reason }
+    Crossing { members, size, sweeps: sweeps[position], ending: ending(branch, entries, fates) }
   })
 
   prove branch.beats[..branch.end()] == branch.beats
@@ -259,7 +248,18 @@ fn hardest_to_persuade(entries: [Entry]) -> Holdout {
   Holdout { id: hardest.id, saw: hardest.saw.size, needed: hardest.needed() }
 }
 
-fn ending(branch: Branch, entries: [Entry]) -> Ending {
+// Why a crossing ended. The first of these that holds is the one that's told. `fates` has what each
+// animal is doing at the branch's end, for those whose last entry is among `entries`.
+fn ending(branch: Branch, entries: [Entry], fates: [Activity]) -> Ending {
+  if fates.any(fate => fate is :swimming(_)) { return :still_going }
+
+  across = fates.count(fate => fate is :across)
+  if across >= world.goal(branch.latest.herd.size) {
+    if branch.latest.is_past_crush_limit() { return :crush(across) }
+    return :carried(across, hardest_to_persuade(entries))
+  }
+
+  // The rest are judged just after the last animal went in.
   last = entries[entries.size - 1]
   after = branch.world_at(last.tick + 1)
   if after.herd.all(member => member.activity is not :waiting) {

@@ -104,6 +104,9 @@ test "every entry is in one crossing, with everyone that it saw" (seed: u8) {
   }
 }
 
+// Why nobody would have followed the last of these entries, had none of them got across.
+fn ending_short(branch: Branch, entries: [Entry]) -> Ending { ending(branch, entries, fates: []) }
+
 // The hesitating used to fill the ways down, and this crossing ended with the willing stuck behind.
 test "a narrow crossing ends for want of courage, and not of room" {
   var history = History.new(River {
@@ -115,14 +118,16 @@ test "a narrow crossing ends for want of courage, and not of room" {
   history.seek(900)
   story = Story.new(history.branch())
   largest = story.crossings[story.largest() else panic("someone went in")]
-  expect ending(history.branch(), largest.members.map(id => story.links[id].entry)) is :too_few(_)
+  expect ending_short(history.branch(), largest.members.map(id => story.links[id].entry))
+    is :too_few(_)
 }
 
 test "a crossing that ended while others were willing would have left them behind" {
   var history = History.new(with_bands([(60, 0)]))
   history.seek(900)
   first_ten = Story.new(history.branch()).links[..10].map(link => link.entry)
-  expect ending(history.branch(), first_ten) is :too_late(holdout) and holdout.saw >= holdout.needed
+  expect ending_short(history.branch(), first_ten) is :too_late(holdout)
+    and holdout.saw >= holdout.needed
 }
 
 // Why a crossing ended, from the onlooker's film.
@@ -223,7 +228,7 @@ fn checked_endings(source: River) -> List<(Size, Ending)> {
   history.seek(1000)
   entries = Story.new(history.branch()).links.map(link => link.entry)
   List.filled_by(entries.size, last => {
-    reason = ending(history.branch(), entries[..=last])
+    reason = ending_short(history.branch(), entries[..=last])
     expect reason == ending_after(account, account.dives[..=last])
     (entries[last].tick, reason)
   })
