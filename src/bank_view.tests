@@ -1,13 +1,13 @@
 import ./land { Row, Tile, all_tiles }
 import ./onlooker { Account, needed_by, seen_by }
-import ./playing { Player, after_keys, at_sample_bank, cells, up }
+import ./playing { Player, at_bank, cells, up }
 import ./river { River }
 import ./rivers
 import ./samples { dead_end, rough_river, sample_river }
 import ./world { World }
 
 test "the day waits for Space, runs at ten ticks a second, and pauses again" {
-  var player = at_sample_bank()
+  var player = at_bank(sample_river())
   player.wait(1s)
   expect player.tick() == 0 and player.sees("paused")
   player.press(" ")
@@ -22,7 +22,7 @@ test "the day waits for Space, runs at ten ticks a second, and pauses again" {
 }
 
 test "at a quarter speed, the clock goes on by a tenth every 400 ms" {
-  var player = after_keys(rivers.all[0], "ff")
+  var player = at_bank(rivers.all[0], "ff")
   expect player.header().contains("0.0s paused ¼×")
   player.press(" ")
   for tenths in 1..=5 {
@@ -37,7 +37,7 @@ test "at a quarter speed, the clock goes on by a tenth every 400 ms" {
 }
 
 test "the header shows the water rise at ten seconds, and the flood come at ninety" {
-  var player = after_keys(rivers.all[0], "")
+  var player = at_bank(rivers.all[0])
   for (keys, clock, water) in [
     ("]]]]],", "9.9s", "water +0, flood 90s"),
     (".", "10.0s", "water +1, flood 90s"),
@@ -51,7 +51,7 @@ test "the header shows the water rise at ten seconds, and the flood come at nine
 
 test "the timeline shows the swimmers as far as the day has run, and marks the moment" {
   row = 19
-  var player = after_keys(rivers.all[0], "")
+  var player = at_bank(rivers.all[0])
   expect player.screen.lines()[row] == "·".repeat(80) and player.timeline_marks(row) == [0]
   played = "─".repeat(6) + "▁".repeat(3) + "─".repeat(9) + "·".repeat(62)
   player.press("]".repeat(10))
@@ -61,8 +61,7 @@ test "the timeline shows the swimmers as far as the day has run, and marks the m
 }
 
 test "rewinding shows the same herd as before, and stops at dawn" {
-  var player = at_sample_bank()
-  player.press("]]].")
+  var player = at_bank(sample_river(), "]]].")
   map_then = player.screen.lines()[1..19].join("\n")
   player.press("]]][[[.,")
   expect player.tick() == 61 and player.screen.lines()[1..19].join("\n") == map_then
@@ -71,16 +70,14 @@ test "rewinding shows the same herd as before, and stops at dawn" {
 }
 
 test "the day stops at its end, with a verdict" {
-  var player = at_sample_bank()
-  player.press("n[ f")
+  var player = at_bank(sample_river(), "n[ f")
   player.wait(1s)
   expect player.sees("Fizzled: 60 of 100 got across") and not player.state.is_running
 }
 
 // The cursor starts at column 19 of row 10, just behind the sample's brush.
 test "the three tools change the map and spend work, and x gives it back" {
-  var player = at_sample_bank()
-  player.press("g" + up + "pkke")
+  var player = at_bank(sample_river(), "g" + up + "pkke")
   expect player.sees("work left 4") and player.sees("[//]") and player.sees("Way down, current 2.")
   player.press("x")
   expect player.sees("work left 6") and player.sees("[▀▀]")
@@ -97,29 +94,26 @@ test "a refusal is explained until the next key" {
     ("ng", "Press r or [ to rewind"),
   )
 
-  var player = at_sample_bank()
-  player.press(keys)
+  var player = at_bank(sample_river(), keys)
   expect player.sees(reason)
   player.press("l")
   expect not player.sees(reason)
 }
 
 test "work after a rewind says that it starts a branch" {
-  var player = at_sample_bank()
-  player.press("]rg")
+  var player = at_bank(sample_river(), "]rg")
   expect player.sees("new branch") and player.state.history().branches.size == 2
 }
 
 test "the cursor leaps, and stops at the edge" {
-  var player = at_sample_bank()
-  player.press("L\x1b[1;2A")
+  var player = at_bank(sample_river(), "L\x1b[1;2A")
   expect player.state.cursor == Tile { column: 24, row: 5 }
   player.press("KKLLLL")
   expect player.state.cursor == Tile { column: 39, row: 0 }
 }
 
 test "the cursor's line names the ground, and gives the current at the river" {
-  var player = after_keys(rivers.all[0], "")
+  var player = at_bank(rivers.all[0])
   for (keys, report) in [
     ("", "Brush."),
     ("kk", "Way down, current 2."),
@@ -133,8 +127,7 @@ test "the cursor's line names the ground, and gives the current at the river" {
 }
 
 test "the cursor's line says what the animals there see and need" {
-  var player = at_sample_bank()
-  player.press("]]")
+  var player = at_bank(sample_river(), "]]")
   now = player.state.history().now
   watcher = now.herd.first_where(member => member.band == 1) else panic("there's a second band")
   player.state.cursor = watcher.tile()
@@ -143,21 +136,14 @@ test "the cursor's line says what the animals there see and need" {
 }
 
 test "the player is told as soon as a crossing has stopped" {
-  var player = Player.new(rivers.all)
-  player.press("\r]]]]")
+  var player = at_bank(rivers.all[0], "]]]]")
   expect player.sees("6 swim") and not player.sees("The water is empty")
   player.press("]]")
   expect player.sees("The water is empty after 6 went in")
 }
 
-fn at_rough_bank() -> Player {
-  var player = Player.new([rough_river()])
-  player.press("\r")
-  player
-}
-
 test "the counts on the screen are the herd's, and add up to it all day" {
-  var player = at_rough_bank()
+  var player = at_bank(rough_river())
   while not player.state.history().now.is_over() {
     player.press(if player.state.history().now.swimmer_count() > 0 { "." } else { "]" })
     now = player.state.history().now
@@ -181,8 +167,7 @@ test "the counts on the screen are the herd's, and add up to it all day" {
 }
 
 test "the cursor's line gives the true figures for every tile where animals wait" {
-  var player = at_rough_bank()
-  player.press("]]]")
+  var player = at_bank(rough_river(), "]]]")
   now = player.state.history().now
   waiting = now.herd.filter(member => member.activity is :waiting)
   expect waiting.any(member => seen_by(now, member) > 0)
@@ -201,7 +186,7 @@ test "the cursor's line gives the true figures for every tile where animals wait
 // Returns how many lulls the day has, after checking the count in each.
 fn checked_lulls(source: River) -> Size {
   account = Account.new(World.new(source), 1000)
-  var player = after_keys(source, ""), wave = List<Size>(), lulls = 0
+  var player = at_bank(source), wave = List<Size>(), lulls = 0
   for world in account.film[1..] {
     wave += account.positions().filter(dive => account.dives[dive].tick == world.tick - 1)
     if not wave.is_empty() and world.tally().swimming == 0 and not world.is_over() {
@@ -225,7 +210,7 @@ test "a lull counts each animal once, however often it went in" (seed: u8) {
 }
 
 test "v lights up just what can be seen from the cursor" {
-  var player = at_sample_bank()
+  var player = at_bank(sample_river())
   dark = cells(player.frame)
   player.press("v")
   bright = cells(player.frame)
@@ -239,8 +224,7 @@ test "v lights up just what can be seen from the cursor" {
 }
 
 test "the verdict is shown after work that was done while the day ran" {
-  var player = at_sample_bank()
-  player.press("n[ fg")
+  var player = at_bank(sample_river(), "n[ fg")
   expect player.sees("new branch")
   player.wait(1s)
   expect player.sees("Fizzled: 60 of 100 got across")
@@ -263,7 +247,7 @@ test "a notice gives way whenever the day has something new to say" (
 ) {
   set_time_limit(120s)
   key = ["p", "e", "x", "w"][mistake]
-  var player = at_rough_bank()
+  var player = at_bank(rough_river())
   if key != "w" { player.state.skip(2 * frames) }
   player.press(" f")
   var watcher = copy player.state, earlier = message_line(watcher)
@@ -281,10 +265,10 @@ test "a notice gives way whenever the day has something new to say" (
 
 test "a lull counts animals, and a crush counts sweeps" {
   set_time_limit(120s)
-  lull = after_keys(rivers.all[2], "KkkkHlelelelelellele" + "]".repeat(22))
+  lull = at_bank(rivers.all[2], "KkkkHlelelelelellele" + "]".repeat(22))
   expect lull.tick() == 440
   expect lull.sees("The water is empty after 3,000 went in. Press w for why, or r to try again.")
-  expect after_keys(rivers.all[2], "n")
+  expect at_bank(rivers.all[2], "n")
     .sees("A crush: 5,173 sweeps out of jams. Press w for why, or r to try again.")
 }
 
@@ -303,8 +287,7 @@ test "a save is due just after work, taking back, and a branch's first verdict" 
     ("n[", " f", false),
   )
 
-  var player = at_sample_bank()
-  player.press(before)
+  var player = at_bank(sample_river(), before)
   player.state.is_save_due = false
   player.press(keys)
   player.wait(1s)
@@ -331,7 +314,7 @@ test "I'm told to press x only when taking back this moment's work would pay" {
     ),
   )
 
-  player = after_keys(rivers.all[0], keys)
+  player = at_bank(rivers.all[0], keys)
   expect player.sees("work left {left}") and player.screen.lines()[22].trim() == advice
 }
 
@@ -352,7 +335,7 @@ test "I'm told to press x just when that helps, and otherwise how much is left" 
   moves: List<Move>,
 ) {
   set_time_limit(120s)
-  var player = after_keys(River { ..sample_river(), budget }, "")
+  var player = at_bank(River { ..sample_river(), budget })
   for column, move in moves.first_items(20) {
     :work(id) = move else {
       player.press(if move is :later { "." } else { "," })

@@ -1,17 +1,10 @@
 import ./land { Tile }
-import ./playing { Player, after_keys, at_sample_bank, cells, down, escape, up }
+import ./playing { Player, at_bank, cells, down, escape, up }
 import ./rivers
 import ./samples { rough_river, sample_river }
 
-// Watches the first river fizzle, rewinds it, and carries it with two paths and an eased bank.
-fn after_two_branches() -> Player {
-  var player = Player.new(rivers.all)
-  player.press("\rnrplpkkhhen")
-  player
-}
-
 test "the branches show why one crossing carried the herd and another stopped after six" {
-  var player = after_two_branches()
+  var player = at_bank(rivers.all[0], "nrplpkkhhen")
   expect player.sees("Carried! 2,000 of 2,000") and player.sees("branch 2")
   expect not player.sees("…")
   player.press("b")
@@ -23,7 +16,7 @@ test "the branches show why one crossing carried the herd and another stopped af
 }
 
 test "Enter and w go to the chosen branch, and Escape doesn't" {
-  var player = after_two_branches()
+  var player = at_bank(rivers.all[0], "nrplpkkhhen")
   player.press("b" + up)
   (key, position, text) =
     each(("\r", 0, "Fizzled: 6 of"), ("w", 0, "6 went in"), (escape, 1, "Carried!"))
@@ -33,14 +26,12 @@ test "Enter and w go to the chosen branch, and Escape doesn't" {
 }
 
 test "a branch on which nobody has gone in says so" {
-  var player = at_sample_bank()
-  player.press("b")
+  var player = at_bank(sample_river(), "b")
   expect player.sees("Nobody has gone in by 0.0s.")
 }
 
 test "each branch names the one that it came from, with its own totals" {
-  var player = Player.new([rough_river()])
-  player.press("\rnr]jgb" + up + "\rr]]gb")
+  var player = at_bank(rough_river(), "nr]jgb" + up + "\rr]]gb")
   first = player.state.history().branches[0].latest
   text = player.screen.words().list().join(" ")
   expect text.contains("Branch 2, from 1 at 2.0s") and text.contains("Branch 3, from 1 at 4.0s")
@@ -51,7 +42,7 @@ test "each branch names the one that it came from, with its own totals" {
 }
 
 test "a branch's timeline marks where it left its parent, and the first has no mark" {
-  var player = after_keys(rivers.all[0], "n" + "[".repeat(20) + "pn")
+  var player = at_bank(rivers.all[0], "n" + "[".repeat(20) + "pn")
 
   // The default theme would reverse all of the selected card, so this takes the game's own.
   player.session = ui.Session.new((80, 24), palette.theme)
@@ -65,7 +56,7 @@ test "a branch's timeline marks where it left its parent, and the first has no m
 }
 
 test "a branch counts its crossing in animals, and its crush in sweeps" {
-  expect after_keys(rivers.all[2], "Kkkkehelllelenb").reads(
+  expect at_bank(rivers.all[2], "Kkkkehelllelenb").reads(
     "2,981 across and 1,092 sweeps out of jams by 90.0s. The largest crossing took 3,000. It got 2,981 across, but the day is a crush."
   )
 }
@@ -81,7 +72,7 @@ fn selection(player: Player) -> Text {
 
 // The player is among so many branches, on the last. Each ends a tick later than the one before.
 fn among_branches(count: Size) -> Player {
-  after_keys(sample_river(), "." + ",gx..".repeat(count - 1) + "b")
+  at_bank(sample_river(), "." + ",gx..".repeat(count - 1) + "b")
 }
 
 fn ends(player: Player) -> List<Size> {
@@ -90,7 +81,7 @@ fn ends(player: Player) -> List<Size> {
 
 test "d asks, and any key but y just withdraws the question" {
   set_time_limit(120s)
-  var player = after_keys(rivers.all[0], "nrplpkkhhenrhenb")
+  var player = at_bank(rivers.all[0], "nrplpkkhhenrhenb")
   (shown, saved) = (cells(player.frame), player.state.saved())
   expect second_row(player) == hint and player.sees("w replay  d forget  esc back")
   expect selection(player).starts_with("Branch 3,")
@@ -129,7 +120,7 @@ test "any key withdraws the question while the terminal is too small to show it"
 
 test "forgetting my own branch leaves me at the end of the selected one" {
   set_time_limit(120s)
-  var player = after_keys(rivers.all[0], "nrplpkkhhenrhenbdy")
+  var player = at_bank(rivers.all[0], "nrplpkkhhenrhenbdy")
   expect ends(player).size == 2 and selection(player).starts_with("Branch 2,")
   expect second_row(player) == hint
   player.press("b")
@@ -140,7 +131,7 @@ test "forgetting my own branch leaves me at the end of the selected one" {
 
 test "forgetting another branch renumbers the later ones, and keeps my moment" {
   set_time_limit(120s)
-  var player = after_keys(rivers.all[0], "nrpnb{up}\rrplpkkhhenrhenr]]]]]b{up}{up}")
+  var player = at_bank(rivers.all[0], "nrpnb{up}\rrplpkkhhenrhenr]]]]]b{up}{up}")
   expect player.sees("1,391 across")
   player.press("dy")
   expect ends(player).size == 3 and not player.sees("1,391")
@@ -154,7 +145,7 @@ test "forgetting another branch renumbers the later ones, and keeps my moment" {
 
 test "forgetting the only win takes it out of the menu, and frees its number" {
   set_time_limit(120s)
-  var player = after_two_branches()
+  var player = at_bank(rivers.all[0], "nrplpkkhhen")
   player.press("bdyb")
   expect player.sees("90.0s") and player.sees("work left 10")
   expect player.sees("Fizzled: 6 of 2,000 got across.")
@@ -170,7 +161,7 @@ test "forgetting the only win takes it out of the menu, and frees its number" {
 }
 
 test "the only branch can't be forgotten, and the next key acts as usual" {
-  var player = after_keys(rivers.all[0], "pbd")
+  var player = at_bank(rivers.all[0], "pbd")
   expect second_row(player) == "The only branch can't be forgotten."
   player.press("y")
   expect second_row(player) == hint and player.sees("Branch 1: 1 path,")

@@ -5,7 +5,6 @@ import extra/tui { Color, Dimension, Frame, Style }
 import ./app { App }
 import ./opening
 import ./river { River }
-import ./samples { sample_river }
 import ./saved_game
 import ./view
 
@@ -17,6 +16,7 @@ pub const escape = "\x1b"
 
 pub data Player { state: App, session: ui.Session, frame: Frame, screen: Text = "" }
 
+// A player at the menu. Most tests need just one river, and start with `at_bank`.
 pub fn Player.new(rivers: [River], size: (Int, Int) = (80, 24)) -> Player {
   Player.starting(App.new(rivers), size)
 }
@@ -28,16 +28,9 @@ pub fn Player.starting(take state: App, size: (Int, Int)) -> Player {
   player
 }
 
-// A player who has chosen the sample river.
-pub fn at_sample_bank() -> Player {
-  var player = Player.new([sample_river()])
-  player.press("\r")
-  player
-}
-
-// A player who has chosen this river, and then pressed these keys.
-pub fn after_keys(source: River, keys: Str) -> Player {
-  var player = Player.new([source])
+// A player who has chosen this river, in a game that has no other, and then pressed these keys.
+pub fn at_bank(source: River, keys: Str = "", size: (Int, Int) = (80, 24)) -> Player {
+  var player = Player.new([source], size)
   player.press("\r" + keys)
   player
 }

@@ -1,7 +1,7 @@
 import extra/tui { Frame }
 import ./land { Tile }
 import ./onlooker { Account }
-import ./playing { Player, after_keys, at_sample_bank, cells, down, escape, left, right }
+import ./playing { Player, at_bank, cells, down, escape, left, right }
 import ./river { Band, River }
 import ./rivers
 import ./samples { dead_end, rough_river, sample_river, two_fords }
@@ -40,21 +40,18 @@ fn in_sight(player: Player) -> List<Text> {
 }
 
 test "there's nothing to replay until someone has gone in" {
-  var player = at_sample_bank()
-  player.press("w")
+  var player = at_bank(sample_river(), "w")
   expect player.sees("Nobody has gone in yet")
 }
 
 test "the replay says why the first river stopped after six" {
-  var player = Player.new(rivers.all)
-  player.press("\rnw")
+  var player = at_bank(rivers.all[0], "nw")
   expect player.sees("Crossing 1 of 1: 6 went in") and player.sees("It stopped out of sight")
   expect player.sees("It led the way") and player.sees("It saw nobody crossing.")
 }
 
 test "the screen lists exactly the animals that each one saw" {
-  var player = at_sample_bank()
-  player.press("nw")
+  var player = at_bank(sample_river(), "nw")
   expect place(player).rows.size >= 50
   for row in 0..place(player).rows.size {
     expect place(player).row == row and listed(player) == in_sight(player)
@@ -63,8 +60,7 @@ test "the screen lists exactly the animals that each one saw" {
 }
 
 test "a list that's too long for the screen scrolls to show every name" {
-  var player = Player.new([rivers.all[2]])
-  player.press("\r]]]]w\x1b[F\t")
+  var player = at_bank(rivers.all[2], "]]]]w\x1b[F\t")
   wanted = in_sight(player)
   expect listed(player).size < wanted.size and player.sees("Jams: ")
   var shown = Set<Text>()
@@ -77,8 +73,7 @@ test "a list that's too long for the screen scrolls to show every name" {
 }
 
 test "the arrows follow encouragement, and Enter goes to an animal that was seen" {
-  var player = at_sample_bank()
-  player.press("nw")
+  var player = at_bank(sample_river(), "nw")
   while place(player).link().entry.needed() < 2 { player.press(down) }
   follower = place(player).link()
   player.press(left)
@@ -95,8 +90,7 @@ test "the arrows follow encouragement, and Enter goes to an animal that was seen
 }
 
 test "Enter goes to that moment on the bank, and Escape leaves the time alone" {
-  var player = at_sample_bank()
-  player.press("nw")
+  var player = at_bank(sample_river(), "nw")
   player.press(escape)
   expect player.state.screen is :bank and player.tick() == 900
   player.press("w" + down)
@@ -208,8 +202,7 @@ test "every screen of the replay tells what an onlooker saw" {
   (seed, zoom): (Int, Zoom) = each((1, 1), (3, 2))
   account = Account.new(World.new(rough_river(seed)), 2000)
   crossings = account.crossings()
-  var player = Player.new([rough_river(seed)], (80 * zoom, 6 + 18 * zoom))
-  player.press("\rnw")
+  var player = at_bank(rough_river(seed), "nw", (80 * zoom, 6 + 18 * zoom))
   first =
     crossings.find_min_by(members => -account.sweeps(members).size) else panic("someone went in")
   expect crossings.size >= 3 and account.is_past_crush_limit()
@@ -247,8 +240,7 @@ test "the replay is as true of the steady and the timid as of the bold" {
   }
 
   account = Account.new(World.new(source), 2000)
-  var player = Player.new([source])
-  player.press("\rnw")
+  var player = at_bank(source, "nw")
   dives = place(player).rows.map(row => row.link)
   expect dives.any(dive => account.dives[dive].member.threshold >= 35)
   for dive in dives {
@@ -258,38 +250,34 @@ test "the replay is as true of the steady and the timid as of the bold" {
 }
 
 test "the replay says why a crossing carried the herd, though a few stayed behind" {
-  var player = Player.new([rivers.all[1]])
-  player.press("\rjjhhhhgLLlgn")
+  var player = at_bank(rivers.all[1], "jjhhhhgLLlgn")
   expect player.sees("Carried!") and player.state.history().now.tally().waiting > 0
   player.press("w")
   expect player.screen.lines()[1].starts_with("It carried") and player.sees("hardest to persuade")
 }
 
 test "a crossing that was all swept away didn't carry anyone" {
-  var player = Player.new([
-    River {
-      ..sample_river(),
-      plan: sample_river().plan.replace("^", "O").replace("_", "O"),
-      bands: [Band { size: 10, boldest: 0, most_timid: 0, home: Tile { column: 25, row: 8 } }],
-    },
-  ])
+  source = River {
+    ..sample_river(),
+    plan: sample_river().plan.replace("^", "O").replace("_", "O"),
+    bands: [Band { size: 10, boldest: 0, most_timid: 0, home: Tile { column: 25, row: 8 } }],
+  }
 
-  player.press("\rn")
+  var player = at_bank(source, "n")
   expect player.sees("Fizzled: 0 of 10")
   player.press("w")
   expect player.sees("10 went in") and not player.screen.lines()[1].contains("carried")
 }
 
 test "w explains the few who have just stopped, and not a larger crossing" {
-  var player = Player.new([rivers.all[2]])
-  player.press("\rKkkkehehehehe" + "Llele" + "]".repeat(32))
+  var player = at_bank(rivers.all[2], "Kkkkehehehehe" + "Llele" + "]".repeat(32))
   expect player.sees("The water is empty after 1 went in. Press w for why")
   player.press("w")
   expect player.sees(": 1 went in, from")
 }
 
 test "in a lull, w among the branches still opens the largest crossing" {
-  var player = after_keys(rivers.all[0], "kHg" + "]".repeat(11))
+  var player = at_bank(rivers.all[0], "kHg" + "]".repeat(11))
   expect player.sees("The water is empty after 1 went in.")
   player.press("w")
   expect player.sees("Crossing 2 of 2: 1 went in, from 18.1s to 18.1s")
@@ -304,8 +292,7 @@ test "in every lull, w opens the largest of the crossings that have just stopped
   set_time_limit(120s)
   account = Account.new(World.new(rough_river(seed)), 1000)
   crossings = account.crossings()
-  var player = Player.new([rough_river(seed)]), last_empty = 0
-  player.press(if is_rewound { "\rn" } else { "\r" })
+  var player = at_bank(rough_river(seed), if is_rewound { "n" } else { "" }), last_empty = 0
   for world in account.film {
     if world.tally().swimming > 0 or world.is_over() { continue }
     stopped = crossings.filter(members => last_empty <= account.dives[members[0]].tick < world.tick)
@@ -333,7 +320,7 @@ test "the replay says when the jams were, and c goes to where they were worst" {
     (3, "nw", "7 sweeps from 20.7s to 26.5s, 6", 212, 6, "River: "),
   )
 
-  var player = after_keys(rivers.all[river], keys)
+  var player = at_bank(rivers.all[river], keys)
   expect player.sees("Jams: {jams} at one tile. Press c to go there.")
   player.press("c")
   expect player.tick() == tick and player.state.cursor == Tile { column, row: 3 }
@@ -341,21 +328,21 @@ test "the replay says when the jams were, and c goes to where they were worst" {
 }
 
 test "c stops just before the sweep, with the jam still on the map" {
-  var player = after_keys(rivers.all[2], "nwc")
+  var player = at_bank(rivers.all[2], "nwc")
   expect player.sees("6.5s paused") and player.sees("crush 0/150")
   player.press(".")
   expect player.sees("crush 5/150")
 }
 
 test "a crossing that got the herd over in a crush doesn't read as a win" {
-  var player = after_keys(rivers.all[2], "Kkkkehelllelenw")
+  var player = at_bank(rivers.all[2], "Kkkkehelllelenw")
   expect player.screen.lines()[1].trim() == "It got 2,981 across, but the day is a crush."
   player.press("wb")
   expect player.reads(". It got 2,981 across, but the day is a crush. ↑↓ choose")
 }
 
 test "a win tells of its jams too, and c does nothing for a crossing that had none" {
-  var player = after_keys(rivers.all[2], "KkkkHlelelelelellelenw")
+  var player = at_bank(rivers.all[2], "KkkkHlelelelelellelenw")
   expect player.sees("It carried 2,938 across. The hardest to persuade was")
   expect player.sees("Jams: 42 sweeps from 21.0s to 42.0s, 42 at one tile. Press c to go there.")
   player.press("]")
@@ -390,7 +377,7 @@ fn expect_true_jams(take visitor: Player, sweeps: [(Size, Tile)]) {
 fn checked_jams(source: River, tick: Size) -> Account {
   account = Account.new(World.new(source), tick)
   crossings = account.crossings()
-  var player = after_keys(source, "")
+  var player = at_bank(source)
   player.state.skip(tick)
   player.press("w")
   if player.state.history().now.outcome() == :crush {
@@ -435,14 +422,14 @@ test "getting nine in ten across is a win up to the crush limit, and a crush pas
 
   source = two_fords(0, herd_size, seed)
   account = checked_jams(source, 1000)
-  expect account.sweeps(account.positions()).size == sweeps and after_keys(source, "nw").sees(text)
+  expect account.sweeps(account.positions()).size == sweeps and at_bank(source, "nw").sees(text)
 }
 
 test "at a crush's verdict, w opens the crossing that was crushed, and not a larger one" {
   source = two_fords(120, 80)
   _ = checked_jams(source, 1000)
-  expect after_keys(source, each("nw", "nbw")).sees(": 80 went in")
-  expect after_keys(source, "n,w").sees(": 120 went in")
+  expect at_bank(source, each("nw", "nbw")).sees(": 80 went in")
+  expect at_bank(source, "n,w").sees(": 120 went in")
 }
 
 test "an animal that went in twice is counted once" {
@@ -454,7 +441,7 @@ test "an animal that went in twice is counted once" {
     (3, "nw", "Crossing 1 of 1: 400 went in, from 8.8s to 29.5s", "It stopped out of sight"),
   )
 
-  player = after_keys(rivers.all[river], keys)
+  player = at_bank(rivers.all[river], keys)
   expect player.sees(title) and player.reads(text)
 }
 
@@ -470,7 +457,7 @@ test "the replay and the branches count each animal once, however often it went 
   account = Account.new(World.new(source), 1100)
   crossings = account.crossings()
   largest = crossings.min_by(members => -account.animals(members)) else panic("someone went in")
-  var player = after_keys(source, "nrb")
+  var player = at_bank(source, "nrb")
   expect player.reads("The largest crossing took {account.animals(largest)}.")
   player.press("bw")
   expect place(player).crossing().members == largest
@@ -500,6 +487,6 @@ test "the flood is blamed if animals were going in until just before it" {
     ),
   )
 
-  player = after_keys(rivers.all[0], keys)
+  player = at_bank(rivers.all[0], keys)
   expect player.sees("Crossing 1 of 1: {title}") and player.reads(reason)
 }

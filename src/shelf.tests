@@ -1,6 +1,6 @@
 // Quitting and coming back, with no terminal or file.
 import ./land { Tile }
-import ./playing { Player, after_keys, cells, down, escape, up }
+import ./playing { Player, at_bank, cells, down, escape, up }
 import ./rivers
 import ./samples { rough_river, sample_river }
 
@@ -100,7 +100,7 @@ test "each river comes back, and stays on the shelf until it's played" {
 }
 
 test "the game comes back at the menu, paused, at normal speed, with sight off and no notice" {
-  var player = after_keys(sample_river(), "]gvf p")
+  var player = at_bank(sample_river(), "]gvf p")
   player.restart()
   expect player.sees("Who Crosses First") and player.sees("2.0s paused 1×")
   expect not player.state.shows_sight and player.state.notice is none

@@ -6,7 +6,7 @@ import server/scenarios { start_command, wait }
 import ./land { Terrain, Tile, all_tiles }
 import ./main
 import ./map { Zoom }
-import ./playing { Player, Seen, on_terminal }
+import ./playing { Player, Seen, at_bank, on_terminal }
 import ./rivers
 import ./samples { rough_river }
 import ./swimming { Jams }
@@ -46,9 +46,8 @@ const palettes: List<ColorSupport> = [:no_color, :ansi16, :ansi256, :true_color]
 
 // A player at a river that has every kind of ground, and a jam.
 fn at_bank_on(palette: ColorSupport, zoom: Zoom) -> Player {
-  var player = Player.new([rough_river()], if zoom == 1 { (80, 24) } else { (160, 42) })
+  var player = at_bank(rough_river(), "kkgjllp", if zoom == 1 { (80, 24) } else { (160, 42) })
   player.state.color_support = palette
-  player.press("\rkkgjllp")
   player
 }
 

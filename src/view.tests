@@ -1,6 +1,7 @@
 import ./land
-import ./playing { Player, after_keys, at_sample_bank, down, escape }
+import ./playing { Player, at_bank, down, escape }
 import ./rivers
+import ./samples { sample_river }
 
 test "the menu lists the rivers, and Enter goes to the chosen one" {
   var player = Player.new(rivers.all)
@@ -24,7 +25,7 @@ test "each river keeps its day, and the menu says which were carried" {
 
 test "the menu's best is the least that a carried branch spent, less what it took back" {
   set_time_limit(120s)
-  var player = after_keys(rivers.all[0], "nm")
+  var player = at_bank(rivers.all[0], "nm")
   expect not player.sees("Carried")
   player.press("\rrplpkkhhehenm")
   expect player.sees("Carried with 6 work")
@@ -39,7 +40,7 @@ test "the menu's best is the least that a carried branch spent, less what it too
 }
 
 test "a small terminal is asked to grow, and a large one gets a larger map" {
-  var player = at_sample_bank()
+  var player = at_bank(sample_river())
   player.session.resize(each((79, 24), (80, 23)))
   player.look()
   expect player.sees("80 by 24")
@@ -49,15 +50,13 @@ test "a small terminal is asked to grow, and a large one gets a larger map" {
 }
 
 test "q quits from the menu or the bank" {
-  var player = at_sample_bank()
-  player.press(each("", "m"))
+  var player = at_bank(sample_river(), each("", "m"))
   player.press("q")
   expect player.session.has_quit()
 }
 
 test "the help fits the screen, and closes" {
-  var player = at_sample_bank()
-  player.press("?")
+  var player = at_bank(sample_river(), "?")
   expect player.sees("Open a path") and player.sees("esc back") and not player.sees("…")
   expect player.sees("c        In the replay, go to") and player.sees("Choose another river.")
   expect player.sees("d        Among the branches, forget")
@@ -67,8 +66,7 @@ test "the help fits the screen, and closes" {
 }
 
 test "no run of keys loses an animal, overspends or breaks a screen" (choices: List<u8>) {
-  var player = at_sample_bank()
-  player.press("]]]")
+  var player = at_bank(sample_river(), "]]]")
   for choice in choices.first_items(40) {
     events = player.session.active_events().filter(event => event is not :key(:char('q'), _))
     player.session.send_event(events[choice % events.size])
