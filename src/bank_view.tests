@@ -1,6 +1,6 @@
 import ./land { Row, Tile, all_tiles }
 import ./onlooker { Account, needed_by, seen_by }
-import ./playing { Player, at_bank, cells, up }
+import ./playing { Player, at_bank, cells, message_row, seven_ways_out, up }
 import ./river { River }
 import ./rivers
 import ./samples { dead_end, rough_river, sample_river }
@@ -265,7 +265,7 @@ test "a notice gives way whenever the day has something new to say" (
 
 test "a lull counts animals, and a crush counts sweeps" {
   set_time_limit(120s)
-  lull = at_bank(rivers.all[2], "KkkkHlelelelelellele" + "]".repeat(22))
+  lull = at_bank(rivers.all[2], seven_ways_out + "]".repeat(22))
   expect lull.tick() == 440
   expect lull.sees("The water is empty after 3,000 went in. Press w for why, or r to try again.")
   expect at_bank(rivers.all[2], "n")
@@ -315,7 +315,7 @@ test "I'm told to press x only when taking back this moment's work would pay" {
   )
 
   player = at_bank(rivers.all[0], keys)
-  expect player.sees("work left {left}") and player.screen.lines()[22].trim() == advice
+  expect player.sees("work left {left}") and message_row(player.screen) == advice
 }
 
 // Each tool's key, its cost, and a row of the sample whose left part suits it.
@@ -351,7 +351,7 @@ test "I'm told to press x just when that helps, and otherwise how much is left" 
     for work in before.works { follower.press_at(work.tile, "x") }
     follower.press_at(tile, key)
     has_helped = follower.state.history().now.site.land.at(tile) != before.at(tile)
-    expect player.screen.lines()[22].trim()
+    expect message_row(player.screen)
       == if has_helped {
         "That takes {cost} work. Press x on something else to take it back."
       } else {

@@ -1,22 +1,24 @@
 import ./land { Tile }
-import ./playing { Player, at_bank, cells, down, escape, up }
+import ./playing {
+  Player, at_bank, cells, dearer_win, down, escape, fizzle_then_win, four_ways_out, second_row, up,
+  winning_work,
+}
 import ./rivers
 import ./samples { rough_river, sample_river }
 
 test "the branches show why one crossing carried the herd and another stopped after six" {
-  var player = at_bank(rivers.all[0], "nrplpkkhhen")
+  var player = at_bank(rivers.all[0], fizzle_then_win)
   expect player.sees("Carried! 2,000 of 2,000") and player.sees("branch 2")
   expect not player.sees("…")
   player.press("b")
-  text = player.screen.words().list().join(" ")
-  expect text.contains("Branch 1: 0 paths, 0 eased banks, 0 patches Fizzled")
-  expect text.contains("took 6. It stopped out of sight")
-  expect text.contains("Branch 2, from 1 at 0.0s: 2 paths, 1 eased bank, 0 patches Carried")
-  expect text.contains("took 2,000. It carried 2,000 across")
+  expect player.reads("Branch 1: 0 paths, 0 eased banks, 0 patches Fizzled")
+  expect player.reads("took 6. It stopped out of sight")
+  expect player.reads("Branch 2, from 1 at 0.0s: 2 paths, 1 eased bank, 0 patches Carried")
+  expect player.reads("took 2,000. It carried 2,000 across")
 }
 
 test "Enter and w go to the chosen branch, and Escape doesn't" {
-  var player = at_bank(rivers.all[0], "nrplpkkhhen")
+  var player = at_bank(rivers.all[0], fizzle_then_win)
   player.press("b" + up)
   (key, position, text) =
     each(("\r", 0, "Fizzled: 6 of"), ("w", 0, "6 went in"), (escape, 1, "Carried!"))
@@ -33,10 +35,9 @@ test "a branch on which nobody has gone in says so" {
 test "each branch names the one that it came from, with its own totals" {
   var player = at_bank(rough_river(), "nr]jgb" + up + "\rr]]gb")
   first = player.state.history().branches[0].latest
-  text = player.screen.words().list().join(" ")
-  expect text.contains("Branch 2, from 1 at 2.0s") and text.contains("Branch 3, from 1 at 4.0s")
-  expect text.contains("0 patches A crush")
-  expect text.contains(
+  expect player.reads("Branch 2, from 1 at 2.0s") and player.reads("Branch 3, from 1 at 4.0s")
+  expect player.reads("0 patches A crush")
+  expect player.reads(
     "{first.tally().across} across and {first.crushed} sweeps out of jams by 90.0s"
   )
 }
@@ -56,14 +57,12 @@ test "a branch's timeline marks where it left its parent, and the first has no m
 }
 
 test "a branch counts its crossing in animals, and its crush in sweeps" {
-  expect at_bank(rivers.all[2], "Kkkkehelllelenb").reads(
+  expect at_bank(rivers.all[2], "{four_ways_out}nb").reads(
     "2,981 across and 1,092 sweeps out of jams by 90.0s. The largest crossing took 3,000. It got 2,981 across, but the day is a crush."
   )
 }
 
 const hint = "Rewind and change the bank to start another."
-
-fn second_row(player: Player) -> Text { player.screen.lines()[1].trim() }
 
 // The selected branch's title. The mark on each timeline is highlighted too.
 fn selection(player: Player) -> Text {
@@ -81,14 +80,14 @@ fn ends(player: Player) -> List<Size> {
 
 test "d asks, and any key but y just withdraws the question" {
   set_time_limit(120s)
-  var player = at_bank(rivers.all[0], "nrplpkkhhenrhenb")
+  var player = at_bank(rivers.all[0], "{fizzle_then_win}{dearer_win}b")
   (shown, saved) = (cells(player.frame), player.state.saved())
-  expect second_row(player) == hint and player.sees("w replay  d forget  esc back")
+  expect second_row(player.screen) == hint and player.sees("w replay  d forget  esc back")
   expect selection(player).starts_with("Branch 3,")
   (ctrl_y, pasted_y) = ("\x19", "\x1b[200~y\x1b[201~")
   for key in ["n", escape, "\r", up, "d", "b", "w", "\t", "Y", ctrl_y, pasted_y] {
     player.press("d")
-    expect second_row(player)
+    expect second_row(player.screen)
       == "Forget branch 3? Press y to forget it, or any other key to keep it."
     for pressed in [key, "y"] {
       player.press(pressed)
@@ -115,14 +114,14 @@ test "any key withdraws the question while the terminal is too small to show it"
   player.press(each("n", "y"))
   player.session.resize((80, 24))
   player.press("y")
-  expect second_row(player) == hint and ends(player) == [1, 2]
+  expect second_row(player.screen) == hint and ends(player) == [1, 2]
 }
 
 test "forgetting my own branch leaves me at the end of the selected one" {
   set_time_limit(120s)
-  var player = at_bank(rivers.all[0], "nrplpkkhhenrhenbdy")
+  var player = at_bank(rivers.all[0], "{fizzle_then_win}{dearer_win}bdy")
   expect ends(player).size == 2 and selection(player).starts_with("Branch 2,")
-  expect second_row(player) == hint
+  expect second_row(player.screen) == hint
   player.press("b")
   expect player.sees("76.2s") and player.sees("branch 2") and player.sees("work left 6")
   expect player.sees("Carried! 2,000 of 2,000 are across.")
@@ -131,7 +130,7 @@ test "forgetting my own branch leaves me at the end of the selected one" {
 
 test "forgetting another branch renumbers the later ones, and keeps my moment" {
   set_time_limit(120s)
-  var player = at_bank(rivers.all[0], "nrpnb{up}\rrplpkkhhenrhenr]]]]]b{up}{up}")
+  var player = at_bank(rivers.all[0], "nrpnb{up}\rr{winning_work}n{dearer_win}r]]]]]b{up}{up}")
   expect player.sees("1,391 across")
   player.press("dy")
   expect ends(player).size == 3 and not player.sees("1,391")
@@ -145,15 +144,15 @@ test "forgetting another branch renumbers the later ones, and keeps my moment" {
 
 test "forgetting the only win takes it out of the menu, and frees its number" {
   set_time_limit(120s)
-  var player = at_bank(rivers.all[0], "nrplpkkhhen")
+  var player = at_bank(rivers.all[0], fizzle_then_win)
   player.press("bdyb")
   expect player.sees("90.0s") and player.sees("work left 10")
   expect player.sees("Fizzled: 6 of 2,000 got across.")
-  expect not player.screen.lines()[0].contains("branch")
+  expect not player.header().contains("branch")
   player.press("m")
   expect not player.sees("Carried with")
 
-  // The cursor is still on the steep bank, which takes no path. See NOTES.md's open questions.
+  // The cursor is still on the steep bank, which takes no path.
   player.press("\rrp")
   expect player.sees("A path can only be opened through brush.") and ends(player).size == 1
   player.press(each("e", "jjp"))
@@ -162,9 +161,9 @@ test "forgetting the only win takes it out of the menu, and frees its number" {
 
 test "the only branch can't be forgotten, and the next key acts as usual" {
   var player = at_bank(rivers.all[0], "pbd")
-  expect second_row(player) == "The only branch can't be forgotten."
+  expect second_row(player.screen) == "The only branch can't be forgotten."
   player.press("y")
-  expect second_row(player) == hint and player.sees("Branch 1: 1 path,")
+  expect second_row(player.screen) == hint and player.sees("Branch 1: 1 path,")
   player.press("db")
   expect player.sees("work left 9") and not player.sees("forgotten")
 }

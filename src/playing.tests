@@ -14,6 +14,20 @@ pub const right = "\x1b[C"
 pub const left = "\x1b[D"
 pub const escape = "\x1b"
 
+// At The First Six, with the cursor where it starts, these open two paths and ease a bank.
+pub const winning_work = "plpkkhhe"
+
+// These watch that river fizzle, rewind, and carry it in a second branch with that work.
+pub const fizzle_then_win = "nr{winning_work}n"
+
+// After those, these rewind, ease one more bank, and carry it sooner in a third branch.
+pub const dearer_win = "rhen"
+
+// At The Chute, these ease seven ways out, which carries it, or four, which gets the herd over in a
+// crush.
+pub const seven_ways_out = "KkkkHlelelelelellele"
+pub const four_ways_out = "Kkkkehelllele"
+
 pub data Player { state: App, session: ui.Session, frame: Frame, screen: Text = "" }
 
 // A player at the menu. Most tests need just one river, and start with `at_bank`.
@@ -69,7 +83,15 @@ pub fn Player.wait(edit self, time: Duration) {
 pub fn Player.sees(self, text: Str) -> Bool { @screen.contains(text) }
 
 // Like `sees`, for a paragraph that may have wrapped.
-pub fn Player.reads(self, text: Str) -> Bool { @screen.words().list().join(" ").contains(text) }
+pub fn Player.reads(self, text: Str) -> Bool { single_spaced(@screen).contains(text) }
+
+pub fn single_spaced(text: Str) -> Text { text.words().list().join(" ") }
+
+// The bank's advice, notice or verdict, on a screen of 80 by 24.
+pub fn message_row(screen: Str) -> Text { screen.lines()[22].trim() }
+
+// The hint, question or notice among the branches, or the first row of an ending in the replay.
+pub fn second_row(screen: Str) -> Text { screen.lines()[1].trim() }
 
 pub fn Player.header(self) -> Text { @screen.lines()[0] }
 

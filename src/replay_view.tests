@@ -1,7 +1,10 @@
 import extra/tui { Frame }
 import ./land { Tile }
 import ./onlooker { Account }
-import ./playing { Player, at_bank, cells, down, escape, left, right }
+import ./playing {
+  Player, at_bank, cells, down, escape, four_ways_out, left, right, second_row, seven_ways_out,
+  single_spaced,
+}
 import ./river { Band, River }
 import ./rivers
 import ./samples { dead_end, rough_river, sample_river, two_fords }
@@ -178,9 +181,7 @@ fn expect_true_screen(player: Player, account: Account, dive: Size, zoom: Zoom) 
   (lines, top) = (player.screen.lines(), tree_top(player))
   below = top + 12 * zoom
   expect lines[below..below + 2].map(line => copy line.trim()) == sentences(account, dive)
-  expect lines[top..below].any(
-    line => line.words().list().join(" ").contains(tree_line(account, dive))
-  )
+  expect lines[top..below].any(line => single_spaced(line).contains(tree_line(account, dive)))
 
   names = lines[below + 2..].flat_map(line => line.words().filter(word => word.starts_with("#")))
   seen = account.dives[dive].seen.sorted_by(other => account.dives[other].id)
@@ -215,7 +216,7 @@ test "every screen of the replay tells what an onlooker saw" {
     )
 
     reason = words.ending(place(player).story.crossings[position].ending)
-    expect player.screen.lines()[1..3].join(" ").words().list().join(" ") == reason
+    expect single_spaced(player.screen.lines()[1..3].join(" ")) == reason
     rows = place(player).rows.map(row => row.link)
     expect rows.sorted() == members
     for dive in rows {
@@ -253,7 +254,7 @@ test "the replay says why a crossing carried the herd, though a few stayed behin
   var player = at_bank(rivers.all[1], "jjhhhhgLLlgn")
   expect player.sees("Carried!") and player.state.history().now.tally().waiting > 0
   player.press("w")
-  expect player.screen.lines()[1].starts_with("It carried") and player.sees("hardest to persuade")
+  expect second_row(player.screen).starts_with("It carried") and player.sees("hardest to persuade")
 }
 
 test "a crossing that was all swept away didn't carry anyone" {
@@ -266,7 +267,7 @@ test "a crossing that was all swept away didn't carry anyone" {
   var player = at_bank(source, "n")
   expect player.sees("Fizzled: 0 of 10")
   player.press("w")
-  expect player.sees("10 went in") and not player.screen.lines()[1].contains("carried")
+  expect player.sees("10 went in") and not second_row(player.screen).contains("carried")
 }
 
 test "w explains the few who have just stopped, and not a larger crossing" {
@@ -311,7 +312,7 @@ test "the replay says when the jams were, and c goes to where they were worst" {
     (2, "nw", "5,173 sweeps from 6.5s to 90.6s, 3,010", 65, 20, "River: 45 swimming, current 3."),
     (
       2,
-      "Kkkkehelllelenw",
+      "{four_ways_out}nw",
       "1,092 sweeps from 7.3s to 52.3s, 358",
       73,
       19,
@@ -335,14 +336,14 @@ test "c stops just before the sweep, with the jam still on the map" {
 }
 
 test "a crossing that got the herd over in a crush doesn't read as a win" {
-  var player = at_bank(rivers.all[2], "Kkkkehelllelenw")
-  expect player.screen.lines()[1].trim() == "It got 2,981 across, but the day is a crush."
+  var player = at_bank(rivers.all[2], "{four_ways_out}nw")
+  expect second_row(player.screen) == "It got 2,981 across, but the day is a crush."
   player.press("wb")
   expect player.reads(". It got 2,981 across, but the day is a crush. ↑↓ choose")
 }
 
 test "a win tells of its jams too, and c does nothing for a crossing that had none" {
-  var player = at_bank(rivers.all[2], "KkkkHlelelelelellelenw")
+  var player = at_bank(rivers.all[2], "{seven_ways_out}nw")
   expect player.sees("It carried 2,938 across. The hardest to persuade was")
   expect player.sees("Jams: 42 sweeps from 21.0s to 42.0s, 42 at one tile. Press c to go there.")
   player.press("]")
@@ -436,8 +437,8 @@ test "an animal that went in twice is counted once" {
   set_time_limit(120s)
   (river, keys, title, text) = each(
     (2, "nw", "Crossing 1 of 1: 3,000 went in, from 2.8s to 89.9s", "#2701 +2015"),
-    (2, "Kkkkehelllelenw", "Crossing 1 of 1: 3,000 went in, from 2.8s to 74.1s", "#2701 +1777"),
-    (2, "KkkkHlelelelelellelenw", "Crossing 1 of 3: 3,000 went in, from 2.8s to 41.3s", "#2701"),
+    (2, "{four_ways_out}nw", "Crossing 1 of 1: 3,000 went in, from 2.8s to 74.1s", "#2701 +1777"),
+    (2, "{seven_ways_out}nw", "Crossing 1 of 3: 3,000 went in, from 2.8s to 41.3s", "#2701"),
     (3, "nw", "Crossing 1 of 1: 400 went in, from 8.8s to 29.5s", "It stopped out of sight"),
   )
 

@@ -8,6 +8,9 @@ import server/scenarios {
 import ./app { App }
 import ./diary { SavedBranch }
 import ./main
+import ./playing {
+  dearer_win, down, escape, fizzle_then_win, message_row, second_row, up, winning_work,
+}
 import ./rivers
 import ./saved_game
 
@@ -164,7 +167,7 @@ test "a killed game has saved the verdict that it showed" with scenarios {
   set_time_limit(120s)
   at_home(() => {
     first = start()
-    press(first, "\rplpkkhhen", "Carried!")
+    press(first, "\r{winning_work}n", "Carried!")
     first.signal(:kill)
     press(start(), "", "Carried with 4 work")
   })
@@ -192,8 +195,6 @@ test "wherever a kill or a power cut falls in a save, the file has all the work 
   })
 }
 
-fn message_row(game: HostProcess) -> Text { screen(game).lines()[22].trim() }
-
 fn make_folder() { main_host().run_function(() => io.make_folders("d")) }
 
 fn remove_folder() { main_host().run_function(() => io.remove_tree("d")) }
@@ -205,7 +206,7 @@ fn start_and_lose_folder() -> HostProcess {
   press(game, "\rp", "work left 9")
   remove_folder()
   press(game, "lp", "work left 8")
-  expect message_row(game) == "Not saved: its folder is missing."
+  expect message_row(screen(game)) == "Not saved: its folder is missing."
   game
 }
 
@@ -226,9 +227,9 @@ test "a failed save comes before a new branch or a verdict, until the next key" 
   at_home(() => {
     game = start_and_lose_folder()
     press(game, "]rx", "branch 2")
-    expect message_row(game).starts_with("Not saved:")
+    expect message_row(screen(game)).starts_with("Not saved:")
     press(game, "n", "in flood")
-    expect message_row(game).starts_with("Not saved:")
+    expect message_row(screen(game)).starts_with("Not saved:")
     press(game, "l", "Fizzled:")
   })
 }
@@ -265,7 +266,7 @@ test "a forgotten branch doesn't come back after a kill" with scenarios {
   set_time_limit(120s)
   at_home(() => {
     first = start()
-    press(first, "\rnrplpkkhhenrhenbd", "Forget branch 3?")
+    press(first, "\r{fizzle_then_win}{dearer_win}bd", "Forget branch 3?")
     press(first, "yb", "76.2s paused")
     first.signal(:kill)
     again = start()
@@ -298,10 +299,10 @@ test "a branch is forgotten even if the save fails, and the second row says so" 
   at_home(() => {
     make_folder()
     game = start("--save d/game")
-    press(game, "\rnrplpkkhhen", "Carried!")
+    press(game, "\r{fizzle_then_win}", "Carried!")
     remove_folder()
     press(game, "bdy", "Not saved:")
-    expect screen(game).lines()[1].trim() == "Not saved: its folder is missing."
+    expect second_row(screen(game)) == "Not saved: its folder is missing."
     expect branch_count(game) == 1
     press(game, "z", "Rewind and change the bank")
     make_folder()
@@ -319,7 +320,7 @@ test "a backup that's put back during play is left alone" with scenarios {
   is_from_this_run = each(false, true)
   at_home(() => {
     var game = start("--save s")
-    press(game, "\rnrplpkkhhen", "Carried!")
+    press(game, "\r{fizzle_then_win}", "Carried!")
     if not is_from_this_run {
       quit(game)
       game = start("--save s")
@@ -403,7 +404,7 @@ test "NOT SAVED stays on every screen until a save works" with scenarios {
 }
 
 // Between them, these reach every screen, and none of them makes the game save.
-const idle_keys: List<Text> = ["\r", "\x1b", "\x1b[A", "?", "b", "d", "m", "w", "v", "[", "z"]
+const idle_keys: List<Text> = ["\r", escape, up, "?", "b", "d", "m", "w", "v", "[", "z"]
 type IdleKey = Int where 0 <= it < 11
 
 fn is_row_of_keys(line: Str) -> Bool {
@@ -438,12 +439,12 @@ test "a failed save is shown while a river opens, and on a terminal that's too s
   at_home(() => {
     make_folder()
     first = start("--save d/game")
-    press(first, "\r]m\x1b[B\r", "2200 wait")
+    press(first, "\r]m{down}\r", "2200 wait")
     quit(first)
     game = start("--save d/game")
     remove_folder()
     press(game, "\rjg", "Not saved:")
-    press(game, "m\x1b[A\r", "2.0s paused")
+    press(game, "m{up}\r", "2.0s paused")
     (_, some(after)) = game.terminal_output().cut_text("Opening…") else panic("it was shelved")
     expect after.cut_text("The First Six").0.contains("NOT SAVED")
     game.resize(60, 20)

@@ -1,6 +1,8 @@
 // Quitting and coming back, with no terminal or file.
 import ./land { Tile }
-import ./playing { Player, at_bank, cells, down, escape, up }
+import ./playing {
+  Player, at_bank, cells, dearer_win, down, escape, fizzle_then_win, single_spaced, up,
+}
 import ./rivers
 import ./samples { rough_river, sample_river }
 
@@ -14,12 +16,12 @@ fn after_restart(keys: Str) -> Player {
 
 fn bests(player: Player) -> List<Text> {
   lines = player.screen.lines().filter(line => line.contains("head  Carried"))
-  lines.map(line => line.split_text("│").list()[1].words().list().join(" "))
+  lines.map(line => single_spaced(line.split_text("│").list()[1]))
 }
 
 test "every branch comes back, with its origin, its work and its verdict" {
   set_time_limit(120s)
-  var player = after_restart("nrplpkkhhenrhen")
+  var player = after_restart("{fizzle_then_win}{dearer_win}")
   expect bests(player) == ["The First Six 2,000 head Carried with 4 work"]
   player.press("\r")
   expect player.sees("59.5s") and player.sees("branch 3") and player.sees("work left 4")
@@ -40,7 +42,7 @@ test "a branch comes back whole when the one that it came from has been forgotte
     (2, "Branch 1: 2 paths, 1 eased bank, 0 patches Carried", "Carried with 4 work"),
   )
 
-  var player = after_restart("nrplpkkhhenrhenb{up.repeat(ups)}dy")
+  var player = after_restart("{fizzle_then_win}{dearer_win}b{up.repeat(ups)}dy")
   expect player.sees(best)
   player.press("\r")
   expect player.sees("59.5s") and player.sees("branch 2")
@@ -145,7 +147,7 @@ fn check_restart(edit stayed: Player, edit restarted: Player) {
   }
 
   restarted.restart()
-  expect restarted.screen.lines()[0] == stayed.screen.lines()[0]
+  expect restarted.header() == stayed.header()
 }
 
 test "after a restart, every key does what it would have done" (

@@ -1,5 +1,5 @@
 import ./land
-import ./playing { Player, at_bank, down, escape }
+import ./playing { Player, at_bank, down, escape, winning_work }
 import ./rivers
 import ./samples { sample_river }
 
@@ -27,7 +27,7 @@ test "the menu's best is the least that a carried branch spent, less what it too
   set_time_limit(120s)
   var player = at_bank(rivers.all[0], "nm")
   expect not player.sees("Carried")
-  player.press("\rrplpkkhhehenm")
+  player.press("\rr{winning_work}henm")
   expect player.sees("Carried with 6 work")
 
   // A cheaper branch counts once it has its verdict, and a dearer one after it changes nothing.
