@@ -116,24 +116,12 @@ fn make_move(edit history: History, edit model: Model, move: Move) {
     }
     :shape(job) => {
       (tool, tile) = jobs[job]
-      is_done = {
-        history.shape(tool, tile)
-        true
-      } catch _ {
-        false
-      }
-
+      is_done = history.shape(tool, tile) succeeds
       expect is_done == model.change((edit changed) => changed.shape(tool, tile))
     }
     :take_back(job) => {
       (_, tile) = jobs[job]
-      is_done = {
-        history.take_back(tile)
-        true
-      } catch _ {
-        false
-      }
-
+      is_done = history.take_back(tile) succeeds
       expect is_done == model.change((edit changed) => changed.take_back(tile))
     }
   }

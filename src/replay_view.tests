@@ -7,7 +7,7 @@ import ./playing {
 }
 import ./river { Band, River }
 import ./rivers
-import ./samples { dead_end, rough_river, sample_river, two_fords }
+import ./samples { dead_end, rough_river, sample_river, two_fords, with_no_way_out }
 import ./world { World }
 
 fn place(player: Player) -> Replay {
@@ -260,7 +260,7 @@ test "the replay says why a crossing carried the herd, though a few stayed behin
 test "a crossing that was all swept away didn't carry anyone" {
   source = River {
     ..sample_river(),
-    plan: sample_river().plan.replace("^", "O").replace("_", "O"),
+    plan: with_no_way_out(sample_river().plan),
     bands: [Band { size: 10, boldest: 0, most_timid: 0, home: Tile { column: 25, row: 8 } }],
   }
 

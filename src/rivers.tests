@@ -134,12 +134,7 @@ test "on each river, any work leaves every animal on its own ground, and the day
 
 fn land_allows(world: World, tool: Tool, tile: Tile) -> Bool {
   var ground = world.site.land
-  {
-    ground.shape(tool, tile, 0)
-    true
-  } catch _ {
-    false
-  }
+  ground.shape(tool, tile, 0) succeeds
 }
 
 fn step_on_own_ground(edit world: World) {

@@ -26,6 +26,9 @@ pub const sample_plan = """
   ........................................
   """
 
+// The plan with its whole far bank turned to rock, so that nobody can climb out.
+pub fn with_no_way_out(plan: Str) -> Text { plan.replace("^", "O").replace("_", "O") }
+
 pub fn sample_land(budget: Size = 10) -> Land { Land.new(sample_plan, budget) }
 
 // A herd that's small enough to run many times.

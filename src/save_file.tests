@@ -153,13 +153,7 @@ test "whichever step of a save fails, the file is whole, and the next save works
   expect load("game") is none
   file_at("game").save(game_at(1))
   Fs.failing_changes = [each(0..8)]
-  is_saved = {
-    file_at("game").save(game_at(2))
-    true
-  } catch _ {
-    false
-  }
-
+  is_saved = file_at("game").save(game_at(2)) succeeds
   Fs.failing_changes = []
   expect load("game") == game_at(2) or (not is_saved and load("game") == game_at(1))
   file_at("game").save(game_at(3))

@@ -4,7 +4,7 @@ import ./land { Tile }
 import ./onlooker { Account, Dive, needed_by, seen_by }
 import ./river { Band, River }
 import ./rivers
-import ./samples { rough_river, sample_river }
+import ./samples { rough_river, sample_river, with_no_way_out }
 import ./words
 
 fn entry_of(id: AnimalId, tick: Size, column: land.Column, needs: Size, saw: [AnimalId]) -> Entry {
@@ -211,7 +211,7 @@ test "the story agrees with an onlooker's when animals go in twice, and when nob
 
   few = with_bands([(10, 0), (10, 6)])
   expect checked_story(1000, few).crossings[0].ending is :carried(20, _)
-  no_way_out = River { ..few, plan: few.plan.replace("^", "O").replace("_", "O") }
+  no_way_out = River { ..few, plan: with_no_way_out(few.plan) }
   expect checked_story(1000, no_way_out).crossings[0].ending is :nobody_left(_)
 }
 
@@ -244,7 +244,7 @@ test "the flood ends just those crossings whose last animal went in at 89.0s or 
   set_time_limit(120s)
 
   // In slack water with no way out, the swept keep coming back to try again.
-  plan = sample_river().plan.replace("2", "0").replace("^", "O").replace("_", "O")
+  plan = with_no_way_out(sample_river().plan.replace("2", "0"))
   endings = checked_endings(River { ..with_bands([(250, 0)]), plan, seed: 3 })
   expect [889, 890, 898, 899].all(wanted => endings.any(((tick, _)) => tick == wanted))
   expect endings.all(((tick, reason)) => (reason is :flood) == (tick >= 890))
@@ -301,7 +301,7 @@ test "a crossing is said to have carried the herd just if it got nine in ten acr
   plan = match far_bank {
     :eased => wide
     :steep => wide.replace("^", "_")
-    :sheer => wide.replace("^", "O").replace("_", "O")
+    :sheer => with_no_way_out(wide)
   }
 
   source = River { ..with_bands([(fearless, 0), (stragglers, 999)]), plan }
