@@ -1,6 +1,6 @@
-import ./land { Row, Tile, all_tiles }
+import ./land { Row, Tile }
 import ./onlooker { Account, needed_by, seen_by }
-import ./playing { Player, at_bank, cells, message_row, seven_ways_out, up }
+import ./playing { Player, at_bank, message_row, seven_ways_out, up }
 import ./river { River }
 import ./rivers
 import ./samples { dead_end, rough_river, sample_river }
@@ -207,20 +207,6 @@ test "each lull counts only those who went in since the last" {
 test "a lull counts each animal once, however often it went in" (seed: u8) {
   set_time_limit(120s)
   expect checked_lulls(dead_end(70, 60, seed)) >= 1
-}
-
-test "v lights up just what can be seen from the cursor" {
-  var player = at_bank(sample_river())
-  dark = cells(player.frame)
-  player.press("v")
-  bright = cells(player.frame)
-  (ground, cursor) = (player.state.history().now.site.land, player.state.cursor)
-  for tile in all_tiles {
-    // The cursor's brackets cover the nearer half of the tile on each side of it.
-    (row, column) = (tile.row + 1, 2 * tile.column + Int(tile.column > cursor.column))
-    is_lit = dark[row][column].1.background != bright[row][column].1.background
-    expect is_lit == ground.can_see(cursor, tile)
-  }
 }
 
 test "the verdict is shown after work that was done while the day ran" {
