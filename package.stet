@@ -5,4 +5,4 @@ limits src/main.stet
   may run nothing
   // The lock is beside the file that --save names, and no narrower entry can say that.
   may edit anything
-  only src/save_file, test/run, test/typing_ahead may use files
+  only src/save_file, test/game may use files

@@ -1,13 +1,45 @@
 // Types into the built program, PROGRAM, on a terminal of its own. The scripts share this.
 import exec
+import io
 import settings
 import tasks
 import extra/tui
 
+pub const down = "\x1b[B"
+pub const home = "\x1b[H"
+
+// From the menu of a new game, these go to The Chute, which has the largest herd.
+pub const to_the_chute = "{down}{down}\r"
+
+// The bytes of the game's file.
+pub type Save = List<u8>
+
+const save_path = ".who-crosses-first"
+
 // `screen` is a terminal emulator, which plays the program's output.
 pub type Game { child: exec.Child, screen: tui.Pane }
 
+// Starts with no saved game, whatever an earlier one has left.
 pub fn Game.start() -> Game {
+  io.remove(save_path)
+  launch()
+}
+
+pub fn Game.resume(saved: Save) -> Game {
+  io.save(save_path, saved)
+  launch()
+}
+
+// However much is saved, the menu has to come at once.
+pub fn Game.resume_within_a_second(saved: Save) -> Game {
+  io.save(save_path, saved)
+  began = Clock.monotonic()
+  game = launch()
+  if Clock.monotonic() - began > 1s { panic("the menu took over a second") }
+  game
+}
+
+fn launch() -> Game {
   program = settings.program("PROGRAM") else panic("PROGRAM isn't set")
   options = exec.Start {
     input: :terminal,
@@ -60,13 +92,15 @@ pub fn Game.press(edit self, keys: Str, text: Str) {
   @wait_for(text)
 }
 
-pub fn Game.quit(self, patience: Duration = 10s) {
+// Returns what the game has saved.
+pub fn Game.quit(self, patience: Duration = 10s) -> Save {
   @send("q")
 
   // Read to the end, since it can't end while the terminal's buffer is full.
   while @output(patience) is not none {}
   ending = tasks.limit_waits(10s, () => exec.wait_for_end(@child))
   if ending is not :exited(0) { panic("it didn't end cleanly") }
+  io.read(save_path)
 }
 
 // Goes from the menu to the bank. The help shows only once the river is open.

@@ -1,22 +1,19 @@
 // Comes back to thirty whole days at the largest herd. No two have any past in common, so each has
 // to be run again from dawn.
-import ./game { Game }
+import ./game { Game, Save, home, to_the_chute }
 
 const verdict = "A crush: 3,300 sweeps out of jams."
 
-fn play_thirty_different_days() {
+fn play_thirty_different_days() -> Save {
   var game = Game.start()
-  game.press("\x1b[B\x1b[B\rJJHHHHn", "A crush:")
-  for number in 2..=30 { game.press("b\x1b[H\rrgln", "branch {number}") }
+  game.press("{to_the_chute}JJHHHHn", "A crush:")
+  for number in 2..=30 { game.press("b{home}\rrgln", "branch {number}") }
   game.wait_for(verdict)
   game.quit()
 }
 
 fn main() {
-  play_thirty_different_days()
-  began = Clock.monotonic()
-  var game = Game.start()
-  if Clock.monotonic() - began > 1s { panic("the menu took over a second") }
+  var game = Game.resume_within_a_second(play_thirty_different_days())
   game.press("\r", "Opening…")
   game.wait_for(verdict, patience: 120s)
   for text in ["branch 30", "97.1s paused", "work left 13"] { game.wait_for(text) }
@@ -24,5 +21,5 @@ fn main() {
   // Comparing these takes over a second, and the keys that follow wait their turn.
   game.type_slowly(["b", "\x1b", "["])
   game.wait_for("95.1s paused")
-  game.quit()
+  _ = game.quit()
 }
