@@ -10,6 +10,24 @@ test "the menu lists the rivers, and Enter goes to the chosen one" {
   expect player.sees("Strangers") and player.sees("2200 wait") and not player.sees("The Chute")
 }
 
+test "README.md's first game runs as shown" {
+  set_time_limit(120s)
+  var player = Player.new(rivers.all)
+  player.press("\r ")
+  player.wait(11s)
+  expect player.sees("The water is empty after 6 went in.")
+  player.press("w")
+  expect player.sees("It stopped out of sight")
+  player.press(escape)
+  player.press("r" + "plp" + "kkhhe" + " f")
+  player.wait(20s)
+  expect player.sees("Carried! 2,000 of 2,000 are across.")
+  player.press("b")
+  expect player.sees("Branch 1: 0 paths") and player.sees("Branch 2, from 1 at 0.0s: 2 paths")
+  player.press("q")
+  expect player.session.has_quit()
+}
+
 test "each river keeps its day, and the menu says which were carried" {
   var player = Player.new(rivers.all)
   player.press(down + "\r")
